@@ -1,0 +1,97 @@
+// A stack of randomised compactors (Karnin, Lang and Liberty, 2016), packed into one flat array.
+//
+// The levels lie side by side at the end of the array, and share the free slots at its start:
+//
+//     | free | level 0 | level 1 | … | top level |
+//
+// A key on level h stands for 2^h readings. A level is in no order until it's compacted.
+
+import random { Rng }
+import sorted
+
+pub const slots = 1024
+
+// A key on a higher level would stand for more readings than an Int can count.
+const max_levels = 63
+
+// The top level is full at this size, and each level below it at two thirds of the one above.
+const top_capacity = 256
+const min_capacity = 4
+
+// A level's capacity, by the number of levels above it. A level may outgrow its capacity while the
+// array has room. Even the tallest stack can't fill the array without filling one of its levels.
+const capacities: List<Int> = List.filled_by(max_levels, depth => {
+  var capacity = top_capacity
+  for _ in 0..depth { capacity = capacity * 2 / 3 }
+  max(capacity, min_capacity)
+})
+
+pub type Level = Int where 0 <= it < max_levels
+type SlotCount = u16 where it <= slots
+
+pub type Stack {
+  keys: [u32; slots],
+  free: SlotCount,
+  sizes: [SlotCount; max_levels],
+  pub readonly top: Level,
+  coins: Rng,
+}
+
+pub fn Stack.new(seed: Int) -> Stack {
+  Stack { keys: [0; slots], free: slots, sizes: [0; max_levels], top: 0, coins: random.new(seed) }
+}
+
+// Returns the keys on one level.
+pub fn Stack.level(self, level: Level) -> [u32] {
+  start = @start_of(level)
+  @keys[start..start + @sizes[level]]
+}
+
+// Adds a key that stands for one reading.
+pub fn Stack.push(edit self, key: u32) {
+  if @free == 0 { @make_room() }
+  @free -= 1
+  @keys[@free] = key
+  @sizes[0] += 1
+}
+
+fn Stack.start_of(self, level: Level) -> Int {
+  var start = Int(@free)
+  for size in @sizes[..level] { start += size }
+  start
+}
+
+// Compacts the lowest level that's full.
+fn Stack.make_room(edit self) {
+  require @free == 0
+
+  var level = 0
+  while @sizes[level] < capacities[@top - level] { level += 1 }
+  @compact(level)
+}
+
+// Sorts a level and moves one key of each pair up to the next, where it stands for both. If the
+// level has an odd number of keys, the smallest has no partner, and stays.
+fn Stack.compact(edit self, level: Level) {
+  start = @start_of(level)
+  size = Int(@sizes[level])
+  pairs = size / 2
+  sorted.sort_unstable(edit @keys[start..start + size], (a, b) => a < b)
+
+  // One toss for the whole level: a rank is then off by at most one key, as often up as down.
+  first_pair = start + size % 2
+  keep_alternate(edit @keys[first_pair..start + size], keeps_larger: @coins.next() >> 63 == 1)
+
+  // The survivors now touch the level above, and all that lies below them closes the gap.
+  @keys.copy_items(@free, @free + pairs, first_pair - @free)
+  @free += u16(pairs)
+  @sizes[level] = u16(size % 2)
+  @sizes[level + 1] += u16(pairs)
+  @top = max(@top, level + 1)
+}
+
+// Gathers one key of each pair in the upper half of the slice.
+fn keep_alternate(edit keys: [u32], keeps_larger: Bool) {
+  pairs = keys.size / 2
+  for pair in reverse 0..pairs { keys[pairs + pair] = keys[2 * pair + Int(keeps_larger)] }
+}
