@@ -4,6 +4,9 @@ pub module
 
 import ./compactors { Stack }
 
+// A share of the readings. The 95th percentile is at 0.95.
+pub type Fraction = F64 where 0.0 <= it <= 1.0
+
 // Why a call was refused. It has then changed nothing.
 pub type Refused = not_a_number | too_many_readings
 
@@ -51,6 +54,40 @@ pub fn Sketch.smallest(self) -> F32? {
 pub fn Sketch.largest(self) -> F32? {
   if @count == 0 { none } else { F32.from_ordered_bits(@largest_key) }
 }
+
+// Estimates the share of the readings that are at most this one, from 0 to 1. It returns none if
+// the sketch is empty.
+pub fn Sketch.rank(self, reading: F32) -> F64? fails Refused {
+  claim never allocates
+
+  if reading.is_nan() { fail :not_a_number }
+  if @count == 0 { return none }
+
+  // The two zeros are equal, but -0.0 has the lower key.
+  @rank_of_key(if reading == 0.0 { F32(0).ordered_bits() } else { reading.ordered_bits() })
+}
+
+// Returns the smallest stored reading whose rank reaches the fraction, or none if the sketch is
+// empty. At 0 and 1 it returns the exact extremes, even if a compaction has dropped them.
+pub fn Sketch.quantile(self, fraction: Fraction) -> F32? {
+  claim never allocates
+
+  if @count == 0 { return none }
+  if fraction == 1.0 { return @largest() }
+
+  // Bisecting the range of keys takes at most 32 scans, and needs no sorted copy of the levels.
+  // It ends at a stored key, since those are the only places where the rank rises.
+  var low = @smallest_key, high = @largest_key
+  while low < high {
+    middle = low + (high - low) / 2
+    if @rank_of_key(middle) >= fraction { high = middle } else { low = middle + 1 }
+  }
+
+  F32.from_ordered_bits(low)
+}
+
+// Ranks are compared as quotients because 7 / 100 is 0.07 in floats, while 0.07 * 100 is over 7.
+fn Sketch.rank_of_key(self, key: u32) -> F64 { F64(@stack.weight_at_most(key)) / F64(@count) }
 
 // Calls visit with each stored reading and its weight, which is the number of readings that it
 // stands for. They come in no particular order.

@@ -27,9 +27,10 @@ fn expect_summarises(sketch: Sketch, readings: [F32]) {
   expect unclaimed.all((_, copies) => copies >= 0)
 }
 
-test "an empty sketch has no extremes" {
+test "an empty sketch has no answers" {
   sketch = Sketch.new(1)
   expect sketch.count == 0 and sketch.smallest() is none and sketch.largest() is none
+  expect sketch.rank(1.0) is none and sketch.quantile(each(0.0, 0.5, 1.0)) is none
 }
 
 test "weights and extremes are exact on either side of a compaction" {
@@ -50,5 +51,61 @@ test "any number can be a reading" (readings: List<F32>) {
 test "NaN is refused, and changes nothing" {
   var sketch = sketch_of([2.0, 1.0])
   expect sketch.add(F32.nan()) fails :not_a_number
+  expect sketch.rank(F32.nan()) fails :not_a_number
   expect_summarises(sketch, [2.0, 1.0])
+}
+
+test "the percentiles of 1 to 100 are those numbers" {
+  sketch = sketch_of(List.filled_by(100, i => F32(100 - i)))
+  for percent in 1..=100 {
+    expect sketch.quantile(F64(percent) / 100.0) == F32(percent)
+    expect sketch.rank(F32(percent)) == F64(percent) / 100.0
+  }
+
+  expect sketch.quantile(0.0) == 1.0 and sketch.quantile(0.955) == 96.0
+  expect sketch.rank(0.5) == 0.0 and sketch.rank(95.5) == 0.95 and sketch.rank(500.0) == 1.0
+}
+
+test "both zeros have the same rank, and the infinities rank at the ends" {
+  infinity = F32.infinity()
+  sketch = sketch_of([0.0, infinity, -0.0, -infinity])
+  expect sketch.rank(0.0) == 0.75 and sketch.rank(-0.0) == 0.75
+  expect sketch.rank(-infinity) == 0.25 and sketch.rank(infinity) == 1.0
+  expect sketch.quantile(0.25) == -infinity and sketch.quantile(0.76) == infinity
+}
+
+test "a short stream is ranked exactly" (first: F32, rest: List<F32>, probe: F32) {
+  readings = ([first] + rest).filter(reading => not reading.is_nan())
+  if readings.is_empty() or probe.is_nan() { return }
+  at_most = readings.count(reading => reading <= probe)
+  expect sketch_of(readings).rank(probe) == F64(at_most) / F64(readings.size)
+}
+
+// The plain way to find a quantile: sort what's stored, and add up weights until there's enough.
+fn plain_quantile(sketch: Sketch, percent: Int) -> F32? {
+  var stored = List<(F32, Int)>(), weight_so_far = 0
+  sketch.each_stored((reading, weight) => stored.push((reading, weight)))
+  for (reading, weight) in stored.sorted_by(entry => entry.0) {
+    weight_so_far += weight
+    if weight_so_far * 100 >= percent * sketch.count { return reading }
+  }
+
+  none
+}
+
+test "quantiles match the plain way, and end at the exact extremes" (count: u16, seed: Int) {
+  readings = noise(count / 8, seed)
+  sketch = sketch_of(readings, seed)
+  expect sketch.quantile(0.0) == readings.min() and sketch.quantile(1.0) == readings.max()
+  for percent in [1, 25, 50, 95, 99] {
+    expect sketch.quantile(F64(percent) / 100.0) == plain_quantile(sketch, percent)
+  }
+}
+
+test "a higher percentile is never a lower reading" (a: Fraction, b: Fraction) {
+  readings = noise(2000, 3)
+  sketch = sketch_of(readings)
+  lower = sketch.quantile(min(a, b)) else panic("the sketch has readings")
+  higher = sketch.quantile(max(a, b)) else panic("the sketch has readings")
+  expect lower <= higher and readings.has(lower) and readings.has(higher)
 }

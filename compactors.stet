@@ -47,6 +47,18 @@ pub fn Stack.level(self, level: Level) -> [u32] {
   @keys[start..start + @sizes[level]]
 }
 
+// Returns the total weight of the keys that are at most `limit`.
+pub simd fn Stack.weight_at_most(self, limit: u32) -> Int {
+  var weight = 0, start = Int(@free)
+  for level in 0..=@top {
+    end = start + @sizes[level]
+    weight += @keys[start..end].count(key => key <= limit) << level
+    start = end
+  }
+
+  weight
+}
+
 // Adds a key that stands for one reading.
 pub fn Stack.push(edit self, key: u32) {
   if @free == 0 { @make_room() }

@@ -1,0 +1,48 @@
+// Compares sketches with a full sort of their readings.
+
+import bladesketch { Sketch }
+import random
+
+type Shape = noise | rising | falling | closing_in | sawtooth | few_values | rare_spikes
+
+fn readings_of(shape: Shape, count: Size) -> List<F32> {
+  var rng = random.new(11)
+  List.filled_by(count, i => match shape {
+    :noise => F32(rng.normal())
+    :rising => F32(i)
+    :falling => F32(-i)
+    :closing_in => F32(if i % 2 == 0 { i } else { 2 * count - i })
+    :sawtooth => F32(i % 512)
+    :few_values => F32(rng.below(5))
+    :rare_spikes => F32(rng.float() * if rng.chance(0.03) { 1e9 } else { 1.0 })
+  })
+}
+
+// Expects every percentile, and the rank of every hundredth of the sorted readings, to be within
+// one percent of the truth.
+fn expect_close_to_full_sort(sketch: Sketch, readings: [F32]) {
+  tolerance = 0.01
+  in_order = readings.sorted()
+  for percent in 1..100 {
+    probe = in_order[percent * in_order.size / 100]
+    rank = sketch.rank(probe) else panic("the sketch has readings")
+    expect (rank - share(in_order, reading => reading <= probe)).abs() <= tolerance
+
+    // A reading that has ties covers a whole range of ranks.
+    fraction = F64(percent) / 100.0
+    found = sketch.quantile(fraction) else panic("the sketch has readings")
+    expect share(in_order, reading => reading < found) - tolerance <= fraction
+    expect share(in_order, reading => reading <= found) + tolerance >= fraction
+  }
+}
+
+fn share(in_order: [F32], is_counted: fn(F32) -> Bool) -> F64 {
+  F64(in_order.partition_point(is_counted)) / F64(in_order.size)
+}
+
+test "ranks are within a percent, in whatever order the readings arrive" {
+  readings = readings_of(each(Shape.all), each(3000, 100_000))
+  var sketch = Sketch.new(each(1, 2))
+  for reading in readings { sketch.add(reading) }
+  expect_close_to_full_sort(sketch, readings)
+}
