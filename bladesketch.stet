@@ -30,6 +30,7 @@ pub type Sketch {
 }
 
 // Returns an empty sketch. The same seed and the same calls always give the same answers.
+// Give each sketch a seed of its own, so that their errors tend to cancel when they're merged.
 pub fn Sketch.new(seed: Int) -> Sketch {
   Sketch { stack: Stack.new(seed), count: 0, smallest_key: u32.max_value(), largest_key: 0 }
 }
@@ -43,6 +44,16 @@ pub fn Sketch.add(edit self, reading: F32) fails Refused {
   @smallest_key = min(@smallest_key, key)
   @largest_key = max(@largest_key, key)
   @stack.push(key)
+}
+
+// Makes this a sketch of the other's readings as well as its own.
+pub fn Sketch.merge(edit self, other: Sketch) fails Refused {
+  claim never allocates
+
+  @count = @count.checked_add(other.count) else fail :too_many_readings
+  @smallest_key = min(@smallest_key, other.smallest_key)
+  @largest_key = max(@largest_key, other.largest_key)
+  @stack.merge(other.stack)
 }
 
 // Returns exactly the smallest reading, or none if the sketch is empty.

@@ -11,6 +11,12 @@ fn noise(count: Size, seed: Int) -> List<F32> {
   List.filled_by(count, _ => F32(rng.normal()))
 }
 
+fn stored_in(sketch: Sketch) -> List<(F32, Int)> {
+  var stored = List<(F32, Int)>()
+  sketch.each_stored((reading, weight) => stored.push((reading, weight)))
+  stored
+}
+
 // Checks all that a sketch has to get exactly right about the readings that it was given.
 fn expect_summarises(sketch: Sketch, readings: [F32]) {
   expect sketch.count == readings.size
@@ -83,9 +89,8 @@ test "a short stream is ranked exactly" (first: F32, rest: List<F32>, probe: F32
 
 // The plain way to find a quantile: sort what's stored, and add up weights until there's enough.
 fn plain_quantile(sketch: Sketch, percent: Int) -> F32? {
-  var stored = List<(F32, Int)>(), weight_so_far = 0
-  sketch.each_stored((reading, weight) => stored.push((reading, weight)))
-  for (reading, weight) in stored.sorted_by(entry => entry.0) {
+  var weight_so_far = 0
+  for (reading, weight) in stored_in(sketch).sorted_by(entry => entry.0) {
     weight_so_far += weight
     if weight_so_far * 100 >= percent * sketch.count { return reading }
   }
@@ -108,4 +113,56 @@ test "a higher percentile is never a lower reading" (a: Fraction, b: Fraction) {
   lower = sketch.quantile(min(a, b)) else panic("the sketch has readings")
   higher = sketch.quantile(max(a, b)) else panic("the sketch has readings")
   expect lower <= higher and readings.has(lower) and readings.has(higher)
+}
+
+type Blade = first | second | third
+type Step = add(Blade, u8) | merge(Blade, Blade)
+type Steps = List<Step> where it.size <= 10
+
+test "any mix of adds and merges agrees with plain lists" (steps: Steps) {
+  var sketches = List.filled_by(3, seed => Sketch.new(seed)), lists = List.filled(3, List<F32>())
+  for seed, step in steps {
+    match step {
+      :add(blade, tens) => for reading in noise(10 * Int(tens), seed) {
+        sketches[Int(blade)].add(reading)
+        lists[Int(blade)].push(reading)
+      }
+      :merge(into, from) => {
+        sketches[Int(into)].merge(sketches[Int(from)])
+        lists[Int(into)] = lists[Int(into)] + lists[Int(from)]
+      }
+    }
+  }
+
+  for at, sketch in sketches { expect_summarises(sketch, lists[at]) }
+}
+
+test "sketches of any two heights merge" {
+  ours = noise(each(0, 5, 1024, 9000), 1)
+  theirs = noise(each(0, 5, 1024, 9000), 2)
+  var sketch = sketch_of(ours, 1)
+  sketch.merge(sketch_of(theirs, 2))
+  expect_summarises(sketch, ours + theirs)
+}
+
+// Doubling a sketch gets to the tallest stack that there can be.
+test "a sketch counts to the largest Int, and then refuses more" {
+  var sketch = Sketch.new(1)
+  for step in 0..63 {
+    sketch.merge(sketch)
+    sketch.add(F32(step))
+  }
+
+  expect sketch.count == Int.max_value()
+  expect stored_in(sketch).sum(entry => entry.1) == Int.max_value()
+
+  // Half of the readings are 0, a quarter are 1, and so on.
+  expect sketch.quantile(0.4) == 0.0 and sketch.quantile(0.95) == 4.0
+  expect sketch.quantile(1.0) == 62.0
+
+  before = sketch
+  expect sketch.add(-1.0) fails :too_many_readings
+  expect sketch.merge(sketch_of([99.0])) fails :too_many_readings
+  expect sketch.count == before.count and stored_in(sketch) == stored_in(before)
+  expect sketch.smallest() == 0.0 and sketch.largest() == 62.0
 }

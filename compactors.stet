@@ -67,6 +67,32 @@ pub fn Stack.push(edit self, key: u32) {
   @sizes[0] += 1
 }
 
+// Adds each of another stack's keys to the same level of this one. They go in as room is made for
+// them, so no larger array is needed in between.
+pub fn Stack.merge(edit self, other: Stack) {
+  @top = max(@top, other.top)
+  for level in reverse 0..=other.top {
+    var rest = other.level(level)
+    while not rest.is_empty() {
+      if @free == 0 { @make_room() }
+      fitting = min(rest.size, Int(@free))
+      @insert(level, rest[..fitting])
+      rest = rest[fitting..]
+    }
+  }
+}
+
+// Puts keys at the start of a level, and slides the levels below it into the free slots.
+fn Stack.insert(edit self, level: Level, keys: [u32]) {
+  require keys.size <= @free
+
+  start = @start_of(level)
+  @keys.copy_items(@free, @free - keys.size, start - @free)
+  @keys[start - keys.size..start].copy_from(keys)
+  @free -= u16(keys.size)
+  @sizes[level] += u16(keys.size)
+}
+
 fn Stack.start_of(self, level: Level) -> Int {
   var start = Int(@free)
   for size in @sizes[..level] { start += size }

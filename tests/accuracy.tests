@@ -46,3 +46,38 @@ test "ranks are within a percent, in whatever order the readings arrive" {
   for reading in readings { sketch.add(reading) }
   expect_close_to_full_sort(sketch, readings)
 }
+
+// Cuts the readings into runs, and sketches each run.
+fn sketches_of(readings: [F32], run_size: Size) -> List<Sketch> {
+  var sketches = List<Sketch>()
+  for run in readings.chunks(run_size) {
+    var sketch = Sketch.new(sketches.size)
+    for reading in run { sketch.add(reading) }
+    sketches.push(sketch)
+  }
+
+  sketches
+}
+
+fn merged_as_tree(sketches: [Sketch]) -> Sketch {
+  if sketches.size == 1 { return sketches[0] }
+  var merged = merged_as_tree(sketches[..sketches.size / 2])
+  merged.merge(merged_as_tree(sketches[sketches.size / 2..]))
+  merged
+}
+
+test "ranks are within a percent, however the sketches are merged" {
+  readings = readings_of(each(Shape.all), 60_000)
+  sketches = sketches_of(readings, each(150, 7000))
+  expect_close_to_full_sort(merged_as_tree(sketches), readings)
+
+  var large_takes_small = Sketch.new(-1), small_takes_large = Sketch.new(-2)
+  for sketch in sketches {
+    large_takes_small.merge(sketch)
+    so_far = replace(edit small_takes_large, sketch)
+    small_takes_large.merge(so_far)
+  }
+
+  expect_close_to_full_sort(large_takes_small, readings)
+  expect_close_to_full_sort(small_takes_large, readings)
+}
