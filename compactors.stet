@@ -7,7 +7,7 @@
 // A key on level h stands for 2^h readings. A level is in no order until it's compacted.
 
 import random { Rng }
-import sorted
+import ./network
 
 pub const slots = 1024
 
@@ -114,7 +114,7 @@ fn Stack.compact(edit self, level: Level) {
   start = @start_of(level)
   size = Int(@sizes[level])
   pairs = size / 2
-  sorted.sort_unstable(edit @keys[start..start + size], (a, b) => a < b)
+  network.sort(edit @keys[start..start + size])
 
   // One toss for the whole level: a rank is then off by at most one key, as often up as down.
   first_pair = start + size % 2
