@@ -18,8 +18,10 @@ const max_levels = 63
 const top_capacity = 256
 const min_capacity = 4
 
-// A level's capacity, by the number of levels above it. A level may outgrow its capacity while the
-// array has room. Even the tallest stack can't fill the array without filling one of its levels.
+// Every reading passes through level 0, so sorting that a few keys at a time would be slow.
+const min_input_capacity = 64
+
+// A level's capacity, by the number of levels above it.
 const capacities: List<Int> = List.filled_by(max_levels, depth => {
   var capacity = top_capacity
   for _ in 0..depth { capacity = capacity * 2 / 3 }
@@ -28,6 +30,15 @@ const capacities: List<Int> = List.filled_by(max_levels, depth => {
 
 pub type Level = Int where 0 <= it < max_levels
 type SlotCount = u16 where it <= slots
+
+// Returns the size at which a level is full. A level may outgrow that while the array has room.
+// Even the tallest stack can't fill the array without filling one of its levels.
+fn capacity_of(level: Level, top: Level) -> Int {
+  require level <= top
+
+  capacity = capacities[top - level]
+  if level == 0 { max(capacity, min_input_capacity) } else { capacity }
+}
 
 pub type Stack {
   keys: [u32; slots],
@@ -104,7 +115,7 @@ fn Stack.make_room(edit self) {
   require @free == 0
 
   var level = 0
-  while @sizes[level] < capacities[@top - level] { level += 1 }
+  while @sizes[level] < capacity_of(level, @top) { level += 1 }
   @compact(level)
 }
 

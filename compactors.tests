@@ -32,6 +32,7 @@ test "the odd key out stays on its level" {
   expect stack.level(1) == [20, 40] or stack.level(1) == [30, 50]
 }
 
-test "even the tallest stack can't fill the array without filling a level" {
-  expect capacities.sum(capacity => capacity - 1) < slots
+test "no stack, however tall, can fill the array without filling a level" {
+  top = each(0..max_levels)
+  expect List.filled_by(top + 1, level => capacity_of(level, top) - 1).sum() < slots
 }
