@@ -7,6 +7,8 @@ import ./compactors { Stack }
 // A share of the readings. The 95th percentile is at 0.95.
 pub type Fraction = F64 where 0.0 <= it <= 1.0
 
+pub type Count = Int where it >= 0
+
 // Why a call was refused. It has then changed nothing.
 pub type Refused = not_a_number | too_many_readings
 
@@ -23,20 +25,26 @@ Refused is Shown {
 pub type Sketch {
   stack: Stack,
   // The number of readings so far.
-  pub readonly count: Int,
+  pub readonly count: Count,
   // Until the first reading, these are at the wrong ends of their range, so any key replaces them.
   smallest_key: u32,
   largest_key: u32,
 }
+  // The stored weights always add up to the number of readings.
+  claim @stack.weight() == @count
 
 // Returns an empty sketch. The same seed and the same calls always give the same answers.
 // Give each sketch a seed of its own, so that their errors tend to cancel when they're merged.
 pub fn Sketch.new(seed: Int) -> Sketch {
+  claim result.count == 0
+
   Sketch { stack: Stack.new(seed), count: 0, smallest_key: u32.max_value(), largest_key: 0 }
 }
 
 pub fn Sketch.add(edit self, reading: F32) fails Refused {
   claim never allocates
+  claim fails == (reading.is_nan() or old @count == Int.max_value())
+  claim if succeeds { @count == old @count + 1 } else { identical(self, old self) }
 
   if reading.is_nan() { fail :not_a_number }
   @count = @count.checked_add(1) else fail :too_many_readings
@@ -49,6 +57,8 @@ pub fn Sketch.add(edit self, reading: F32) fails Refused {
 // Makes this a sketch of the other's readings as well as its own.
 pub fn Sketch.merge(edit self, other: Sketch) fails Refused {
   claim never allocates
+  claim fails == (old @count + other.count > Int.max_value())
+  claim if succeeds { @count == old @count + other.count } else { identical(self, old self) }
 
   @count = @count.checked_add(other.count) else fail :too_many_readings
   @smallest_key = min(@smallest_key, other.smallest_key)

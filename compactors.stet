@@ -47,13 +47,20 @@ pub type Stack {
   pub readonly top: Level,
   coins: Rng,
 }
+  // Every slot is either free or on one level, and the levels above the top are empty.
+  claim @free + @sizes.sum() == slots
+  claim every level in @top + 1..max_levels { @sizes[level] == 0 }
 
 pub fn Stack.new(seed: Int) -> Stack {
+  claim result.weight() == 0
+
   Stack { keys: [0; slots], free: slots, sizes: [0; max_levels], top: 0, coins: random.new(seed) }
 }
 
 // Returns the keys on one level.
 pub fn Stack.level(self, level: Level) -> [u32] {
+  claim result.size == @sizes[level]
+
   start = @start_of(level)
   @keys[start..start + @sizes[level]]
 }
@@ -72,19 +79,32 @@ pub simd fn Stack.weight_at_most(self, limit: u32) -> Int {
 
 // Adds a key that stands for one reading.
 pub fn Stack.push(edit self, key: u32) {
+  claim @weight() == (old self).weight() + 1
+
   if @free == 0 { @make_room() }
+  spec before = @sizes
   @free -= 1
   @keys[@free] = key
   @sizes[0] += 1
+  proof resizing_one_level(before, @sizes, 0, max_levels)
 }
 
 // Adds each of another stack's keys to the same level of this one. They go in as room is made for
 // them, so no larger array is needed in between.
 pub fn Stack.merge(edit self, other: Stack) {
+  claim @weight() == (old self).weight() + other.weight()
+
+  spec total = @weight() + other.weight()
+  proof empty_levels_weigh_nothing(other.sizes, other.top + 1, max_levels)
   @top = max(@top, other.top)
-  for level in reverse 0..=other.top {
+  for level in reverse 0..other.top + 1 {
+    invariant @top >= other.top and @weight() + weight_below(other.sizes, level) == total
+
     var rest = other.level(level)
     while not rest.is_empty() {
+      invariant @top >= other.top
+      invariant @weight() + rest.size * pow2(level) + weight_below(other.sizes, level) == total
+
       if @free == 0 { @make_room() }
       fitting = min(rest.size, Int(@free))
       @insert(level, rest[..fitting])
@@ -95,13 +115,15 @@ pub fn Stack.merge(edit self, other: Stack) {
 
 // Puts keys at the start of a level, and slides the levels below it into the free slots.
 fn Stack.insert(edit self, level: Level, keys: [u32]) {
-  require keys.size <= @free
+  require keys.size <= @free, level <= @top
+  claim @weight() == (old self).weight() + keys.size * pow2(level) and @top == old @top
 
   start = @start_of(level)
   @keys.copy_items(@free, @free - keys.size, start - @free)
   @keys[start - keys.size..start].copy_from(keys)
   @free -= u16(keys.size)
   @sizes[level] += u16(keys.size)
+  proof resizing_one_level(old @sizes, @sizes, level, max_levels)
 }
 
 fn Stack.start_of(self, level: Level) -> Int {
@@ -113,6 +135,7 @@ fn Stack.start_of(self, level: Level) -> Int {
 // Compacts the lowest level that's full.
 fn Stack.make_room(edit self) {
   require @free == 0
+  claim @weight() == (old self).weight() and @top >= old @top
 
   var level = 0
   while @sizes[level] < capacity_of(level, @top) { level += 1 }
@@ -122,6 +145,8 @@ fn Stack.make_room(edit self) {
 // Sorts a level and moves one key of each pair up to the next, where it stands for both. If the
 // level has an odd number of keys, the smallest has no partner, and stays.
 fn Stack.compact(edit self, level: Level) {
+  claim @weight() == (old self).weight() and @top >= old @top
+
   start = @start_of(level)
   size = Int(@sizes[level])
   pairs = size / 2
@@ -135,7 +160,10 @@ fn Stack.compact(edit self, level: Level) {
   @keys.copy_items(@free, @free + pairs, first_pair - @free)
   @free += u16(pairs)
   @sizes[level] = u16(size % 2)
+  proof resizing_one_level(old @sizes, @sizes, level, max_levels)
+  spec halfway = @sizes
   @sizes[level + 1] += u16(pairs)
+  proof resizing_one_level(halfway, @sizes, level + 1, max_levels)
   @top = max(@top, level + 1)
 }
 
@@ -143,4 +171,37 @@ fn Stack.compact(edit self, level: Level) {
 fn keep_alternate(edit keys: [u32], keeps_larger: Bool) {
   pairs = keys.size / 2
   for pair in reverse 0..pairs { keys[pairs + pair] = keys[2 * pair + Int(keeps_larger)] }
+}
+
+// The rest of this file is for the claims above, and is never compiled.
+
+// The number of readings that the stored keys stand for.
+pub spec fn Stack.weight(self) -> Int { weight_below(@sizes, max_levels) }
+
+spec fn weight_below(sizes: [SlotCount; max_levels], end: Int) -> Int {
+  if end <= 0 or end > max_levels { return 0 }
+  weight_below(sizes, end - 1) + sizes[end - 1] * pow2(end - 1)
+}
+
+proof fn resizing_one_level(
+  before: [SlotCount; max_levels],
+  after: [SlotCount; max_levels],
+  level: Level,
+  end: Int,
+) {
+  require 0 <= end <= max_levels
+  require every other in 0..max_levels { other == level or after[other] == before[other] }
+
+  spec change = if level < end { (after[level] - before[level]) * pow2(level) } else { 0 }
+  claim weight_below(after, end) == weight_below(before, end) + change
+
+  if end > 0 { resizing_one_level(before, after, level, end - 1) }
+}
+
+proof fn empty_levels_weigh_nothing(sizes: [SlotCount; max_levels], start: Int, end: Int) {
+  require 0 <= start <= end <= max_levels
+  require every level in start..end { sizes[level] == 0 }
+  claim weight_below(sizes, end) == weight_below(sizes, start)
+
+  if start < end { empty_levels_weigh_nothing(sizes, start, end - 1) }
 }
