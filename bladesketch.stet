@@ -32,6 +32,11 @@ pub type Sketch {
 }
   // The stored weights always add up to the number of readings.
   claim @stack.weight() == @count
+  claim if @count == 0 {
+    @smallest_key == u32.max_value() and @largest_key == 0
+  } else {
+    is_number(@smallest_key) and is_number(@largest_key)
+  }
 
 // Returns an empty sketch. The same seed and the same calls always give the same answers.
 // Give each sketch a seed of its own, so that their errors tend to cancel when they're merged.
@@ -45,6 +50,10 @@ pub fn Sketch.add(edit self, reading: F32) fails Refused {
   claim never allocates
   claim fails == (reading.is_nan() or old @count == Int.max_value())
   claim if succeeds { @count == old @count + 1 } else { identical(self, old self) }
+  claim if succeeds {
+    is_lesser(@smallest(), (old self).smallest(), reading)
+      and is_greater(@largest(), (old self).largest(), reading)
+  }
 
   if reading.is_nan() { fail :not_a_number }
   @count = @count.checked_add(1) else fail :too_many_readings
@@ -59,6 +68,10 @@ pub fn Sketch.merge(edit self, other: Sketch) fails Refused {
   claim never allocates
   claim fails == (old @count + other.count > Int.max_value())
   claim if succeeds { @count == old @count + other.count } else { identical(self, old self) }
+  claim if succeeds {
+    is_lesser(@smallest(), (old self).smallest(), other.smallest())
+      and is_greater(@largest(), (old self).largest(), other.largest())
+  }
 
   @count = @count.checked_add(other.count) else fail :too_many_readings
   @smallest_key = min(@smallest_key, other.smallest_key)
@@ -116,4 +129,21 @@ pub fn Sketch.each_stored<E>(self, visit: fn(F32, Int) fails E) fails E {
   for level in 0..=@stack.top {
     for key in @stack.level(level) { visit(F32.from_ordered_bits(key), 1 << level) }
   }
+}
+
+// The rest of this file is for the claims above, and is never compiled.
+
+spec fn is_number(key: u32) -> Bool { not F32.from_ordered_bits(key).is_nan() }
+
+// Whether `found` is exactly the lesser of two readings, either of which may be missing.
+spec fn is_lesser(found: F32?, a: F32?, b: F32?) -> Bool {
+  x = a else return identical(found, b)
+  y = b else return identical(found, a)
+  (identical(found, a) and x <= y) or (identical(found, b) and y <= x)
+}
+
+spec fn is_greater(found: F32?, a: F32?, b: F32?) -> Bool {
+  x = a else return identical(found, b)
+  y = b else return identical(found, a)
+  (identical(found, a) and x >= y) or (identical(found, b) and y >= x)
 }

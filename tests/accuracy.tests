@@ -60,6 +60,8 @@ fn sketches_of(readings: [F32], run_size: Size) -> List<Sketch> {
 }
 
 fn merged_as_tree(sketches: [Sketch]) -> Sketch {
+  require not sketches.is_empty()
+
   if sketches.size == 1 { return sketches[0] }
   var merged = merged_as_tree(sketches[..sketches.size / 2])
   merged.merge(merged_as_tree(sketches[sketches.size / 2..]))
