@@ -48,6 +48,8 @@ pub fn Sketch.new(seed: Int) -> Sketch {
 
 pub fn Sketch.add(edit self, reading: F32) fails Refused {
   claim never allocates
+  claim never panics
+  claim terminates
   claim fails == (reading.is_nan() or old @count == Int.max_value())
   claim if succeeds { @count == old @count + 1 } else { identical(self, old self) }
   claim if succeeds {
@@ -66,6 +68,8 @@ pub fn Sketch.add(edit self, reading: F32) fails Refused {
 // Makes this a sketch of the other's readings as well as its own.
 pub fn Sketch.merge(edit self, other: Sketch) fails Refused {
   claim never allocates
+  claim never panics
+  claim terminates
   claim fails == (old @count + other.count > Int.max_value())
   claim if succeeds { @count == old @count + other.count } else { identical(self, old self) }
   claim if succeeds {
@@ -93,6 +97,8 @@ pub fn Sketch.largest(self) -> F32? {
 // the sketch is empty.
 pub fn Sketch.rank(self, reading: F32) -> F64? fails Refused {
   claim never allocates
+  claim never panics
+  claim terminates
 
   if reading.is_nan() { fail :not_a_number }
   if @count == 0 { return none }
@@ -105,6 +111,8 @@ pub fn Sketch.rank(self, reading: F32) -> F64? fails Refused {
 // empty. At 0 and 1 it returns the exact extremes, even if a compaction has dropped them.
 pub fn Sketch.quantile(self, fraction: Fraction) -> F32? {
   claim never allocates
+  claim never panics
+  claim terminates
 
   if @count == 0 { return none }
   if fraction == 1.0 { return @largest() }

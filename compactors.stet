@@ -67,10 +67,19 @@ pub fn Stack.level(self, level: Level) -> [u32] {
 
 // Returns the total weight of the keys that are at most `limit`.
 pub simd fn Stack.weight_at_most(self, limit: u32) -> Int {
+  proved require @weight() <= Int.max_value()
+
   var weight = 0, start = Int(@free)
-  for level in 0..=@top {
+  for level in 0..@top + 1 {
+    invariant start == @free + @sizes[..level].sum()
+    invariant 0 <= weight <= weight_below(@sizes, level)
+
+    proof more_levels_weigh_more(@sizes, level + 1, max_levels)
     end = start + @sizes[level]
-    weight += @keys[start..end].count(key => key <= limit) << level
+    matches = @keys[start..end].count(key => key <= limit)
+    prove 1 << level == pow2(level)
+    prove matches * pow2(level) <= @sizes[level] * pow2(level)
+    weight += matches * (1 << level)
     start = end
   }
 
@@ -79,6 +88,7 @@ pub simd fn Stack.weight_at_most(self, limit: u32) -> Int {
 
 // Adds a key that stands for one reading.
 pub fn Stack.push(edit self, key: u32) {
+  proved require @weight() < Int.max_value()
   claim @weight() == (old self).weight() + 1
 
   if @free == 0 { @make_room() }
@@ -92,6 +102,7 @@ pub fn Stack.push(edit self, key: u32) {
 // Adds each of another stack's keys to the same level of this one. They go in as room is made for
 // them, so no larger array is needed in between.
 pub fn Stack.merge(edit self, other: Stack) {
+  proved require @weight() + other.weight() <= Int.max_value()
   claim @weight() == (old self).weight() + other.weight()
 
   spec total = @weight() + other.weight()
@@ -102,6 +113,7 @@ pub fn Stack.merge(edit self, other: Stack) {
 
     var rest = other.level(level)
     while not rest.is_empty() {
+      decreases rest.size
       invariant @top >= other.top
       invariant @weight() + rest.size * pow2(level) + weight_below(other.sizes, level) == total
 
@@ -127,6 +139,10 @@ fn Stack.insert(edit self, level: Level, keys: [u32]) {
 }
 
 fn Stack.start_of(self, level: Level) -> Int {
+  claim result == @free + @sizes[..level].sum()
+    and @free <= result
+    and result + @sizes[level] <= slots
+
   var start = Int(@free)
   for size in @sizes[..level] { start += size }
   start
@@ -135,17 +151,27 @@ fn Stack.start_of(self, level: Level) -> Int {
 // Compacts the lowest level that's full.
 fn Stack.make_room(edit self) {
   require @free == 0
-  claim @weight() == (old self).weight() and @top >= old @top
+  proved require @weight() <= Int.max_value()
+  claim @weight() == (old self).weight() and @top >= old @top and @free > 0
 
   var level = 0
-  while @sizes[level] < capacity_of(level, @top) { level += 1 }
+  while @sizes[level] < capacity_of(level, @top) {
+    invariant 0 <= level <= @top
+    invariant @sizes[..level].sum() <= room_below(level, @top)
+
+    proof array_outgrows_levels(@top)
+    level += 1
+  }
+
   @compact(level)
 }
 
 // Sorts a level and moves one key of each pair up to the next, where it stands for both. If the
 // level has an odd number of keys, the smallest has no partner, and stays.
 fn Stack.compact(edit self, level: Level) {
+  require level + 1 < max_levels, level <= @top
   claim @weight() == (old self).weight() and @top >= old @top
+  claim @free == old @free + old @sizes[level] / 2
 
   start = @start_of(level)
   size = Int(@sizes[level])
@@ -179,6 +205,8 @@ fn keep_alternate(edit keys: [u32], keeps_larger: Bool) {
 pub spec fn Stack.weight(self) -> Int { weight_below(@sizes, max_levels) }
 
 spec fn weight_below(sizes: [SlotCount; max_levels], end: Int) -> Int {
+  claim result >= 0
+
   if end <= 0 or end > max_levels { return 0 }
   weight_below(sizes, end - 1) + sizes[end - 1] * pow2(end - 1)
 }
@@ -198,10 +226,25 @@ proof fn resizing_one_level(
   if end > 0 { resizing_one_level(before, after, level, end - 1) }
 }
 
+proof fn more_levels_weigh_more(sizes: [SlotCount; max_levels], start: Int, end: Int) {
+  require 0 <= start <= end <= max_levels
+  claim weight_below(sizes, start) <= weight_below(sizes, end)
+}
+
 proof fn empty_levels_weigh_nothing(sizes: [SlotCount; max_levels], start: Int, end: Int) {
   require 0 <= start <= end <= max_levels
   require every level in start..end { sizes[level] == 0 }
   claim weight_below(sizes, end) == weight_below(sizes, start)
 
   if start < end { empty_levels_weigh_nothing(sizes, start, end - 1) }
+}
+
+// The most keys that the levels below `end` can hold while none of them is full.
+spec fn room_below(end: Int, top: Level) -> Int {
+  if end <= 0 or end > top + 1 { return 0 }
+  room_below(end - 1, top) + capacity_of(end - 1, top) - 1
+}
+
+proof fn array_outgrows_levels(top: Level) {
+  claim room_below(top + 1, top) < slots by { cases top }
 }
