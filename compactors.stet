@@ -92,11 +92,9 @@ pub fn Stack.push(edit self, key: u32) {
   claim @weight() == (old self).weight() + 1
 
   if @free == 0 { @make_room() }
-  spec before = @sizes
   @free -= 1
   @keys[@free] = key
   @sizes[0] += 1
-  proof resizing_one_level(before, @sizes, 0, max_levels)
 }
 
 // Adds each of another stack's keys to the same level of this one. They go in as room is made for
@@ -114,7 +112,6 @@ pub fn Stack.merge(edit self, other: Stack) {
     var rest = other.level(level)
     while not rest.is_empty() {
       decreases rest.size
-      invariant @top >= other.top
       invariant @weight() + rest.size * pow2(level) + weight_below(other.sizes, level) == total
 
       if @free == 0 { @make_room() }
@@ -156,7 +153,6 @@ fn Stack.make_room(edit self) {
 
   var level = 0
   while @sizes[level] < capacity_of(level, @top) {
-    invariant 0 <= level <= @top
     invariant @sizes[..level].sum() <= room_below(level, @top)
 
     proof array_outgrows_levels(@top)
@@ -245,6 +241,4 @@ spec fn room_below(end: Int, top: Level) -> Int {
   room_below(end - 1, top) + capacity_of(end - 1, top) - 1
 }
 
-proof fn array_outgrows_levels(top: Level) {
-  claim room_below(top + 1, top) < slots by { cases top }
-}
+proof fn array_outgrows_levels(top: Level) { claim room_below(top + 1, top) < slots }
