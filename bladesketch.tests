@@ -166,3 +166,9 @@ test "a sketch counts to the largest Int, and then refuses more" {
   expect sketch.count == before.count and stored_in(sketch) == stored_in(before)
   expect sketch.smallest() == 0.0 and sketch.largest() == 62.0
 }
+
+test "the seed decides which readings are kept" {
+  readings = noise(20_000, 1)
+  expect stored_in(sketch_of(readings, 5)) == stored_in(sketch_of(readings, 5))
+  expect stored_in(sketch_of(readings, 5)) != stored_in(sketch_of(readings, 6))
+}

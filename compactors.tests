@@ -36,3 +36,14 @@ test "no stack, however tall, can fill the array without filling a level" {
   top = each(0..max_levels)
   expect List.filled_by(top + 1, level => capacity_of(level, top) - 1).sum() < slots
 }
+
+test "each compaction has a toss of its own" {
+  var stack = Stack.new(1)
+  for _ in 0..400 {
+    stack.push(0)
+    stack.push(1)
+    stack.compact(0)
+  }
+
+  expect stack.level(1).size == 400 and 170 <= stack.level(1).count(key => key == 1) <= 230
+}
