@@ -10,3 +10,10 @@
 4. A percentile is always a reading that really arrived, and a higher percentile is never a lower reading.
 5. A sketch stays at a few kilobytes, and never allocates as readings arrive.
 6. A reading or a merge that's refused leaves the sketch as it was.
+
+## Other rules
+- Negative and infinite readings are accepted, since they have a rank. Whether a sensor is faulty is for the caller to judge.
+- 0.0 and -0.0 have the same rank, and each is stored as it came.
+- A quantile is never interpolated. It's the smallest stored reading whose rank reaches the fraction, so the median of 1 to 100 is 50.
+- Merging the same sketch twice counts its readings twice.
+- The demo calls a blade suspect if its 95th percentile is over 1.5 times the farm's.

@@ -7,6 +7,7 @@ import ./compactors { Stack }
 // A share of the readings. The 95th percentile is at 0.95.
 pub type Fraction = F64 where 0.0 <= it <= 1.0
 
+// A number of readings.
 pub type Count = Int where it >= 0
 
 // Why a call was refused. It has then changed nothing.
@@ -46,6 +47,7 @@ pub fn Sketch.new(seed: Int) -> Sketch {
   Sketch { stack: Stack.new(seed), count: 0, smallest_key: u32.max_value(), largest_key: 0 }
 }
 
+// Records one reading, which can be any number, even a negative or infinite one.
 pub fn Sketch.add(edit self, reading: F32) fails Refused {
   claim never allocates
   claim never panics
