@@ -58,7 +58,7 @@ It simulates 360 blades and twenty million readings, in about a quarter of a sec
 - The stored weights add up to the number of readings, through any compaction or merge. That's about how many items each level has, and not about which ones they are.
 - The smallest and largest readings are kept exactly, through any `add` or `merge`.
 - `add` and `merge` are refused only for NaN or too large a count, and a refusal changes nothing.
-- `add`, `merge`, `rank` and `quantile` never allocate, panic or loop forever.
+- `add`, `merge`, `rank` and `quantile` never allocate, panic or loop forever. Nor does a new sketch allocate.
 
 ## What's only tested
 - Ranks and percentiles are within 1% of a full sort's, for seven shapes of stream, three ways of merging and the full-size farm. That's a matter of chance, and not a guarantee.

@@ -42,6 +42,7 @@ pub type Sketch {
 // Returns an empty sketch. The same seed and the same calls always give the same answers.
 // Give each sketch a seed of its own, so that their errors tend to cancel when they're merged.
 pub fn Sketch.new(seed: Int) -> Sketch {
+  claim never allocates
   claim result.count == 0
 
   Sketch { stack: Stack.new(seed), count: 0, smallest_key: u32.max_value(), largest_key: 0 }
