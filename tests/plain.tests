@@ -1,0 +1,113 @@
+// The sketch written plainly, with a list for each level. The package has to give exactly its
+// answers. It shares no code with the package, so that one slip can't change both.
+
+import bladesketch { Fraction, Sketch }
+import random { Rng }
+
+pub type PlainSketch { levels: List<List<F32>>, coins: Rng, count: Int, extremes: List<F32> }
+
+pub fn PlainSketch.new(seed: Int) -> PlainSketch {
+  PlainSketch { levels: [List<F32>()], coins: random.new(seed), count: 0, extremes: [] }
+}
+
+pub fn PlainSketch.add(edit self, reading: F32) {
+  @count += 1
+  @note_extreme(reading)
+  @insert(0, [reading])
+}
+
+pub fn PlainSketch.merge(edit self, other: PlainSketch) {
+  @count += other.count
+  for reading in other.extremes { @note_extreme(reading) }
+  @levels.grow_to(max(@levels.size, other.levels.size), [])
+  for level, readings in reverse other.levels { @insert(level, readings) }
+}
+
+fn PlainSketch.note_extreme(edit self, reading: F32) {
+  [smallest, largest] = @extremes else {
+    @extremes = [reading, reading]
+    return
+  }
+
+  if reading.ordered_bits() < smallest.ordered_bits() { @extremes[0] = reading }
+  if reading.ordered_bits() > largest.ordered_bits() { @extremes[1] = reading }
+}
+
+fn PlainSketch.free(self) -> Int { 1024 - @levels.sum(readings => readings.size) }
+
+// Puts as many readings as fit at the start of the level, and makes room for the rest.
+fn PlainSketch.insert(edit self, level: Int, readings: [F32]) {
+  var rest = readings
+  while not rest.is_empty() {
+    if @free() == 0 { @compact_lowest_full_level() }
+    fitting = rest.first_items(@free())
+    for reading in reverse fitting { @levels[level].insert(0, reading) }
+    rest = rest[fitting.size..]
+  }
+}
+
+fn PlainSketch.is_full(self, level: Int) -> Bool {
+  var capacity = 256
+  for _ in level + 1..@levels.size { capacity = capacity * 2 / 3 }
+  @levels[level].size >= max(capacity, if level == 0 { 64 } else { 4 })
+}
+
+fn PlainSketch.compact_lowest_full_level(edit self) {
+  var level = 0
+  while not @is_full(level) { level += 1 }
+
+  in_order = @levels[level].sorted_by(reading => reading.ordered_bits())
+  first = in_order.size % 2 + Int(@coins.next() >> 63)
+  survivors = List.filled_by(in_order.size / 2, pair => in_order[first + 2 * pair])
+  @levels[level] = copy in_order[..in_order.size % 2]
+  if level + 1 == @levels.size { @levels.push([]) }
+  @levels[level + 1] = survivors + @levels[level + 1]
+}
+
+fn PlainSketch.stored(self) -> List<(F32, Int)> {
+  var stored = List<(F32, Int)>()
+  for level, readings in @levels {
+    for reading in readings { stored.push((reading, 1 << level)) }
+  }
+
+  stored
+}
+
+fn PlainSketch.rank(self, limit: F32) -> F64? {
+  if @count == 0 { return none }
+  F64(@stored().sum(((reading, weight)) => if reading <= limit { weight } else { 0 })) / F64(@count)
+}
+
+// Takes what's stored in sorted order, so that it's sorted once for many fractions.
+fn PlainSketch.quantile(self, in_order: [(F32, Int)], fraction: Fraction) -> F32? {
+  if fraction == 0.0 { return @extremes.first() }
+  if fraction == 1.0 { return @extremes.last() }
+
+  var weight_so_far = 0
+  for (reading, weight) in in_order {
+    weight_so_far += weight
+    if F64(weight_so_far) / F64(@count) >= fraction { return reading }
+  }
+
+  none
+}
+
+// Expects the same readings in the same places, and the same answers, down to the sign of a zero.
+pub fn expect_same(sketch: Sketch, plain: PlainSketch, more_fractions: [Fraction] = []) {
+  var stored = List<(u32, Int)>()
+  sketch.each_stored((reading, weight) => stored.push((reading.bits(), weight)))
+  expect stored == plain.stored().map(((reading, weight)) => (reading.bits(), weight))
+  expect sketch.count == plain.count
+  expect bits_of(sketch.smallest()) == bits_of(plain.extremes.first())
+  expect bits_of(sketch.largest()) == bits_of(plain.extremes.last())
+
+  in_order = plain.stored().sorted_by(entry => entry.0.ordered_bits())
+  usual: List<Fraction> = [0.0, 1e-300, 0.01, 0.25, 0.5, 0.95, 0.99, 1.0 - 1e-16, 1.0]
+  for fraction in usual + more_fractions {
+    found = sketch.quantile(fraction)
+    expect bits_of(found) == bits_of(plain.quantile(in_order, fraction))
+    expect sketch.rank(found else 0.0) == plain.rank(found else 0.0)
+  }
+}
+
+fn bits_of(reading: F32?) -> u32? { reading.map(number => number.bits()) }

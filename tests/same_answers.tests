@@ -1,0 +1,103 @@
+// Compares the package with the plain sketch, on a wind farm's readings and on awkward ones.
+
+import bladesketch { Fraction, Sketch }
+import random { Rng }
+import ../demo/farm { Turbine }
+import ./plain { PlainSketch, expect_same }
+
+// A sketch and a plain one, which are given the same calls.
+type Twins { sketch: Sketch, plain: PlainSketch }
+
+fn Twins.new(seed: Int) -> Twins {
+  Twins { sketch: Sketch.new(seed), plain: PlainSketch.new(seed) }
+}
+
+fn Twins.add(edit self, reading: F32) {
+  @sketch.add(reading)
+  @plain.add(reading)
+}
+
+fn Twins.merge(edit self, other: Twins) {
+  @sketch.merge(other.sketch)
+  @plain.merge(other.plain)
+}
+
+fn Twins.expect_alike(self, fractions: [Fraction] = []) { expect_same(@sketch, @plain, fractions) }
+
+type Shape = noise | any_bits | rising | falling | sawtooth | constant | zeros | ends
+
+fn reading_of(shape: Shape, at: Int, edit rng: Rng) -> F32 {
+  match shape {
+    :noise => F32(rng.normal())
+    :any_bits => {
+      reading = F32.from_bits(u32.wrap(rng.next()))
+      if reading.is_nan() { F32.from_bits(1) } else { reading }
+    }
+    :rising => F32(at)
+    :falling => F32(-at)
+    :sawtooth => F32(at % 50)
+    :constant => 7.0
+    :zeros => [F32(0), -0.0][rng.below(2)]
+    :ends => [-F32.infinity(), -0.0, 0.0, F32.infinity()][rng.below(4)]
+  }
+}
+
+fn Twins.add_stream(edit self, shape: Shape, count: Int, seed: Int) {
+  var rng = random.new(seed)
+  for at in 0..count { @add(reading_of(shape, at, edit rng)) }
+}
+
+test "a turbine's blades, and their roll-ups, match the plain sketch" {
+  set_time_limit(120s)
+  var simulated = Turbine.new(1, 0), blades = List.filled_by(3, seed => Twins.new(seed))
+  var whole_farm = Twins.new(-1)
+  for period in 0..6 {
+    for _ in 0..5000 {
+      for at, reading in simulated.sample() { blades[at].add(reading) }
+    }
+
+    var turbine = Twins.new(-2 - period)
+    for blade in blades {
+      blade.expect_alike()
+      turbine.merge(blade)
+    }
+
+    turbine.expect_alike()
+    for _ in 0..5 { whole_farm.merge(turbine) }
+    whole_farm.expect_alike()
+  }
+}
+
+test "every shape of stream matches the plain sketch" {
+  var twins = Twins.new(1)
+  twins.add_stream(each(Shape.all), each(0, 1, 2, 15, 17, 100, 1024, 1025, 12_000), 2)
+  twins.expect_alike(List.filled_by(20, step => F64(step) / 20.0))
+}
+
+// A tall stack has many small levels, and weights too large for a float to hold exactly.
+test "stacks of every height match the plain sketch" {
+  set_time_limit(120s)
+  shape = each(Shape.noise, :ends, :rising)
+  var twins = Twins.new(1)
+  for step in 0..54 {
+    twins.add_stream(shape, 150, step)
+    twins.expect_alike()
+    twins.merge(twins)
+  }
+}
+
+type Blade = first | second | third
+type Step = add(Blade, Shape, u8) | merge(Blade, Blade)
+type Steps = List<Step> where it.size <= 12
+
+test "any mix of adds and merges matches the plain sketch" (steps: Steps, fraction: Fraction) {
+  var blades = List.filled_by(3, seed => Twins.new(seed))
+  for seed, step in steps {
+    match step {
+      :add(blade, shape, size) => blades[Int(blade)].add_stream(shape, 7 * Int(size), seed)
+      :merge(into, from) => blades[Int(into)].merge(blades[Int(from)])
+    }
+  }
+
+  for blade in blades { blade.expect_alike([fraction]) }
+}
