@@ -4,21 +4,25 @@
 //
 //     | free | level 0 | level 1 | … | top level |
 //
-// A key on level h stands for 2^h readings. A level is in no order until it's compacted.
+// A reading on level h stands for 2^h readings. A level is in no order until it's compacted.
+//
+// The stack's owner says how many slots are free, since it can tell that from its count of the
+// readings. So adding a reading changes one slot and one number.
 
 import random { Rng }
+import ./keys { Extremes, Key, key_of }
 import ./network
 
 pub const slots = 1024
 
-// A key on a higher level would stand for more readings than an Int can count.
+// A reading on a higher level would stand for more readings than an Int can count.
 const max_levels = 63
 
 // The top level is full at this size, and each level below it at two thirds of the one above.
 const top_capacity = 256
 const min_capacity = 4
 
-// Every reading passes through level 0, so sorting that a few keys at a time would be slow.
+// Every reading passes through level 0, so sorting that a few readings at a time would be slow.
 const min_input_capacity = 64
 
 // A level's capacity, by the number of levels above it.
@@ -41,44 +45,56 @@ fn capacity_of(level: Level, top: Level) -> Int {
 }
 
 pub type Stack {
-  keys: [u32; slots],
-  free: SlotCount,
+  readings: [F32; slots],
+  // Level 0's size includes the free slots.
   sizes: [SlotCount; max_levels],
   pub readonly top: Level,
   coins: Rng,
+  // The extremes of the readings that have been compacted or merged. The rest are on level 0.
+  settled: Extremes,
 }
-  // Every slot is either free or on one level, and the levels above the top are empty.
-  claim @free + @sizes.sum() == slots
+  // Every slot is on one level, and the levels above the top are empty.
+  claim @sizes.sum() == slots
   claim every level in @top + 1..max_levels { @sizes[level] == 0 }
 
+// Returns a stack in which every slot is free.
 pub fn Stack.new(seed: Int) -> Stack {
-  claim result.weight() == 0
+  tested claim result.weight() == slots and result.input_size() == slots
 
-  Stack { keys: [0; slots], free: slots, sizes: [0; max_levels], top: 0, coins: random.new(seed) }
+  var sizes: [SlotCount; max_levels] = [0; max_levels]
+  sizes[0] = slots
+  Stack { readings: [0.0; slots], sizes, top: 0, coins: random.new(seed), settled: Extremes {} }
 }
 
-// Returns the keys on one level.
-pub fn Stack.level(self, level: Level) -> [u32] {
-  claim result.size == @sizes[level]
+// Returns the readings on one level.
+pub fn Stack.level(self, level: Level, free: Size) -> [F32] {
+  require free <= @sizes[0]
 
   start = @start_of(level)
-  @keys[start..start + @sizes[level]]
+  @readings[max(start, free)..start + @sizes[level]]
 }
 
-// Returns the total weight of the keys that are at most `limit`.
-pub simd fn Stack.weight_at_most(self, limit: u32) -> Int {
-  proved require @weight() <= Int.max_value()
+// Returns the extremes of all the readings that the stack has been given.
+pub simd fn Stack.extremes(self, free: Size) -> Extremes {
+  require free <= @sizes[0]
 
-  var weight = 0, start = Int(@free)
+  var smallest = @settled.smallest, largest = @settled.largest
+  for reading in @readings[free..@sizes[0]] {
+    smallest = min(smallest, key_of(reading))
+    largest = max(largest, key_of(reading))
+  }
+
+  Extremes { smallest, largest }
+}
+
+// Returns the total weight of the readings whose keys are at most `limit`.
+pub simd fn Stack.weight_at_most(self, limit: Key, free: Size) -> Int {
+  require free <= @sizes[0]
+
+  var weight = 0, start = free, end = 0
   for level in 0..@top + 1 {
-    invariant start == @free + @sizes[..level].sum()
-    invariant 0 <= weight <= weight_below(@sizes, level)
-
-    proof more_levels_weigh_more(@sizes, level + 1, max_levels)
-    end = start + @sizes[level]
-    matches = @keys[start..end].count(key => key <= limit)
-    prove 1 << level == pow2(level)
-    prove matches * pow2(level) <= @sizes[level] * pow2(level)
+    end += @sizes[level]
+    matches = @readings[start..end].count(reading => key_of(reading) <= limit)
     weight += matches * (1 << level)
     start = end
   }
@@ -86,119 +102,87 @@ pub simd fn Stack.weight_at_most(self, limit: u32) -> Int {
   weight
 }
 
-// Adds a key that stands for one reading.
-pub fn Stack.push(edit self, key: u32) {
-  proved require @weight() < Int.max_value()
-  claim @weight() == (old self).weight() + 1
+// Puts a reading in the last free slot.
+pub inline fn Stack.put(edit self, slot: Int, reading: F32) { @readings[slot] = reading }
 
-  if @free == 0 { @make_room() }
-  @free -= 1
-  @keys[@free] = key
-  @sizes[0] += 1
-}
+// Adds each of another stack's readings to the same level of this one, and returns how many slots
+// are then free. They go in as room is made for them, so no larger array is needed in between.
+pub fn Stack.merge(edit self, free: Size, other: Stack, other_free: Size) -> Size {
+  require free <= @sizes[0], other_free <= other.sizes[0]
+  tested claim @weight() - result == (old self).weight() - free + other.weight() - other_free
 
-// Adds each of another stack's keys to the same level of this one. They go in as room is made for
-// them, so no larger array is needed in between.
-pub fn Stack.merge(edit self, other: Stack) {
-  proved require @weight() + other.weight() <= Int.max_value()
-  claim @weight() == (old self).weight() + other.weight()
-
-  spec total = @weight() + other.weight()
-  proof empty_levels_weigh_nothing(other.sizes, other.top + 1, max_levels)
+  @settled = @settled.including(other.extremes(other_free))
   @top = max(@top, other.top)
+  var room = free
   for level in reverse 0..other.top + 1 {
-    invariant @top >= other.top and @weight() + weight_below(other.sizes, level) == total
-
-    var rest = other.level(level)
+    var rest = other.level(level, other_free)
     while not rest.is_empty() {
       decreases rest.size
-      invariant @weight() + rest.size * pow2(level) + weight_below(other.sizes, level) == total
 
-      if @free == 0 { @make_room() }
-      fitting = min(rest.size, Int(@free))
-      @insert(level, rest[..fitting])
+      if room == 0 { room = @make_room() }
+      fitting = min(rest.size, room)
+      @insert(level, rest[..fitting], room)
+      room -= fitting
       rest = rest[fitting..]
     }
   }
+
+  room
 }
 
-// Puts keys at the start of a level, and slides the levels below it into the free slots.
-fn Stack.insert(edit self, level: Level, keys: [u32]) {
-  require keys.size <= @free, level <= @top
-  claim @weight() == (old self).weight() + keys.size * pow2(level) and @top == old @top
+// Puts readings at the start of a level, and slides the levels below it into the free slots.
+fn Stack.insert(edit self, level: Level, readings: [F32], free: Size) {
+  require readings.size <= free <= @sizes[0], level <= @top
 
-  start = @start_of(level)
-  @keys.copy_items(@free, @free - keys.size, start - @free)
-  @keys[start - keys.size..start].copy_from(keys)
-  @free -= u16(keys.size)
-  @sizes[level] += u16(keys.size)
-  proof resizing_one_level(old @sizes, @sizes, level, max_levels)
+  start = max(@start_of(level), free)
+  @readings.copy_items(free, free - readings.size, start - free)
+  @readings[start - readings.size..start].copy_from(readings)
+  @sizes[0] -= u16(readings.size)
+  @sizes[level] += u16(readings.size)
 }
 
 fn Stack.start_of(self, level: Level) -> Int {
-  claim result == @free + @sizes[..level].sum()
-    and @free <= result
-    and result + @sizes[level] <= slots
+  claim result == @sizes[..level].sum() and result + @sizes[level] <= slots
 
-  var start = Int(@free)
+  var start = 0
   for size in @sizes[..level] { start += size }
   start
 }
 
-// Compacts the lowest level that's full.
-fn Stack.make_room(edit self) {
-  require @free == 0
-  proved require @weight() <= Int.max_value()
-  claim @weight() == (old self).weight() and @top >= old @top and @free > 0
+// Compacts the lowest level that's full, and returns how many slots that frees. Call it only when
+// none is free.
+pub fn Stack.make_room(edit self) -> Size {
+  tested claim @weight() == (old self).weight() + result and @top >= old @top and result > 0
 
-  var level = 0
+  var level = 0, start = 0
   while @sizes[level] < capacity_of(level, @top) {
-    invariant @sizes[..level].sum() <= room_below(level, @top)
-
-    proof array_outgrows_levels(@top)
+    start += @sizes[level]
     level += 1
   }
 
-  @compact(level)
-}
-
-// Sorts a level and moves one key of each pair up to the next, where it stands for both. If the
-// level has an odd number of keys, the smallest has no partner, and stays.
-fn Stack.compact(edit self, level: Level) {
-  require level + 1 < max_levels, level <= @top
-  claim @weight() == (old self).weight() and @top >= old @top
-  claim @free == old @free + old @sizes[level] / 2
-
-  start = @start_of(level)
   size = Int(@sizes[level])
   pairs = size / 2
-  network.sort(edit @keys[start..start + size])
 
-  // One toss for the whole level: a rank is then off by at most one key, as often up as down.
-  first_pair = start + size % 2
-  keep_alternate(edit @keys[first_pair..start + size], keeps_larger: @coins.next() >> 63 == 1)
+  // One toss for the whole level: a rank is then off by at most one reading, as often up as down.
+  keeps_larger = @coins.next() >> 63 == 1
+  @settled = @settled.including(network.halve(edit @readings, start, size, keeps_larger))
 
   // The survivors now touch the level above, and all that lies below them closes the gap.
-  @keys.copy_items(@free, @free + pairs, first_pair - @free)
-  @free += u16(pairs)
+  @readings.copy_items(0, pairs, start + size % 2)
   @sizes[level] = u16(size % 2)
-  proof resizing_one_level(old @sizes, @sizes, level, max_levels)
-  spec halfway = @sizes
   @sizes[level + 1] += u16(pairs)
-  proof resizing_one_level(halfway, @sizes, level + 1, max_levels)
+  @sizes[0] += u16(pairs)
   @top = max(@top, level + 1)
-}
-
-// Gathers one key of each pair in the upper half of the slice.
-fn keep_alternate(edit keys: [u32], keeps_larger: Bool) {
-  pairs = keys.size / 2
-  for pair in reverse 0..pairs { keys[pairs + pair] = keys[2 * pair + Int(keeps_larger)] }
+  pairs
 }
 
 // The rest of this file is for the claims above, and is never compiled.
 
-// The number of readings that the stored keys stand for.
+// The number of readings that the stack will stand for once its free slots have been filled.
 pub spec fn Stack.weight(self) -> Int { weight_below(@sizes, max_levels) }
+
+// The number of slots that are free or on level 0.
+pub spec fn Stack.input_size(self) -> Int { @sizes[0] }
 
 spec fn weight_below(sizes: [SlotCount; max_levels], end: Int) -> Int {
   claim result >= 0
@@ -235,7 +219,7 @@ proof fn empty_levels_weigh_nothing(sizes: [SlotCount; max_levels], start: Int, 
   if start < end { empty_levels_weigh_nothing(sizes, start, end - 1) }
 }
 
-// The most keys that the levels below `end` can hold while none of them is full.
+// The most readings that the levels below `end` can hold while none of them is full.
 spec fn room_below(end: Int, top: Level) -> Int {
   if end <= 0 or end > top + 1 { return 0 }
   room_below(end - 1, top) + capacity_of(end - 1, top) - 1

@@ -3,46 +3,64 @@
 // Sorting is most of a sketch's work. The library's vector sort may allocate, and its in-place
 // sort takes about six times as long as this one at a level's usual size.
 
+import ./keys { Extremes, key_of, reading_of }
+
 pub const max_keys = 1024
 
 const lanes = 8
 
-type Row = [u32; lanes]
+type Row = [i32; lanes]
 
-pub fn sort(edit keys: [u32]) {
-  require keys.size <= max_keys
-  tested claim keys == (old keys).sorted()
+// Sorts `size` readings, and gathers one of each pair at the end of their slots. If the size is
+// odd, the smallest has no partner, and is left in the first slot. It returns their extremes.
+pub fn halve(
+  edit readings: [F32; max_keys],
+  start: Size,
+  size: Size,
+  keeps_larger: Bool,
+) -> Extremes {
+  require size >= 2, start + size <= max_keys
 
   // Filling the largest scratch space would take longer than sorting a few keys.
-  if keys.size <= 64 {
-    sort_in<8>(edit keys)
-  } else if keys.size <= 256 {
-    sort_in<32>(edit keys)
+  edit level = readings[start..start + size]
+  if size <= 64 {
+    sort_in<8>(edit level)
+  } else if size <= 256 {
+    sort_in<32>(edit level)
   } else {
-    sort_in<128>(edit keys)
+    sort_in<128>(edit level)
   }
+
+  extremes = Extremes { smallest: key_of(level[0]), largest: key_of(level[size - 1]) }
+  for pair in 0..size / 2 {
+    level[size - 1 - pair] = level[size - 2 - 2 * pair + Int(keeps_larger)]
+  }
+
+  extremes
 }
 
-// Sorts the keys in a scratch space of n rows.
-simd fn sort_in<n>(edit keys: [u32]) {
-  require keys.size <= n * lanes
+// Sorts the readings in a scratch space of n rows.
+simd fn sort_in<n>(edit level: [F32]) {
+  require level.size <= n * lanes
 
   // The last row is padded with the largest key, which sorts to the end and isn't copied back.
-  var rows = [[u32.max_value(); lanes]; n]
-  whole_rows = keys.size / lanes
+  var rows = [[i32.max_value(); lanes]; n]
+  whole_rows = level.size / lanes
   for at in 0..whole_rows {
-    for k in 0..lanes { rows[at][k] = keys[at * lanes + k] }
+    for k in 0..lanes { rows[at][k] = key_of(level[at * lanes + k]) }
   }
 
-  for k, key in keys[whole_rows * lanes..] { rows[whole_rows][k] = key }
+  for k, reading in level[whole_rows * lanes..] { rows[whole_rows][k] = key_of(reading) }
 
-  sort_rows(edit rows[..keys.size.ceil_div(lanes)])
+  sort_rows(edit rows[..level.size.ceil_div(lanes)])
 
   for at in 0..whole_rows {
-    for k in 0..lanes { keys[at * lanes + k] = rows[at][k] }
+    for k in 0..lanes { level[at * lanes + k] = reading_of(rows[at][k]) }
   }
 
-  for k in 0..keys.size % lanes { keys[whole_rows * lanes + k] = rows[whole_rows][k] }
+  for k in 0..level.size % lanes {
+    level[whole_rows * lanes + k] = reading_of(rows[whole_rows][k])
+  }
 }
 
 // Sorts each row, and then merges sorted runs of 1, 2, 4… rows. Every comparison puts the larger
@@ -97,7 +115,7 @@ inline fn sorted_row(row: Row) -> Row {
 // Compares each lane k with lane k ^ flip, and puts the smaller key in the earlier of the two.
 inline fn compared(row: Row, flip: Int) -> Row {
   (low, high) = ordered(row, shuffled(row, flip))
-  var out = [u32(0); lanes]
+  var out = [i32(0); lanes]
   for k in 0..lanes {
     out[k] = if k < (k ^ flip) { low[k] } else { high[k] }
   }
@@ -108,14 +126,14 @@ inline fn compared(row: Row, flip: Int) -> Row {
 inline fn shuffled(row: Row, flip: Int) -> Row {
   require 0 <= flip < lanes
 
-  var out = [u32(0); lanes]
+  var out = [i32(0); lanes]
   for k in 0..lanes { out[k] = row[k ^ flip] }
   out
 }
 
 // Returns the smaller key of each lane, and the larger.
 inline fn ordered(a: Row, b: Row) -> (Row, Row) {
-  var low = [u32(0); lanes], high = [u32(0); lanes]
+  var low = [i32(0); lanes], high = [i32(0); lanes]
   for k in 0..lanes { low[k] = min(a[k], b[k]) }
   for k in 0..lanes { high[k] = max(a[k], b[k]) }
   (low, high)
