@@ -2,8 +2,9 @@
 
 pub module
 
-import ./compactors { Stack, slots }
+import ./compactors { Stack }
 import ./keys { Key, key_of, reading_of }
+import ./rows { slots }
 
 // A share of the readings. The 95th percentile is at 0.95.
 pub type Fraction = F64 where 0.0 <= it <= 1.0

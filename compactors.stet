@@ -12,8 +12,7 @@
 import random { Rng }
 import ./keys { Extremes, Key, key_of }
 import ./network
-
-pub const slots = 1024
+import ./rows { Readings, slots }
 
 // A reading on a higher level would stand for more readings than an Int can count.
 const max_levels = 63
@@ -45,7 +44,7 @@ fn capacity_of(level: Level, top: Level) -> Int {
 }
 
 pub type Stack {
-  readings: [F32; slots],
+  readings: Readings,
   // Level 0's size includes the free slots.
   sizes: [SlotCount; max_levels],
   pub readonly top: Level,

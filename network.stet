@@ -1,140 +1,203 @@
-// Sorts a short slice of keys with a bitonic network, eight keys to a vector.
-//
-// Sorting is most of a sketch's work. The library's vector sort may allocate, and its in-place
-// sort takes about six times as long as this one at a level's usual size.
+// Halves a level: sorts it, and keeps one reading of each pair. That's most of a sketch's work.
 
-import ./keys { Extremes, key_of, reading_of }
+import lanes
+import cpu/simd512
+import ./columns
+import ./keys { Extremes, reading_of }
+import ./rows { Readings, Row, ordered, ordered_across, padding, row_of, slots, width, zipped }
 
-pub const max_keys = 1024
-
-const lanes = 8
-
-type Row = [i32; lanes]
+// The most readings that can be sorted in registers.
+const block_size = 256
 
 // Sorts `size` readings, and gathers one of each pair at the end of their slots. If the size is
 // odd, the smallest has no partner, and is left in the first slot. It returns their extremes.
-pub fn halve(
-  edit readings: [F32; max_keys],
+pub simd fn halve(
+  edit readings: Readings,
   start: Size,
   size: Size,
   keeps_larger: Bool,
 ) -> Extremes {
-  require size >= 2, start + size <= max_keys
+  require size >= 2, start + size <= slots
 
-  // Filling the largest scratch space would take longer than sorting a few keys.
-  edit level = readings[start..start + size]
+  simd512.enable()
+  if size <= 32 {
+    return halve_block<2, 0>(edit readings, start, size, keeps_larger)
+  }
+
   if size <= 64 {
-    sort_in<8>(edit level)
-  } else if size <= 256 {
-    sort_in<32>(edit level)
+    return halve_block<4, 2>(edit readings, start, size, keeps_larger)
+  }
+
+  if size <= 96 {
+    return halve_block<6, 4>(edit readings, start, size, keeps_larger)
+  }
+
+  if size <= 128 {
+    return halve_block<8, 6>(edit readings, start, size, keeps_larger)
+  }
+
+  if size <= 160 {
+    return halve_block<10, 8>(edit readings, start, size, keeps_larger)
+  }
+
+  if size <= 192 {
+    return halve_block<12, 10>(edit readings, start, size, keeps_larger)
+  }
+
+  if size <= 256 {
+    return halve_block<16, 12>(edit readings, start, size, keeps_larger)
+  }
+
+  // Filling the largest scratch space takes a while, and is seldom needed.
+  if size <= 512 {
+    return halve_blocks<34>(edit readings, start, size, keeps_larger)
+  }
+
+  halve_blocks<66>(edit readings, start, size, keeps_larger)
+}
+
+inline fn halve_block<n, whole>(
+  edit readings: Readings,
+  start: Size,
+  size: Size,
+  keeps_larger: Bool,
+) -> Extremes {
+  sorted = columns.sorted<n, whole>(readings, start, size)
+
+  // The number of rows is even, so alternate keys are on alternate rows.
+  first = size % 2 + Int(keeps_larger)
+  var kept = [[i32(0); width]; n / 2]
+  for r in 0..n / 2 { kept[r] = sorted[2 * r + first % 2] }
+  survivors = columns.along_rows(kept)
+
+  // If the third key is the first to survive, the first comes along, in a slot that's being freed.
+  count = size / 2 + first / 2
+  for r in 0..n / 2 {
+    if r < whole / 2 {
+      for k in 0..width {
+        readings[start + size - count + r * width + k] = reading_of(survivors[r][k])
+      }
+    } else {
+      store(edit readings, start + size - count + r * width, start + size, survivors[r])
+    }
+  }
+
+  readings[start] = reading_of(sorted[0][0])
+  Extremes { smallest: sorted[0][0], largest: sorted[(size - 1) % n][(size - 1) / n] }
+}
+
+// Stores as much of the row as fits between `start` and `end`.
+inline fn store(edit readings: Readings, start: Size, end: Size, row: Row) {
+  var numbers = [F32(0); width]
+  for k in 0..width { numbers[k] = reading_of(row[k]) }
+  lanes.store_partial(edit readings, min(start, end), (end - start).clamp(0, width), numbers, 0.0)
+}
+
+// Sorts the level a block at a time, and merges each into those before it, in n rows of scratch.
+simd fn halve_blocks<n>(
+  edit readings: Readings,
+  start: Size,
+  size: Size,
+  keeps_larger: Bool,
+) -> Extremes {
+  simd512.enable()
+  var rows = [[padding; width]; n]
+  height = size.ceil_div(width)
+  var at = (size - 1) / block_size * block_size
+  sort_block(readings, start + at, size - at, edit rows[at / width..], is_reversed: false)
+  while at > 0 {
+    at -= block_size
+    sort_block(readings, start + at, block_size, edit rows[at / width..], is_reversed: true)
+    split_rows(edit rows[at / width..height])
+    if at > 0 {
+      for r in at / width / 2..height.ceil_div(2) {
+        (even, odd) = sorted_pair(rows[2 * r], rows[2 * r + 1])
+        (first, second) = zipped(even, odd, width)
+        rows[2 * r] = first
+        rows[2 * r + 1] = second
+      }
+    }
+  }
+
+  first = size % 2 + Int(keeps_larger)
+  count = size / 2 + first / 2
+  for r in 0..height.ceil_div(2) {
+    (even, odd) = sorted_pair(rows[2 * r], rows[2 * r + 1])
+    rows[2 * r] = even
+    rows[2 * r + 1] = odd
+    store(edit readings, start + size - count + r * width, start + size, rows[2 * r + first % 2])
+  }
+
+  readings[start] = reading_of(rows[0][0])
+  last = size - 1
+  Extremes { smallest: rows[0][0], largest: rows[last / 32 * 2 + last % 2][last % 32 / 2] }
+}
+
+// Puts the keys at the start of the rows, in order along them.
+simd fn sort_block(
+  readings: Readings,
+  start: Size,
+  size: Size,
+  edit rows: [Row],
+  is_reversed: Bool,
+) {
+  simd512.enable()
+  if size <= 32 {
+    return put_rows(columns.sorted<2, 0>(readings, start, size), edit rows, is_reversed)
+  }
+
+  if size <= 64 {
+    return put_rows(columns.sorted<4, 2>(readings, start, size), edit rows, is_reversed)
+  }
+
+  if size <= 96 {
+    return put_rows(columns.sorted<6, 4>(readings, start, size), edit rows, is_reversed)
+  }
+
+  if size <= 128 {
+    return put_rows(columns.sorted<8, 6>(readings, start, size), edit rows, is_reversed)
+  }
+
+  if size <= 160 {
+    return put_rows(columns.sorted<10, 8>(readings, start, size), edit rows, is_reversed)
+  }
+
+  if size <= 192 {
+    return put_rows(columns.sorted<12, 10>(readings, start, size), edit rows, is_reversed)
+  }
+
+  put_rows(columns.sorted<16, 12>(readings, start, size), edit rows, is_reversed)
+}
+
+inline fn put_rows<n>(sorted: [Row; n], edit rows: [Row], is_reversed: Bool) {
+  in_order = columns.along_rows(sorted)
+  if is_reversed {
+    for r in 0..n { rows[n - 1 - r] = row_of(k => in_order[r][width - 1 - k]) }
   } else {
-    sort_in<128>(edit level)
-  }
-
-  extremes = Extremes { smallest: key_of(level[0]), largest: key_of(level[size - 1]) }
-  for pair in 0..size / 2 {
-    level[size - 1 - pair] = level[size - 2 - 2 * pair + Int(keeps_larger)]
-  }
-
-  extremes
-}
-
-// Sorts the readings in a scratch space of n rows.
-simd fn sort_in<n>(edit level: [F32]) {
-  require level.size <= n * lanes
-
-  // The last row is padded with the largest key, which sorts to the end and isn't copied back.
-  var rows = [[i32.max_value(); lanes]; n]
-  whole_rows = level.size / lanes
-  for at in 0..whole_rows {
-    for k in 0..lanes { rows[at][k] = key_of(level[at * lanes + k]) }
-  }
-
-  for k, reading in level[whole_rows * lanes..] { rows[whole_rows][k] = key_of(reading) }
-
-  sort_rows(edit rows[..level.size.ceil_div(lanes)])
-
-  for at in 0..whole_rows {
-    for k in 0..lanes { level[at * lanes + k] = reading_of(rows[at][k]) }
-  }
-
-  for k in 0..level.size % lanes {
-    level[whole_rows * lanes + k] = reading_of(rows[whole_rows][k])
+    for r in 0..n { rows[r] = in_order[r] }
   }
 }
 
-// Sorts each row, and then merges sorted runs of 1, 2, 4… rows. Every comparison puts the larger
-// key later, so a number of rows that isn't a power of two just skips those that reach past the
-// end.
-inline fn sort_rows(edit rows: [Row]) {
-  for edit row in rows { row = sorted_row(row) }
-
-  var run = 1
-  while run < rows.size {
-    fold_runs(edit rows, run)
-    var gap = run / 2
-    while gap > 0 {
-      compare_across(edit rows, gap)
-      gap /= 2
+// Takes keys that fall and then rise, and moves each to the right pair of rows. Every comparison
+// puts the larger key later, so it can skip those that reach past the end.
+inline fn split_rows(edit rows: [Row]) {
+  var gap = 1 << ((rows.size - 1).bit_width() - 1)
+  while gap > 1 {
+    var at = gap
+    while at < rows.size {
+      (rows[at - gap], rows[at]) = ordered(rows[at - gap], rows[at])
+      at = (at + 1) | gap
     }
 
-    for edit row in rows { row = compared(compared(compared(row, 4), 2), 1) }
-    run *= 2
+    gap /= 2
   }
 }
 
-// Compares each run with the mirror image of the next, which leaves the lower keys in the first.
-inline fn fold_runs(edit rows: [Row], run: Int) {
-  var fold = run
-  while fold < rows.size {
-    for step in 0..min(run, rows.size - fold) {
-      (low, high) = ordered(rows[fold - 1 - step], shuffled(rows[fold + step], lanes - 1))
-      rows[fold - 1 - step] = low
-      rows[fold + step] = shuffled(high, lanes - 1)
-    }
-
-    fold += 2 * run
-  }
-}
-
-// Compares each row whose index has the bit `gap` with the row whose index lacks it.
-inline fn compare_across(edit rows: [Row], gap: Int) {
-  var at = gap
-  while at < rows.size {
-    (rows[at - gap], rows[at]) = ordered(rows[at - gap], rows[at])
-    at = (at + 1) | gap
-  }
-}
-
-inline fn sorted_row(row: Row) -> Row {
-  twos = compared(row, 1)
-  fours = compared(compared(twos, 3), 1)
-  compared(compared(compared(fours, 7), 2), 1)
-}
-
-// Compares each lane k with lane k ^ flip, and puts the smaller key in the earlier of the two.
-inline fn compared(row: Row, flip: Int) -> Row {
-  (low, high) = ordered(row, shuffled(row, flip))
-  var out = [i32(0); lanes]
-  for k in 0..lanes {
-    out[k] = if k < (k ^ flip) { low[k] } else { high[k] }
-  }
-
-  out
-}
-
-inline fn shuffled(row: Row, flip: Int) -> Row {
-  require 0 <= flip < lanes
-
-  var out = [i32(0); lanes]
-  for k in 0..lanes { out[k] = row[k ^ flip] }
-  out
-}
-
-// Returns the smaller key of each lane, and the larger.
-inline fn ordered(a: Row, b: Row) -> (Row, Row) {
-  var low = [i32(0); lanes], high = [i32(0); lanes]
-  for k in 0..lanes { low[k] = min(a[k], b[k]) }
-  for k in 0..lanes { high[k] = max(a[k], b[k]) }
-  (low, high)
+// Sorts a pair of rows from `split_rows`, and returns the even keys and the odd ones.
+inline fn sorted_pair(first: Row, second: Row) -> (Row, Row) {
+  var (a, b) = ordered(first, second)
+  (a, b) = ordered_across(a, b, 8)
+  (a, b) = ordered_across(a, b, 4)
+  (a, b) = ordered_across(a, b, 2)
+  ordered_across(a, b, 1)
 }

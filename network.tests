@@ -1,10 +1,11 @@
 import random
+import ./keys { key_of }
 
 // Halves some readings in the middle of an array, and compares all that's promised with a plain
 // sort.
 fn expect_halves(level: [F32], start: Size, keeps_larger: Bool) {
   end = start + level.size
-  var readings = [F32(0.5); max_keys]
+  var readings = [F32(0.5); slots]
   readings[start..end].copy_from(level)
   before = readings
   extremes = halve(edit readings, start, level.size, keeps_larger)
@@ -22,9 +23,9 @@ fn expect_halves(level: [F32], start: Size, keeps_larger: Bool) {
 test "every size is sorted and halved, at either end of the array or between" {
   set_time_limit(120s)
   var rng = random.new(1)
-  for size in 2..=max_keys {
+  for size in 2..=slots {
     level = List.filled_by(size, _ => F32(rng.normal()))
-    for start in [0, rng.between(0, max_keys - size), max_keys - size] {
+    for start in [0, rng.between(0, slots - size), slots - size] {
       expect_halves(level, start, keeps_larger: rng.chance(0.5))
     }
   }

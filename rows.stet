@@ -1,0 +1,61 @@
+// A row is sixteen keys, which is one vector with AVX-512 and two with AVX2. Each loop over a row
+// here becomes an instruction or two, once it's inlined in a `simd fn`.
+
+import ./keys { Key, key_of }
+
+pub const width = 16
+
+// The size of a sketch's array.
+pub const slots = 1024
+
+pub type Lane = Int where 0 <= it < width
+pub type Row = [Key; width]
+pub type Readings = [F32; slots]
+
+// Padding sorts after every reading.
+pub const padding: Key = i32.max_value()
+
+pub inline fn row_of(key_in: fn(Lane) -> Key) -> Row {
+  var row = [Key(0); width]
+  for k in 0..width { row[k] = key_in(k) }
+  row
+}
+
+// Returns the keys of the readings from `start` up to `end`, or of the first sixteen of them. They
+// may be in any lanes, and the other lanes are padding.
+pub inline fn load_unordered(readings: Readings, start: Size, end: Size) -> Row {
+  require start <= 2 * slots, end <= slots
+
+  // A row can't reach past the end of the array, so there it begins early.
+  at = min(start, slots - width)
+  (first, last) = (i32(start - at), i32(end - at))
+  keys = row_of(k => key_of(readings[at + k]))
+  row_of(k => if (first <= i32(k)) & (i32(k) < last) { keys[k] } else { padding })
+}
+
+// Returns the smaller key of each lane, and the larger.
+pub inline fn ordered(a: Row, b: Row) -> (Row, Row) {
+  (row_of(k => min(a[k], b[k])), row_of(k => max(a[k], b[k])))
+}
+
+// Compares each lane k with lane k ^ bit, in both rows at once. That takes lanes from both rows, so
+// the smaller keys end up in the first: a's where k lacks the bit, and b's where it has it.
+pub inline fn ordered_across(a: Row, b: Row, bit: Lane) -> (Row, Row) {
+  ordered(
+    row_of(k => if (k & bit) == 0 { a[k] } else { b[k ^ bit] }),
+    row_of(k => if (k & bit) == 0 { a[k ^ bit] } else { b[k] }),
+  )
+}
+
+// Interleaves the two rows within each group of lanes. The first row of the result comes from the
+// groups' lower halves, and the second from their upper halves.
+pub inline fn zipped(a: Row, b: Row, group: Int) -> (Row, Row) {
+  (zipped_half(a, b, group, 0), zipped_half(a, b, group, group / 2))
+}
+
+inline fn zipped_half(a: Row, b: Row, group: Int, offset: Int) -> Row {
+  row_of(k => {
+    from = (k & ~(group - 1)) + (k & (group - 1)) / 2 + offset
+    if (k & 1) == 0 { a[from] } else { b[from] }
+  })
+}
