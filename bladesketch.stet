@@ -2,9 +2,13 @@
 
 pub module
 
-import ./compactors { Stack }
-import ./keys { Key, key_of, reading_of }
-import ./rows { slots }
+part compactors
+
+import hint
+import random { Rng }
+import ./keys { Extremes, Key, key_of, reading_of }
+import ./network
+import ./rows { Readings, slots }
 
 // A share of the readings. The 95th percentile is at 0.95.
 pub type Fraction = F64 where 0.0 <= it <= 1.0
@@ -24,15 +28,28 @@ Refused is Shown {
   }
 }
 
+// This fills 67 cache lines, and a nested record would pad it to 68. With an even number, the
+// counts of the sketches in a list would compete for a few of the cache's sets, and `add` would be
+// slower.
 pub type Sketch {
-  stack: Stack,
+  readings: Readings,
   // The number of readings so far.
   pub readonly count: Count,
-  // The count at which the stack's free slots will have run out.
-  full_at: u64,
+  // How many of those are no longer stored. That tells how many slots are free, so adding a reading
+  // only has to change one slot and the count.
+  dropped: Count,
+  coins: Rng,
+  top: Level,
+  // The extremes of the readings that have been compacted or merged. The rest are on level 0.
+  settled: Extremes,
+  // The number of slots on each level. Level 0's include the free ones.
+  sizes: [SlotCount; max_levels],
 }
   // The stored weights always add up to the number of readings.
-  tested claim @stack.weight() == @full_at and 0 <= @full_at - @count <= @stack.input_size()
+  tested claim @weight() == @count
+  // Every slot is on one level, and the levels above the top are empty.
+  tested claim @sizes.sum() == slots and slots - @sizes[0] <= @count - @dropped <= slots
+  tested claim every level in @top + 1..max_levels { @sizes[level] == 0 }
 
 // Returns an empty sketch. The same seed and the same calls always give the same answers.
 // Give each sketch a seed of its own, so that their errors tend to cancel when they're merged.
@@ -40,10 +57,18 @@ pub fn Sketch.new(seed: Int) -> Sketch {
   claim never allocates
   claim result.count == 0
 
-  Sketch { stack: Stack.new(seed), count: 0, full_at: slots }
+  var sizes: [SlotCount; max_levels] = [0; max_levels]
+  sizes[0] = slots
+  Sketch {
+    readings: [0.0; slots],
+    count: 0,
+    dropped: 0,
+    coins: random.new(seed),
+    top: 0,
+    settled: Extremes {},
+    sizes,
+  }
 }
-
-fn Sketch.free(self) -> Size { Int(@full_at - u64(@count)) }
 
 // Records one reading, which can be any number, even a negative or infinite one.
 pub fn Sketch.add(edit self, reading: F32) fails Refused {
@@ -58,9 +83,24 @@ pub fn Sketch.add(edit self, reading: F32) fails Refused {
   }
 
   if reading.is_nan() { fail :not_a_number }
-  @count = @count.checked_add(1) else fail :too_many_readings
-  if u64(@count) > @full_at { @full_at += u64(@stack.make_room()) }
-  @stack.put(@free(), reading)
+  count = @count.checked_add(1) else fail :too_many_readings
+  stored = @count - @dropped
+  if 0 <= stored < slots {
+    // Stores wait for the cache one at a time, so a caller with many sketches gains by this.
+    @readings.prefetch(slots - 1 - stored)
+    @readings[slots - 1 - stored] = reading
+    @count = count
+  } else {
+    @add_when_full(reading)
+  }
+}
+
+// This is out of line, so that what's left of `add` is a dozen instructions in its caller's loop.
+fn Sketch.add_when_full(edit self, reading: F32) {
+  hint.no_inline()
+  @make_room()
+  @readings[@free() - 1] = reading
+  @count += 1
 }
 
 // Makes this a sketch of the other's readings as well as its own.
@@ -75,20 +115,18 @@ pub fn Sketch.merge(edit self, other: Sketch) fails Refused {
       and is_greater(@largest(), (old self).largest(), other.largest())
   }
 
-  count = @count.checked_add(other.count) else fail :too_many_readings
-  free = @stack.merge(@free(), other.stack, other.free())
-  @count = count
-  @full_at = u64(count) + u64(free)
+  if other.count > Int.max_value() - @count { fail :too_many_readings }
+  @take_in(other)
 }
 
 // Returns exactly the smallest reading, or none if the sketch is empty.
 pub fn Sketch.smallest(self) -> F32? {
-  if @count == 0 { none } else { reading_of(@stack.extremes(@free()).smallest) }
+  if @count == 0 { none } else { reading_of(@extremes().smallest) }
 }
 
 // Returns exactly the largest reading, or none if the sketch is empty.
 pub fn Sketch.largest(self) -> F32? {
-  if @count == 0 { none } else { reading_of(@stack.extremes(@free()).largest) }
+  if @count == 0 { none } else { reading_of(@extremes().largest) }
 }
 
 // Estimates the share of the readings that are at most this one, from 0 to 1. It returns none if
@@ -117,7 +155,7 @@ pub fn Sketch.quantile(self, fraction: Fraction) -> F32? {
 
   // Bisecting the range of keys takes at most 32 scans, and needs no sorted copy of the levels.
   // It ends at a stored key, since those are the only places where the rank rises.
-  extremes = @stack.extremes(@free())
+  extremes = @extremes()
   var low = extremes.smallest, high = extremes.largest
   while low < high {
     middle = i32((Int(low) + high) >> 1)
@@ -128,15 +166,13 @@ pub fn Sketch.quantile(self, fraction: Fraction) -> F32? {
 }
 
 // Ranks are compared as quotients because 7 / 100 is 0.07 in floats, while 0.07 * 100 is over 7.
-fn Sketch.rank_of_key(self, key: Key) -> F64 {
-  F64(@stack.weight_at_most(key, @free())) / F64(@count)
-}
+fn Sketch.rank_of_key(self, key: Key) -> F64 { F64(@weight_at_most(key)) / F64(@count) }
 
 // Calls visit with each stored reading and its weight, which is the number of readings that it
 // stands for. They come in no particular order.
 pub fn Sketch.each_stored<E>(self, visit: fn(F32, Int) fails E) fails E {
-  for level in 0..=@stack.top {
-    for reading in @stack.level(level, @free()) { visit(reading, 1 << level) }
+  for level in 0..=@top {
+    for reading in @level(level) { visit(reading, 1 << level) }
   }
 }
 

@@ -5,14 +5,8 @@
 //     | free | level 0 | level 1 | … | top level |
 //
 // A reading on level h stands for 2^h readings. A level is in no order until it's compacted.
-//
-// The stack's owner says how many slots are free, since it can tell that from its count of the
-// readings. So adding a reading changes one slot and one number.
 
-import random { Rng }
-import ./keys { Extremes, Key, key_of }
-import ./network
-import ./rows { Readings, slots }
+part of bladesketch
 
 // A reading on a higher level would stand for more readings than an Int can count.
 const max_levels = 63
@@ -31,7 +25,7 @@ const capacities: List<Int> = List.filled_by(max_levels, depth => {
   max(capacity, min_capacity)
 })
 
-pub type Level = Int where 0 <= it < max_levels
+type Level = Int where 0 <= it < max_levels
 type SlotCount = u16 where it <= slots
 
 // Returns the size at which a level is full. A level may outgrow that while the array has room.
@@ -43,42 +37,26 @@ fn capacity_of(level: Level, top: Level) -> Int {
   if level == 0 { max(capacity, min_input_capacity) } else { capacity }
 }
 
-pub type Stack {
-  readings: Readings,
-  // Level 0's size includes the free slots.
-  sizes: [SlotCount; max_levels],
-  pub readonly top: Level,
-  coins: Rng,
-  // The extremes of the readings that have been compacted or merged. The rest are on level 0.
-  settled: Extremes,
-}
-  // Every slot is on one level, and the levels above the top are empty.
-  claim @sizes.sum() == slots
-  claim every level in @top + 1..max_levels { @sizes[level] == 0 }
-
-// Returns a stack in which every slot is free.
-pub fn Stack.new(seed: Int) -> Stack {
-  tested claim result.weight() == slots and result.input_size() == slots
-
-  var sizes: [SlotCount; max_levels] = [0; max_levels]
-  sizes[0] = slots
-  Stack { readings: [0.0; slots], sizes, top: 0, coins: random.new(seed), settled: Extremes {} }
-}
+fn Sketch.free(self) -> Size { slots - (@count - @dropped) }
 
 // Returns the readings on one level.
-pub fn Stack.level(self, level: Level, free: Size) -> [F32] {
-  require free <= @sizes[0]
-
+fn Sketch.level(self, level: Level) -> [F32] {
   start = @start_of(level)
-  @readings[max(start, free)..start + @sizes[level]]
+  @readings[max(start, @free())..start + @sizes[level]]
 }
 
-// Returns the extremes of all the readings that the stack has been given.
-pub simd fn Stack.extremes(self, free: Size) -> Extremes {
-  require free <= @sizes[0]
+fn Sketch.start_of(self, level: Level) -> Int {
+  claim result == @sizes[..level].sum() and result + @sizes[level] <= slots
 
+  var start = 0
+  for size in @sizes[..level] { start += size }
+  start
+}
+
+// Returns the extremes of all the readings so far.
+simd fn Sketch.extremes(self) -> Extremes {
   var smallest = @settled.smallest, largest = @settled.largest
-  for reading in @readings[free..@sizes[0]] {
+  for reading in @readings[@free()..@sizes[0]] {
     smallest = min(smallest, key_of(reading))
     largest = max(largest, key_of(reading))
   }
@@ -87,10 +65,8 @@ pub simd fn Stack.extremes(self, free: Size) -> Extremes {
 }
 
 // Returns the total weight of the readings whose keys are at most `limit`.
-pub simd fn Stack.weight_at_most(self, limit: Key, free: Size) -> Int {
-  require free <= @sizes[0]
-
-  var weight = 0, start = free, end = 0
+simd fn Sketch.weight_at_most(self, limit: Key) -> Int {
+  var weight = 0, start = @free(), end = 0
   for level in 0..@top + 1 {
     end += @sizes[level]
     matches = @readings[start..end].count(reading => key_of(reading) <= limit)
@@ -101,58 +77,41 @@ pub simd fn Stack.weight_at_most(self, limit: Key, free: Size) -> Int {
   weight
 }
 
-// Puts a reading in the last free slot.
-pub inline fn Stack.put(edit self, slot: Int, reading: F32) { @readings[slot] = reading }
-
-// Adds each of another stack's readings to the same level of this one, and returns how many slots
-// are then free. They go in as room is made for them, so no larger array is needed in between.
-pub fn Stack.merge(edit self, free: Size, other: Stack, other_free: Size) -> Size {
-  require free <= @sizes[0], other_free <= other.sizes[0]
-  tested claim @weight() - result == (old self).weight() - free + other.weight() - other_free
-
-  @settled = @settled.including(other.extremes(other_free))
+// Adds each of another sketch's readings to the same level of this one. They go in as room is made
+// for them, so no larger array is needed in between.
+fn Sketch.take_in(edit self, other: Sketch) {
+  @settled = @settled.including(other.extremes())
   @top = max(@top, other.top)
-  var room = free
   for level in reverse 0..other.top + 1 {
-    var rest = other.level(level, other_free)
+    var rest = other.level(level)
     while not rest.is_empty() {
       decreases rest.size
 
-      if room == 0 { room = @make_room() }
-      fitting = min(rest.size, room)
-      @insert(level, rest[..fitting], room)
-      room -= fitting
+      if @free() == 0 { @make_room() }
+      fitting = min(rest.size, @free())
+      @insert(level, rest[..fitting])
       rest = rest[fitting..]
     }
   }
-
-  room
 }
 
 // Puts readings at the start of a level, and slides the levels below it into the free slots.
-fn Stack.insert(edit self, level: Level, readings: [F32], free: Size) {
-  require readings.size <= free <= @sizes[0], level <= @top
+fn Sketch.insert(edit self, level: Level, readings: [F32]) {
+  require readings.size <= @free(), level <= @top
 
+  free = @free()
   start = max(@start_of(level), free)
   @readings.copy_items(free, free - readings.size, start - free)
   @readings[start - readings.size..start].copy_from(readings)
   @sizes[0] -= u16(readings.size)
   @sizes[level] += u16(readings.size)
+  weight = readings.size << level
+  @count += weight
+  @dropped += weight - readings.size
 }
 
-fn Stack.start_of(self, level: Level) -> Int {
-  claim result == @sizes[..level].sum() and result + @sizes[level] <= slots
-
-  var start = 0
-  for size in @sizes[..level] { start += size }
-  start
-}
-
-// Compacts the lowest level that's full, and returns how many slots that frees. Call it only when
-// none is free.
-pub fn Stack.make_room(edit self) -> Size {
-  tested claim @weight() == (old self).weight() + result and @top >= old @top and result > 0
-
+// Compacts the lowest level that's full. Call it only when no slot is free.
+fn Sketch.make_room(edit self) {
   var level = 0, start = 0
   while @sizes[level] < capacity_of(level, @top) {
     start += @sizes[level]
@@ -172,16 +131,13 @@ pub fn Stack.make_room(edit self) -> Size {
   @sizes[level + 1] += u16(pairs)
   @sizes[0] += u16(pairs)
   @top = max(@top, level + 1)
-  pairs
+  @dropped += pairs
 }
 
-// The rest of this file is for the claims above, and is never compiled.
+// The rest of this file is for claims, and is never compiled.
 
-// The number of readings that the stack will stand for once its free slots have been filled.
-pub spec fn Stack.weight(self) -> Int { weight_below(@sizes, max_levels) }
-
-// The number of slots that are free or on level 0.
-pub spec fn Stack.input_size(self) -> Int { @sizes[0] }
+// The number of readings that the stored ones stand for.
+spec fn Sketch.weight(self) -> Int { weight_below(@sizes, max_levels) - @free() }
 
 spec fn weight_below(sizes: [SlotCount; max_levels], end: Int) -> Int {
   claim result >= 0
