@@ -83,23 +83,24 @@ pub fn Sketch.add(edit self, reading: F32) fails Refused {
   }
 
   if reading.is_nan() { fail :not_a_number }
-  count = @count.checked_add(1) else fail :too_many_readings
   stored = @count - @dropped
   if 0 <= stored < slots {
+    @count = @count.checked_add(1) else fail :too_many_readings
+
     // Stores wait for the cache one at a time, so a caller with many sketches gains by this.
-    @readings.prefetch(slots - 1 - stored)
-    @readings[slots - 1 - stored] = reading
-    @count = count
+    @readings.prefetch(stored)
+    @readings[stored] = reading
   } else {
     @add_when_full(reading)
   }
 }
 
 // This is out of line, so that what's left of `add` is a dozen instructions in its caller's loop.
-fn Sketch.add_when_full(edit self, reading: F32) {
+fn Sketch.add_when_full(edit self, reading: F32) fails Refused {
   hint.no_inline()
+  if @count == Int.max_value() { fail :too_many_readings }
   @make_room()
-  @readings[@free() - 1] = reading
+  @readings[@stored()] = reading
   @count += 1
 }
 
@@ -172,7 +173,7 @@ fn Sketch.rank_of_key(self, key: Key) -> F64 { F64(@weight_at_most(key)) / F64(@
 // stands for. They come in no particular order.
 pub fn Sketch.each_stored<E>(self, visit: fn(F32, Int) fails E) fails E {
   for level in 0..=@top {
-    for reading in @level(level) { visit(reading, 1 << level) }
+    for reading in reverse @level(level) { visit(reading, 1 << level) }
   }
 }
 

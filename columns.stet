@@ -1,4 +1,4 @@
-// Sorts up to 256 readings with a network that stays in vector registers.
+// Sorts up to 256 readings, largest first, with a network that stays in vector registers.
 //
 // The keys are sorted down the columns: key i ends up in row i % n and lane i / n. That way most
 // comparisons are between whole rows, and need no shuffle.
@@ -63,8 +63,8 @@ inline fn merge_columns<n>(edit rows: [Row; n], group: Int) {
   // leaves every key in the right column.
   half = group / 2
   for r in 0..n / 2 {
-    (low, high) = ordered(rows[r], row_of(k => rows[n - 1 - r][k ^ (group - 1)]))
-    var a = unmirrored(low, half), b = unmirrored(high, half)
+    (high, low) = ordered(rows[r], row_of(k => rows[n - 1 - r][k ^ (group - 1)]))
+    var a = unmirrored(high, half), b = unmirrored(low, half)
     if half > 4 { (a, b) = ordered_across(a, b, 4) }
     if half > 2 { (a, b) = ordered_across(a, b, 2) }
     if half > 1 { (a, b) = ordered_across(a, b, 1) }
@@ -96,9 +96,9 @@ inline fn split_columns<n>(edit rows: [Row; n], gap: Int) {
 // Intel's cores have one port for a wide min or max, and two for xor, which finds the other key.
 inline fn order_rows<n>(edit rows: [Row; n], first: Int, second: Int) {
   (a, b) = (rows[first], rows[second])
-  low = row_of(k => min(a[k], b[k]))
-  rows[second] = row_of(k => a[k] ^ b[k] ^ low[k])
-  rows[first] = low
+  high = row_of(k => max(a[k], b[k]))
+  rows[second] = row_of(k => a[k] ^ b[k] ^ high[k])
+  rows[first] = high
 }
 
 // Takes keys that run down the columns, and returns them running along the rows.

@@ -1,10 +1,11 @@
 // A stack of randomised compactors (Karnin, Lang and Liberty, 2016), packed into one flat array.
 //
-// The levels lie side by side at the end of the array, and share the free slots at its start:
+// The levels lie side by side at the start of the array, and share the free slots at its end:
 //
-//     | free | level 0 | level 1 | … | top level |
+//     | top level | … | level 1 | level 0 | free |
 //
-// A reading on level h stands for 2^h readings. A level is in no order until it's compacted.
+// A reading on level h stands for 2^h readings. A level grows at its end, and is in no order until
+// it's compacted.
 
 part of bladesketch
 
@@ -37,26 +38,26 @@ fn capacity_of(level: Level, top: Level) -> Int {
   if level == 0 { max(capacity, min_input_capacity) } else { capacity }
 }
 
-fn Sketch.free(self) -> Size { slots - (@count - @dropped) }
+fn Sketch.stored(self) -> Size { @count - @dropped }
 
 // Returns the readings on one level.
 fn Sketch.level(self, level: Level) -> [F32] {
-  start = @start_of(level)
-  @readings[max(start, @free())..start + @sizes[level]]
+  end = @end_of(level)
+  @readings[end - @sizes[level]..min(end, @stored())]
 }
 
-fn Sketch.start_of(self, level: Level) -> Int {
-  claim result == @sizes[..level].sum() and result + @sizes[level] <= slots
+fn Sketch.end_of(self, level: Level) -> Int {
+  claim result == slots - @sizes[..level].sum() and @sizes[level] <= result <= slots
 
-  var start = 0
-  for size in @sizes[..level] { start += size }
-  start
+  var end = slots
+  for size in @sizes[..level] { end -= size }
+  end
 }
 
 // Returns the extremes of all the readings so far.
 simd fn Sketch.extremes(self) -> Extremes {
   var smallest = @settled.smallest, largest = @settled.largest
-  for reading in @readings[@free()..@sizes[0]] {
+  for reading in @level(0) {
     smallest = min(smallest, key_of(reading))
     largest = max(largest, key_of(reading))
   }
@@ -66,9 +67,9 @@ simd fn Sketch.extremes(self) -> Extremes {
 
 // Returns the total weight of the readings whose keys are at most `limit`.
 simd fn Sketch.weight_at_most(self, limit: Key) -> Int {
-  var weight = 0, start = @free(), end = 0
-  for level in 0..@top + 1 {
-    end += @sizes[level]
+  var weight = 0, start = 0
+  for level in reverse 0..@top + 1 {
+    end = min(start + @sizes[level], @stored())
     matches = @readings[start..end].count(reading => key_of(reading) <= limit)
     weight += matches * (1 << level)
     start = end
@@ -87,22 +88,21 @@ fn Sketch.take_in(edit self, other: Sketch) {
     while not rest.is_empty() {
       decreases rest.size
 
-      if @free() == 0 { @make_room() }
-      fitting = min(rest.size, @free())
-      @insert(level, rest[..fitting])
-      rest = rest[fitting..]
+      if @stored() == slots { @make_room() }
+      left = max(rest.size - (slots - @stored()), 0)
+      @insert(level, rest[left..])
+      rest = rest[..left]
     }
   }
 }
 
-// Puts readings at the start of a level, and slides the levels below it into the free slots.
+// Puts readings at the end of a level, and slides the levels below it into the free slots.
 fn Sketch.insert(edit self, level: Level, readings: [F32]) {
-  require readings.size <= @free(), level <= @top
+  require @stored() + readings.size <= slots, level <= @top
 
-  free = @free()
-  start = max(@start_of(level), free)
-  @readings.copy_items(free, free - readings.size, start - free)
-  @readings[start - readings.size..start].copy_from(readings)
+  end = min(@end_of(level), @stored())
+  @readings.copy_items(end, end + readings.size, @stored() - end)
+  @readings[end..end + readings.size].copy_from(readings)
   @sizes[0] -= u16(readings.size)
   @sizes[level] += u16(readings.size)
   weight = readings.size << level
@@ -112,9 +112,9 @@ fn Sketch.insert(edit self, level: Level, readings: [F32]) {
 
 // Compacts the lowest level that's full. Call it only when no slot is free.
 fn Sketch.make_room(edit self) {
-  var level = 0, start = 0
+  var level = 0, end = slots
   while @sizes[level] < capacity_of(level, @top) {
-    start += @sizes[level]
+    end -= @sizes[level]
     level += 1
   }
 
@@ -123,10 +123,10 @@ fn Sketch.make_room(edit self) {
 
   // One toss for the whole level: a rank is then off by at most one reading, as often up as down.
   keeps_larger = @coins.next() >> 63 == 1
-  @settled = @settled.including(network.halve(edit @readings, start, size, keeps_larger))
+  @settled = @settled.including(network.halve(edit @readings, end - size, size, keeps_larger))
 
-  // The survivors now touch the level above, and all that lies below them closes the gap.
-  @readings.copy_items(0, pairs, start + size % 2)
+  // The survivors now touch the level above, and the levels below close the gap.
+  if end < slots { @readings.copy_items(end, end - pairs, slots - end) }
   @sizes[level] = u16(size % 2)
   @sizes[level + 1] += u16(pairs)
   @sizes[0] += u16(pairs)
@@ -137,7 +137,7 @@ fn Sketch.make_room(edit self) {
 // The rest of this file is for claims, and is never compiled.
 
 // The number of readings that the stored ones stand for.
-spec fn Sketch.weight(self) -> Int { weight_below(@sizes, max_levels) - @free() }
+spec fn Sketch.weight(self) -> Int { weight_below(@sizes, max_levels) - (slots - @stored()) }
 
 spec fn weight_below(sizes: [SlotCount; max_levels], end: Int) -> Int {
   claim result >= 0

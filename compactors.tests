@@ -7,7 +7,7 @@ fn filled_sketch(seed: Int) -> Sketch {
 
 test "nothing is dropped until space runs out" {
   sketch = filled_sketch(1)
-  expect sketch.top == 0 and sketch.level(0) == List.filled_by(slots, at => F32(at))
+  expect sketch.top == 0 and sketch.level(0).reversed() == List.filled_by(slots, at => F32(at))
 }
 
 test "a coin toss moves either the even readings up or the odd ones" {
@@ -15,9 +15,9 @@ test "a coin toss moves either the even readings up or the odd ones" {
   for seed in 0..100 {
     var sketch = filled_sketch(seed)
     sketch.add(5000.0)
-    toss = Int(sketch.level(1)[0] == 1.0)
+    toss = Int(sketch.level(1).last() == 1.0)
     expect sketch.level(0) == [5000.0]
-    expect sketch.level(1) == List.filled_by(slots / 2, pair => F32(2 * pair + toss))
+    expect sketch.level(1).reversed() == List.filled_by(slots / 2, pair => F32(2 * pair + toss))
     odd_tosses += toss
   }
 
@@ -33,7 +33,7 @@ test "the odd reading out stays on its level" {
 
   sketch.make_room()
   expect sketch.level(0) == [1.0]
-  survivors = sketch.level(1)[..100]
+  survivors = sketch.level(1).reversed()[..100]
   expect [2, 3].any(first => survivors == List.filled_by(100, at => F32(first + 2 * at)))
 }
 
@@ -48,7 +48,7 @@ test "each compaction has a toss of its own" {
   for _ in 0..400 {
     var sketch = Sketch { ..filled, coins }
     sketch.make_room()
-    odd_tosses += Int(sketch.level(1)[0] == 1.0)
+    odd_tosses += Int(sketch.level(1).last() == 1.0)
     coins = sketch.coins
   }
 

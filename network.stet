@@ -9,8 +9,9 @@ import ./rows { Readings, Row, ordered, ordered_across, padding, row_of, slots, 
 // The most readings that can be sorted in registers.
 const block_size = 256
 
-// Sorts `size` readings, and gathers one of each pair at the end of their slots. If the size is
-// odd, the smallest has no partner, and is left in the first slot. It returns their extremes.
+// Sorts `size` readings, largest first, and gathers one of each pair at the start of their slots.
+// The smallest comes after those, since it has no partner if the size is odd. It returns their
+// extremes.
 pub simd fn halve(
   edit readings: Readings,
   start: Size,
@@ -65,32 +66,30 @@ inline fn halve_block<n, whole>(
   sorted = columns.sorted<n, whole>(readings, start, size)
 
   // The number of rows is even, so alternate keys are on alternate rows.
-  first = size % 2 + Int(keeps_larger)
   var kept = [[i32(0); width]; n / 2]
-  for r in 0..n / 2 { kept[r] = sorted[2 * r + first % 2] }
+  for r in 0..n / 2 { kept[r] = sorted[2 * r + Int(not keeps_larger)] }
   survivors = columns.along_rows(kept)
 
-  // If the third key is the first to survive, the first comes along, in a slot that's being freed.
-  count = size / 2 + first / 2
-  for r in 0..n / 2 {
-    if r < whole / 2 {
-      for k in 0..width {
-        readings[start + size - count + r * width + k] = reading_of(survivors[r][k])
-      }
-    } else {
-      store(edit readings, start + size - count + r * width, start + size, survivors[r])
-    }
+  // What follows the last survivor lands in slots that are being freed, unless the level is tiny.
+  if size >= width {
+    for r in 0..n / 2 { store(edit readings, start + r * width, survivors[r]) }
+  } else {
+    lanes.store_partial(edit readings, start, size, readings_of(survivors[0]), 0.0)
   }
 
-  readings[start] = reading_of(sorted[0][0])
-  Extremes { smallest: sorted[0][0], largest: sorted[(size - 1) % n][(size - 1) / n] }
+  smallest = sorted[(size - 1) % n][(size - 1) / n]
+  readings[start + size / 2] = reading_of(smallest)
+  Extremes { smallest, largest: sorted[0][0] }
 }
 
-// Stores as much of the row as fits between `start` and `end`.
-inline fn store(edit readings: Readings, start: Size, end: Size, row: Row) {
+inline fn readings_of(row: Row) -> [F32; width] {
   var numbers = [F32(0); width]
   for k in 0..width { numbers[k] = reading_of(row[k]) }
-  lanes.store_partial(edit readings, min(start, end), (end - start).clamp(0, width), numbers, 0.0)
+  numbers
+}
+
+inline fn store(edit readings: Readings, at: Size, row: Row) {
+  for k in 0..width { readings[at + k] = reading_of(row[k]) }
 }
 
 // Sorts the level a block at a time, and merges each into those before it, in n rows of scratch.
@@ -119,18 +118,17 @@ simd fn halve_blocks<n>(
     }
   }
 
-  first = size % 2 + Int(keeps_larger)
-  count = size / 2 + first / 2
   for r in 0..height.ceil_div(2) {
     (even, odd) = sorted_pair(rows[2 * r], rows[2 * r + 1])
     rows[2 * r] = even
     rows[2 * r + 1] = odd
-    store(edit readings, start + size - count + r * width, start + size, rows[2 * r + first % 2])
+    store(edit readings, start + r * width, rows[2 * r + Int(not keeps_larger)])
   }
 
-  readings[start] = reading_of(rows[0][0])
   last = size - 1
-  Extremes { smallest: rows[0][0], largest: rows[last / 32 * 2 + last % 2][last % 32 / 2] }
+  smallest = rows[last / 32 * 2 + last % 2][last % 32 / 2]
+  readings[start + size / 2] = reading_of(smallest)
+  Extremes { smallest, largest: rows[0][0] }
 }
 
 // Puts the keys at the start of the rows, in order along them.
@@ -178,8 +176,8 @@ inline fn put_rows<n>(sorted: [Row; n], edit rows: [Row], is_reversed: Bool) {
   }
 }
 
-// Takes keys that fall and then rise, and moves each to the right pair of rows. Every comparison
-// puts the larger key later, so it can skip those that reach past the end.
+// Takes keys that rise and then fall, and moves each to the right pair of rows. Every comparison
+// puts the smaller key later, so it can skip those that reach past the end.
 inline fn split_rows(edit rows: [Row]) {
   var gap = 1 << ((rows.size - 1).bit_width() - 1)
   while gap > 1 {

@@ -13,8 +13,8 @@ fn expect_halves(level: [F32], start: Size, keeps_larger: Bool) {
   in_order = level.map(reading => key_of(reading)).sorted()
   (pairs, odd) = (level.size / 2, level.size % 2)
   survivors = List.filled_by(pairs, pair => in_order[odd + 2 * pair + Int(keeps_larger)])
-  expect readings[end - pairs..end].map(reading => key_of(reading)) == survivors
-  expect odd == 0 or key_of(readings[start]) == in_order[0]
+  expect readings[start..start + pairs].map(reading => key_of(reading)) == survivors.reversed()
+  expect key_of(readings[start + pairs]) == in_order[0]
   expect extremes == Extremes { smallest: in_order[0], largest: in_order[level.size - 1] }
   expect readings[..start] == before[..start] and readings[end..] == before[end..]
 }

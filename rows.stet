@@ -12,8 +12,8 @@ pub type Lane = Int where 0 <= it < width
 pub type Row = [Key; width]
 pub type Readings = [F32; slots]
 
-// Padding sorts after every reading.
-pub const padding: Key = i32.max_value()
+// Keys are sorted from the largest down, so padding comes after every reading.
+pub const padding: Key = i32.min_value()
 
 pub inline fn row_of(key_in: fn(Lane) -> Key) -> Row {
   var row = [Key(0); width]
@@ -33,13 +33,13 @@ pub inline fn load_unordered(readings: Readings, start: Size, end: Size) -> Row 
   row_of(k => if (first <= i32(k)) & (i32(k) < last) { keys[k] } else { padding })
 }
 
-// Returns the smaller key of each lane, and the larger.
+// Returns the larger key of each lane, and the smaller.
 pub inline fn ordered(a: Row, b: Row) -> (Row, Row) {
-  (row_of(k => min(a[k], b[k])), row_of(k => max(a[k], b[k])))
+  (row_of(k => max(a[k], b[k])), row_of(k => min(a[k], b[k])))
 }
 
 // Compares each lane k with lane k ^ bit, in both rows at once. That takes lanes from both rows, so
-// the smaller keys end up in the first: a's where k lacks the bit, and b's where it has it.
+// the larger keys end up in the first: a's where k lacks the bit, and b's where it has it.
 pub inline fn ordered_across(a: Row, b: Row, bit: Lane) -> (Row, Row) {
   ordered(
     row_of(k => if (k & bit) == 0 { a[k] } else { b[k ^ bit] }),
