@@ -2,13 +2,17 @@
 
 pub module
 
-part compactors
+part compactors, ranks
 
 import hint
+import masks
 import random { Rng }
+import cpu/simd512
+import ./candidates { Candidates, max_candidates }
+import ./columns
 import ./keys { Extremes, Key, key_of, reading_of }
 import ./network
-import ./rows { Readings, slots }
+import ./rows { Readings, Row, RowStart, padding, row_of, slots, width }
 
 // A share of the readings. The 95th percentile is at 0.95.
 pub type Fraction = F64 where 0.0 <= it <= 1.0
@@ -139,9 +143,7 @@ pub fn Sketch.rank(self, reading: F32) -> F64? fails Refused {
 
   if reading.is_nan() { fail :not_a_number }
   if @count == 0 { return none }
-
-  // The two zeros are equal, but -0.0 has the lower key.
-  @rank_of_key(key_of(if reading == 0.0 { 0.0 } else { reading }))
+  @share_of(@weight_at_most(reading))
 }
 
 // Returns the smallest stored reading whose rank reaches the fraction, or none if the sketch is
@@ -152,22 +154,18 @@ pub fn Sketch.quantile(self, fraction: Fraction) -> F32? {
   claim terminates
 
   if @count == 0 { return none }
+  if fraction == 0.0 { return @smallest() }
   if fraction == 1.0 { return @largest() }
 
-  // Bisecting the range of keys takes at most 32 scans, and needs no sorted copy of the levels.
-  // It ends at a stored key, since those are the only places where the rank rises.
-  extremes = @extremes()
-  var low = extremes.smallest, high = extremes.largest
-  while low < high {
-    middle = i32((Int(low) + high) >> 1)
-    if @rank_of_key(middle) >= fraction { high = middle } else { low = middle + 1 }
-  }
-
-  reading_of(low)
+  // The product is nearly the weight that's needed, but the quotient decides, as it does for a
+  // rank. In floats 7 / 100 is 0.07, while 0.07 * 100 is over 7.
+  var weight = (fraction * F64(@count)).to_int_clamped(1, @count)
+  while weight > 1 and @share_of(weight - 1) >= fraction { weight -= 1 }
+  while weight < @count and @share_of(weight) < fraction { weight += 1 }
+  reading_of(@key_at_weight(weight))
 }
 
-// Ranks are compared as quotients because 7 / 100 is 0.07 in floats, while 0.07 * 100 is over 7.
-fn Sketch.rank_of_key(self, key: Key) -> F64 { F64(@weight_at_most(key)) / F64(@count) }
+fn Sketch.share_of(self, weight: Int) -> F64 { F64(weight) / F64(@count) }
 
 // Calls visit with each stored reading and its weight, which is the number of readings that it
 // stands for. They come in no particular order.

@@ -24,12 +24,17 @@ pub simd fn sorted<n, whole>(readings: Readings, start: Size, size: Size) -> [Ro
     rows[r] = load_unordered(readings, start + r * width, start + size)
   }
 
+  sort(edit rows)
+  rows
+}
+
+// Sorts the keys down the columns.
+pub inline fn sort<n>(edit rows: [Row; n]) {
   sort_each_column(edit rows, n)
   merge_columns(edit rows, 2)
   merge_columns(edit rows, 4)
   merge_columns(edit rows, 8)
   merge_columns(edit rows, 16)
-  rows
 }
 
 // Sorts each stretch of `height` rows down its columns, by Batcher's odd-even merge sort. The steps

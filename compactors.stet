@@ -65,19 +65,6 @@ simd fn Sketch.extremes(self) -> Extremes {
   Extremes { smallest, largest }
 }
 
-// Returns the total weight of the readings whose keys are at most `limit`.
-simd fn Sketch.weight_at_most(self, limit: Key) -> Int {
-  var weight = 0, start = 0
-  for level in reverse 0..@top + 1 {
-    end = min(start + @sizes[level], @stored())
-    matches = @readings[start..end].count(reading => key_of(reading) <= limit)
-    weight += matches * (1 << level)
-    start = end
-  }
-
-  weight
-}
-
 // Adds each of another sketch's readings to the same level of this one. They go in as room is made
 // for them, so no larger array is needed in between.
 fn Sketch.take_in(edit self, other: Sketch) {

@@ -9,6 +9,7 @@ pub const width = 16
 pub const slots = 1024
 
 pub type Lane = Int where 0 <= it < width
+pub type RowStart = Int where 0 <= it <= slots - width
 pub type Row = [Key; width]
 pub type Readings = [F32; slots]
 
