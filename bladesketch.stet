@@ -12,7 +12,7 @@ import ./candidates { Candidates, max_candidates }
 import ./columns
 import ./keys { Extremes, Key, key_of, reading_of }
 import ./network
-import ./rows { Readings, Row, RowStart, padding, row_of, slots, width }
+import ./rows { Readings, Row, RowStart, load, padding, row_of, slots, width }
 
 // A share of the readings. The 95th percentile is at 0.95.
 pub type Fraction = F64 where 0.0 <= it <= 1.0

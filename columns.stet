@@ -5,9 +5,8 @@
 
 import cpu/simd512
 import ./rows {
-  Readings, Row, load_unordered, ordered, ordered_across, row_of, slots, width, zipped,
+  Readings, Row, load, load_unordered, ordered, ordered_across, row_of, slots, width, zipped,
 }
-import ./keys { key_of }
 
 // Returns the keys of `size` readings, sorted down the columns and followed by padding. The number
 // of rows is even, and has no prime factor over 5. The first `whole` rows have to be full.
@@ -16,9 +15,7 @@ pub simd fn sorted<n, whole>(readings: Readings, start: Size, size: Size) -> [Ro
 
   simd512.enable()
   var rows = [[i32(0); width]; n]
-  for r in 0..whole {
-    rows[r] = row_of(k => key_of(readings[start + r * width + k]))
-  }
+  for r in 0..whole { rows[r] = load(readings, start + r * width) }
 
   for r in whole..n {
     rows[r] = load_unordered(readings, start + r * width, start + size)

@@ -3,11 +3,10 @@
 import lanes
 import cpu/simd512
 import ./columns
-import ./keys { Extremes, reading_of }
-import ./rows { Readings, Row, ordered, ordered_across, padding, row_of, slots, width, zipped }
-
-// The most readings that can be sorted in registers.
-const block_size = 256
+import ./keys { Extremes, Key, key_of, reading_of }
+import ./pieces { Pieces, block_size }
+import ./rows { Readings, Row, RowStart, load, row_of, slots, store, width }
+import ./runs
 
 // Sorts `size` readings, largest first, and gathers one of each pair at the start of their slots.
 // The smallest comes after those, since it has no partner if the size is odd. It returns their
@@ -23,6 +22,10 @@ pub simd fn halve(
   simd512.enable()
   if size <= 32 {
     return halve_block<2, 0>(edit readings, start, size, keeps_larger)
+  }
+
+  if start + size < slots and runs.is_one(readings, start + 1, start + size) {
+    return halve_run(edit readings, start, size, keeps_larger)
   }
 
   if size <= 64 {
@@ -45,16 +48,16 @@ pub simd fn halve(
     return halve_block<12, 10>(edit readings, start, size, keeps_larger)
   }
 
-  if size <= 256 {
+  if size <= block_size {
     return halve_block<16, 12>(edit readings, start, size, keeps_larger)
   }
 
   // Filling the largest scratch space takes a while, and is seldom needed.
   if size <= 512 {
-    return halve_blocks<34>(edit readings, start, size, keeps_larger)
+    return halve_pieces<44>(edit readings, start, size, keeps_larger)
   }
 
-  halve_blocks<66>(edit readings, start, size, keeps_larger)
+  halve_pieces<84>(edit readings, start, size, keeps_larger)
 }
 
 inline fn halve_block<n, whole>(
@@ -88,114 +91,80 @@ inline fn readings_of(row: Row) -> [F32; width] {
   numbers
 }
 
-inline fn store(edit readings: Readings, at: Size, row: Row) {
-  for k in 0..width { readings[at + k] = reading_of(row[k]) }
+// Halves a level that's in order apart from its first reading. That's usual for a low level, which
+// has the survivors of one compaction after what was left over from its own last one.
+inline fn halve_run(
+  edit readings: Readings,
+  start: Size,
+  size: Size,
+  keeps_larger: Bool,
+) -> Extremes {
+  require size > 2 * width, start + size < slots
+
+  stray = key_of(readings[start])
+  largest = max(stray, key_of(readings[start + 1]))
+  smallest = min(stray, key_of(readings[start + size - 1]))
+
+  // The last row overlaps the one before it, so it's read before any is written.
+  first = start + Int(not keeps_larger)
+  pairs = size / 2
+  last_row = alternate_keys(readings, first + 2 * (pairs - width), stray)
+  for pair in 0..pairs - width by width {
+    store(edit readings, start + pair, alternate_keys(readings, first + 2 * pair, stray))
+  }
+
+  store(edit readings, start + pairs - width, last_row)
+
+  // The two ends have no neighbour in the run to be compared with.
+  if keeps_larger {
+    readings[start] = reading_of(largest)
+  } else {
+    readings[start + (size - 1) / 2] = reading_of(smallest)
+  }
+
+  readings[start + pairs] = reading_of(smallest)
+  Extremes { smallest, largest }
 }
 
-// Sorts the level a block at a time, and merges each into those before it, in n rows of scratch.
-simd fn halve_blocks<n>(
+// Returns every other key of a run as it would be with the stray key put in its place. Each is
+// the stray key, unless that's beyond one of the two keys that it would lie between.
+inline fn alternate_keys(readings: Readings, at: Size, stray: Key) -> Row {
+  require at + 2 * width <= slots
+
+  (a, b) = (load(readings, at), load(readings, at + width))
+  even = row_of(k => if k < width / 2 { a[2 * k % width] } else { b[2 * k % width] })
+  odd = row_of(k => if k < width / 2 { a[2 * k % width + 1] } else { b[2 * k % width + 1] })
+  row_of(k => min(even[k], max(odd[k], stray)))
+}
+
+// Halves a level that's too large for the registers, in n rows of scratch space. Its long runs are
+// merged as they are, and only the rest of it is sorted.
+simd fn halve_pieces<n>(
   edit readings: Readings,
   start: Size,
   size: Size,
   keeps_larger: Bool,
 ) -> Extremes {
   simd512.enable()
-  var rows = [[padding; width]; n]
-  height = size.ceil_div(width)
-  var at = (size - 1) / block_size * block_size
-  sort_block(readings, start + at, size - at, edit rows[at / width..], is_reversed: false)
-  while at > 0 {
-    at -= block_size
-    sort_block(readings, start + at, block_size, edit rows[at / width..], is_reversed: true)
-    split_rows(edit rows[at / width..height])
-    if at > 0 {
-      for r in at / width / 2..height.ceil_div(2) {
-        (even, odd) = sorted_pair(rows[2 * r], rows[2 * r + 1])
-        (first, second) = zipped(even, odd, width)
-        rows[2 * r] = first
-        rows[2 * r + 1] = second
-      }
-    }
+  var pieces = Pieces<n>.new()
+
+  // As each run is taken out, the loose readings before it join those at the start of the level.
+  end = start + size
+  var loose_end = start, done = start
+  while done < end {
+    (run_start, run_end) = runs.next_long(readings, done, end)
+    if run_start < end { pieces.add_run(readings, run_start, run_end) }
+    if loose_end < done { readings.copy_items(done, loose_end, run_start - done) }
+    loose_end += run_start - done
+    done = run_end
   }
 
-  for r in 0..height.ceil_div(2) {
-    (even, odd) = sorted_pair(rows[2 * r], rows[2 * r + 1])
-    rows[2 * r] = even
-    rows[2 * r + 1] = odd
-    store(edit readings, start + r * width, rows[2 * r + Int(not keeps_larger)])
+  pieces.merge_with(readings, start, loose_end)
+  for r in 0..size.ceil_div(2 * width) {
+    store(edit readings, start + r * width, pieces.alternate_keys(r, is_odd: not keeps_larger))
   }
 
-  last = size - 1
-  smallest = rows[last / 32 * 2 + last % 2][last % 32 / 2]
+  smallest = pieces.key(size - 1)
   readings[start + size / 2] = reading_of(smallest)
-  Extremes { smallest, largest: rows[0][0] }
-}
-
-// Puts the keys at the start of the rows, in order along them.
-simd fn sort_block(
-  readings: Readings,
-  start: Size,
-  size: Size,
-  edit rows: [Row],
-  is_reversed: Bool,
-) {
-  simd512.enable()
-  if size <= 32 {
-    return put_rows(columns.sorted<2, 0>(readings, start, size), edit rows, is_reversed)
-  }
-
-  if size <= 64 {
-    return put_rows(columns.sorted<4, 2>(readings, start, size), edit rows, is_reversed)
-  }
-
-  if size <= 96 {
-    return put_rows(columns.sorted<6, 4>(readings, start, size), edit rows, is_reversed)
-  }
-
-  if size <= 128 {
-    return put_rows(columns.sorted<8, 6>(readings, start, size), edit rows, is_reversed)
-  }
-
-  if size <= 160 {
-    return put_rows(columns.sorted<10, 8>(readings, start, size), edit rows, is_reversed)
-  }
-
-  if size <= 192 {
-    return put_rows(columns.sorted<12, 10>(readings, start, size), edit rows, is_reversed)
-  }
-
-  put_rows(columns.sorted<16, 12>(readings, start, size), edit rows, is_reversed)
-}
-
-inline fn put_rows<n>(sorted: [Row; n], edit rows: [Row], is_reversed: Bool) {
-  in_order = columns.along_rows(sorted)
-  if is_reversed {
-    for r in 0..n { rows[n - 1 - r] = row_of(k => in_order[r][width - 1 - k]) }
-  } else {
-    for r in 0..n { rows[r] = in_order[r] }
-  }
-}
-
-// Takes keys that rise and then fall, and moves each to the right pair of rows. Every comparison
-// puts the smaller key later, so it can skip those that reach past the end.
-inline fn split_rows(edit rows: [Row]) {
-  var gap = 1 << ((rows.size - 1).bit_width() - 1)
-  while gap > 1 {
-    var at = gap
-    while at < rows.size {
-      (rows[at - gap], rows[at]) = ordered(rows[at - gap], rows[at])
-      at = (at + 1) | gap
-    }
-
-    gap /= 2
-  }
-}
-
-// Sorts a pair of rows from `split_rows`, and returns the even keys and the odd ones.
-inline fn sorted_pair(first: Row, second: Row) -> (Row, Row) {
-  var (a, b) = ordered(first, second)
-  (a, b) = ordered_across(a, b, 8)
-  (a, b) = ordered_across(a, b, 4)
-  (a, b) = ordered_across(a, b, 2)
-  ordered_across(a, b, 1)
+  Extremes { smallest, largest: pieces.key(0) }
 }

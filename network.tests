@@ -1,5 +1,4 @@
-import random
-import ./keys { key_of }
+import random { Rng }
 
 // Halves some readings in the middle of an array, and compares all that's promised with a plain
 // sort.
@@ -19,7 +18,8 @@ fn expect_halves(level: [F32], start: Size, keeps_larger: Bool) {
   expect readings[..start] == before[..start] and readings[end..] == before[end..]
 }
 
-// The network depends only on the size, so this tries every network that there is.
+// With no runs in the level, the network depends only on the size, so this tries every network that
+// there is.
 test "every size is sorted and halved, at either end of the array or between" {
   set_time_limit(120s)
   var rng = random.new(1)
@@ -41,4 +41,45 @@ test "every mix of the two infinities is sorted, up to a size of 12" {
       for keeps_larger in [false, true] { expect_halves(level, 3, keeps_larger) }
     }
   }
+}
+
+// Returns readings from the largest down. A small spread makes many ties, and both kinds of zero.
+fn run_of(size: Size, spread: Int, edit rng: Rng) -> List<F32> {
+  run = List.filled_by(size, _ => F32(rng.between(0, spread)) * [F32(1), -1.0][rng.below(2)])
+  run.sorted_by(reading => key_of(reading)).reversed()
+}
+
+test "one run is halved, wherever the reading before it belongs" {
+  size = each(33, 34, 63, 64, 65, 66, 130)
+  var rng = random.new(1)
+  run = List.filled_by(size - 1, at => F32(2 * (size - at)))
+  for stray in 2..=2 * size + 1 {
+    for keeps_larger in [false, true] {
+      start = rng.between(slots - size - 2, slots - size)
+      expect_halves([F32(stray)] + run, start, keeps_larger)
+    }
+  }
+}
+
+test "any runs are halved" (sizes: List<u8>, has_ties: Bool, keeps_larger: Bool, seed: Int) {
+  var rng = random.new(seed), level: List<F32> = [3.0, 4.0]
+  for size in sizes {
+    level.append(run_of(size, if has_ties { 20 } else { 1 << 20 }, edit rng))
+  }
+
+  level.truncate(slots)
+  expect_halves(level, rng.between(0, slots - level.size), keeps_larger)
+}
+
+// Runs just over a whole number of rows need the most scratch space.
+test "the most runs that a level can have are halved" {
+  (size, run_size) = (each(257, 512, 513, slots), each(63, 64, 65, 81, 257))
+  var rng = random.new(1), level = List<F32>()
+  while level.size < size { level.append(run_of(run_size, 1 << 20, edit rng)) }
+  expect_halves(level[..size], slots - size, keeps_larger: each(false, true))
+}
+
+test "zeros that are out of order don't pass for a run" {
+  level = List.filled_by(each(40, 300), at => if at % 3 == 0 { F32(0) } else { -0.0 })
+  expect_halves(level, 0, keeps_larger: each(false, true))
 }

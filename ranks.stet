@@ -155,8 +155,7 @@ inline fn Sketch.scan(self, low: F32, high: F32, edit scan: Scan) {
 inline fn Sketch.choose(self, scan: Scan, weight: i32) -> Key {
   var candidates = Candidates.new()
   for hit in scan.hits[..scan.hit_count] {
-    keys = row_of(k => key_of(@readings[Int(hit.at) + k]))
-    candidates.append(keys, hit.lanes, weight: i32(1 << Int(hit.level)))
+    candidates.append(load(@readings, hit.at), hit.lanes, weight: i32(1 << Int(hit.level)))
   }
 
   candidates.key_at_weight(weight)

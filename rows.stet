@@ -1,7 +1,7 @@
 // A row is sixteen keys, which is one vector with AVX-512 and two with AVX2. Each loop over a row
 // here becomes an instruction or two, once it's inlined in a `simd fn`.
 
-import ./keys { Key, key_of }
+import ./keys { Key, key_of, reading_of }
 
 pub const width = 16
 
@@ -22,6 +22,16 @@ pub inline fn row_of(key_in: fn(Lane) -> Key) -> Row {
   row
 }
 
+pub inline fn load(readings: Readings, at: RowStart) -> Row {
+  row_of(k => key_of(readings[at + k]))
+}
+
+pub inline fn store(edit readings: Readings, at: RowStart, row: Row) {
+  for k in 0..width { readings[at + k] = reading_of(row[k]) }
+}
+
+pub inline fn reversed(row: Row) -> Row { row_of(k => row[width - 1 - k]) }
+
 // Returns the keys of the readings from `start` up to `end`, or of the first sixteen of them. They
 // may be in any lanes, and the other lanes are padding.
 pub inline fn load_unordered(readings: Readings, start: Size, end: Size) -> Row {
@@ -30,7 +40,7 @@ pub inline fn load_unordered(readings: Readings, start: Size, end: Size) -> Row 
   // A row can't reach past the end of the array, so there it begins early.
   at = min(start, slots - width)
   (first, last) = (i32(start - at), i32(end - at))
-  keys = row_of(k => key_of(readings[at + k]))
+  keys = load(readings, at)
   row_of(k => if (first <= i32(k)) & (i32(k) < last) { keys[k] } else { padding })
 }
 
