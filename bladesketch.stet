@@ -8,7 +8,7 @@ import hint
 import masks
 import random { Rng }
 import cpu/simd512
-import ./candidates { Candidates, max_candidates }
+import ./candidates { Candidates }
 import ./columns
 import ./keys { Extremes, Key, key_of, reading_of }
 import ./network

@@ -5,7 +5,7 @@ import cpu/filters
 import ./keys { Key }
 import ./rows { Row, row_of, width }
 
-pub const max_candidates = 256
+const max_candidates = 256
 
 // There's room to write a whole row after the last candidate.
 const room = max_candidates + width
@@ -18,15 +18,17 @@ pub inline fn Candidates.new() -> Candidates {
   Candidates { keys: [0; room], weights: [0; room], size: 0 }
 }
 
-// Adds the keys in the mask's lanes, which all have the same weight.
-pub inline fn Candidates.append(edit self, keys: Row, lanes: u16, weight: i32) {
-  require @size <= max_candidates
-
+// Adds the keys in the mask's lanes, which all have the same weight. It returns false, and adds
+// nothing, if that would make too many.
+pub inline fn Candidates.append(edit self, keys: Row, lanes: u16, weight: i32) -> Bool {
   at = @size
+  size = at + lanes.count_ones()
+  if size > max_candidates { return false }
   packed = filters.compress_u32(unsigned(keys), u64(lanes))
   for k in 0..width { @keys[at + k] = packed[k] }
   for k in 0..width { @weights[at + k] = u32.wrap(weight) }
-  @size = at + lanes.count_ones()
+  @size = size
+  true
 }
 
 // Returns the smallest key that has at least `weight` at or below it. Each round ranks some pivots,

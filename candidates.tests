@@ -7,7 +7,7 @@ test "any weight picks the key that sorting would" (size: u8, spread: u8, seed: 
     keys = row_of(_ => Key(rng.between(-Int(spread), spread)))
     lanes = u16.wrap(rng.next()) & u16((1 << min(Int(size) + 1 - plain.size, width)) - 1)
     weight = i32(1 << rng.below(20))
-    candidates.append(keys, lanes, weight)
+    expect candidates.append(keys, lanes, weight)
     for k, key in keys {
       if (lanes >> k) & 1 == 1 { plain.push((key, weight)) }
     }

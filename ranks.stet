@@ -8,6 +8,9 @@ const sample_size = 2 * width
 // How many steps of the sample a scan covers.
 const window = 3
 
+// Each scan that misses moves on by one window, and it's rare for this many to.
+const max_scans = 5
+
 // A row for each sixteen slots, and one more for each level's last few readings.
 const max_rows = slots / width + max_levels
 
@@ -65,20 +68,26 @@ simd fn Sketch.key_at_weight(self, weight: Int) -> Key {
   }
 
   var scan = Scan {}
-  loop {
+  for _ in 0..max_scans {
     (high, low) = (bound_in(sample, first), bound_in(sample, last))
-    @scan(reading_of(low), reading_of(high), edit scan)
+    @scan(low, high, edit scan)
     if weight <= scan.weight_below {
       (first, last) = (last, last + window)
-    } else if weight > scan.weight_below + scan.weight_within {
+    } else if weight - scan.weight_below > scan.weight_within {
       (first, last) = (first - window, first)
-    } else if scan.matches > max_candidates or scan.weight_within > i32.max_value() {
-      // The scan takes in both zeros if it takes in either, and their keys are one apart.
-      return @bisect(weight, low - 1, high + 1)
+    } else if @choose(scan, weight - scan.weight_below) is some(key) {
+      return key
     } else {
-      return @choose(scan, i32(weight - scan.weight_below))
+      // A scan takes in both zeros if it takes in either.
+      return @bisect(
+        weight,
+        if low == key_of(0.0) { key_of(-0.0) } else { low },
+        if high == key_of(-0.0) { key_of(0.0) } else { high },
+      )
     }
   }
+
+  @bisect(weight, Key.min_value(), Key.max_value())
 }
 
 // Returns keys from even steps of weight, sorted down the columns. Most of the weight is in a few
@@ -86,16 +95,19 @@ simd fn Sketch.key_at_weight(self, weight: Int) -> Key {
 inline fn Sketch.sample(self) -> [Row; 2] {
   var picked = [F32(0); sample_size]
   step = @count / sample_size
-  var level = Int(@top), start = 0, offset = step / 2
-  for edit reading in picked {
-    while offset >> level >= @sizes[level] {
-      offset -= Int(@sizes[level]) << level
-      start += @sizes[level]
-      level -= 1
+  var taken = 0, start = 0, weight_before = 0
+  for level in reverse 0..@top + 1 {
+    end = min(start + @sizes[level], @stored())
+    level_weight = (end - start) << level
+    while taken < sample_size {
+      offset = taken * step + step / 2 - weight_before
+      if offset >= level_weight { break }
+      picked[taken] = @readings[start + (offset >> level)]
+      taken += 1
     }
 
-    reading = @readings[start + (offset >> level)]
-    offset += step
+    weight_before += level_weight
+    start = end
   }
 
   var rows = [[padding; width]; 2]
@@ -118,19 +130,19 @@ type Hit { at: u16 = 0, lanes: u16 = 0, level: u8 = 0 }
 type Scan {
   weight_below: Int = 0,
   weight_within: Int = 0,
-  matches: Size = 0,
   hits: [Hit; max_rows] = [Hit {}; max_rows],
   hit_count: Size = 0,
 }
 
-inline fn Sketch.scan(self, low: F32, high: F32, edit scan: Scan) {
-  var weight_below = 0, weight_within = 0, matches = 0, hit_count = 0, start = 0
+inline fn Sketch.scan(self, low: Key, high: Key, edit scan: Scan) {
+  (least, most) = (reading_of(low), reading_of(high))
+  var weight_below = 0, weight_within = 0, hit_count = 0, start = 0
   for level in reverse 0..@top + 1 {
     end = min(start + @sizes[level], @stored())
     var below = 0, within = 0
     each_row(start, end, (at, in_level) => {
-      is_below = masks.bitmask_x16(k => @readings[at + k] < low) & in_level
-      is_within = (masks.bitmask_x16(k => @readings[at + k] <= high) & in_level) ^ is_below
+      is_below = masks.bitmask_x16(k => @readings[at + k] < least) & in_level
+      is_within = (masks.bitmask_x16(k => @readings[at + k] <= most) & in_level) ^ is_below
       below += is_below.count_ones()
       within += is_within.count_ones()
 
@@ -141,28 +153,31 @@ inline fn Sketch.scan(self, low: F32, high: F32, edit scan: Scan) {
 
     weight_below += below << level
     weight_within += within << level
-    matches += within
     start = end
   }
 
   scan.weight_below = weight_below
   scan.weight_within = weight_within
-  scan.matches = matches
   scan.hit_count = hit_count
 }
 
 // Returns the smallest key that a scan found which has at least `weight` of those at or below it.
-inline fn Sketch.choose(self, scan: Scan, weight: i32) -> Key {
+// It returns none if there are too many, as there are with many ties, or they weigh too much.
+inline fn Sketch.choose(self, scan: Scan, weight: Int) -> Key? {
+  require 1 <= weight <= scan.weight_within
+
+  if scan.weight_within > i32.max_value() { return none }
   var candidates = Candidates.new()
   for hit in scan.hits[..scan.hit_count] {
-    candidates.append(load(@readings, hit.at), hit.lanes, weight: i32(1 << Int(hit.level)))
+    if not candidates.append(load(@readings, hit.at), hit.lanes, try i32.of(1 << Int(hit.level))) {
+      return none
+    }
   }
 
-  candidates.key_at_weight(weight)
+  candidates.key_at_weight(i32(weight))
 }
 
-// Finds a key by its weight in up to 32 scans. This is for when there are too many candidates, as
-// there are with many ties, or their weights are too large for a row.
+// Finds a key by its weight in a range that has it, with up to 32 scans.
 simd fn Sketch.bisect(self, weight: Int, from: Key, to: Key) -> Key {
   simd512.enable()
   var low = from, high = to

@@ -101,3 +101,11 @@ test "any mix of adds and merges matches the plain sketch" (steps: Steps, fracti
 
   for blade in blades { blade.expect_alike([fraction]) }
 }
+
+// Nearly all of the weight ends up on the top level, so a sum of weights is close to overflowing.
+test "a sketch with almost the largest count matches the plain sketch" {
+  var twins = Twins.new(1)
+  twins.add_stream(:noise, each(1023, 2047), 1)
+  while twins.sketch.count <= Int.max_value() / 2 { twins.merge(twins) }
+  twins.expect_alike()
+}
