@@ -50,10 +50,10 @@ pub type Sketch {
   sizes: [SlotCount; max_levels],
 }
   // The stored weights always add up to the number of readings.
-  tested claim @weight() == @count
+  claim @weight() == @count
   // Every slot is on one level, and the levels above the top are empty.
-  tested claim @sizes.sum() == slots and slots - @sizes[0] <= @count - @dropped <= slots
-  tested claim every level in @top + 1..max_levels { @sizes[level] == 0 }
+  claim @sizes.sum() == slots and slots - @sizes[0] <= @count - @dropped <= slots
+  claim every level in @top + 1..max_levels { @sizes[level] == 0 }
 
 // Returns an empty sketch. The same seed and the same calls always give the same answers.
 // Give each sketch a seed of its own, so that their errors tend to cancel when they're merged.
@@ -101,6 +101,10 @@ pub fn Sketch.add(edit self, reading: F32) fails Refused {
 
 // This is out of line, so that what's left of `add` is a dozen instructions in its caller's loop.
 fn Sketch.add_when_full(edit self, reading: F32) fails Refused {
+  proved require @stored() == slots
+  claim fails == (old @count == Int.max_value())
+  claim if succeeds { @count == old @count + 1 } else { identical(self, old self) }
+
   hint.no_inline()
   if @count == Int.max_value() { fail :too_many_readings }
   @make_room()

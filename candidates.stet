@@ -35,7 +35,10 @@ pub inline fn Candidates.append(edit self, keys: Row, lanes: u16, weight: i32) -
 // and keeps only the candidates between the nearest two.
 pub inline fn Candidates.key_at_weight(edit self, weight: i32) -> Key {
   var wanted = weight, high = Key.max_value()
-  while @size > 0 {
+
+  // A pivot is never kept, so the candidates run out before the rounds do.
+  for _ in 0..max_candidates {
+    if @size == 0 { break }
     pivots = row_of(k => i32.wrap(@keys[(2 * k + 1) * @size / (2 * width)]))
     ranks = @ranks_of(pivots)
     for k in 0..width {

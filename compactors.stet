@@ -42,6 +42,8 @@ fn Sketch.stored(self) -> Size { @count - @dropped }
 
 // Returns the readings on one level.
 fn Sketch.level(self, level: Level) -> [F32] {
+  claim result.size == @size_of(level)
+
   end = @end_of(level)
   @readings[end - @sizes[level]..min(end, @stored())]
 }
@@ -68,12 +70,21 @@ simd fn Sketch.extremes(self) -> Extremes {
 // Adds each of another sketch's readings to the same level of this one. They go in as room is made
 // for them, so no larger array is needed in between.
 fn Sketch.take_in(edit self, other: Sketch) {
+  proved require @count + other.count <= Int.max_value()
+  claim @count == old @count + other.count
+
+  spec total = @count + other.count
+  proof empty_levels_weigh_nothing(other.sizes, other.top + 1, max_levels)
   @settled = @settled.including(other.extremes())
   @top = max(@top, other.top)
   for level in reverse 0..other.top + 1 {
+    invariant @top >= other.top and @count + other.weight_below(level) == total
+
     var rest = other.level(level)
     while not rest.is_empty() {
       decreases rest.size
+      invariant @top >= other.top
+      invariant @count + rest.size * pow2(level) + other.weight_below(level) == total
 
       if @stored() == slots { @make_room() }
       left = max(rest.size - (slots - @stored()), 0)
@@ -86,21 +97,33 @@ fn Sketch.take_in(edit self, other: Sketch) {
 // Puts readings at the end of a level, and slides the levels below it into the free slots.
 fn Sketch.insert(edit self, level: Level, readings: [F32]) {
   require @stored() + readings.size <= slots, level <= @top
+  proved require @count + readings.size * pow2(level) <= Int.max_value()
+  claim @count == old @count + readings.size * pow2(level) and @top == old @top
 
   end = min(@end_of(level), @stored())
   @readings.copy_items(end, end + readings.size, @stored() - end)
   @readings[end..end + readings.size].copy_from(readings)
   @sizes[0] -= u16(readings.size)
+  proof resizing_one_level(old @sizes, @sizes, 0, max_levels)
+  spec halfway = @sizes
   @sizes[level] += u16(readings.size)
+  proof resizing_one_level(halfway, @sizes, level, max_levels)
   weight = readings.size << level
   @count += weight
   @dropped += weight - readings.size
 }
 
-// Compacts the lowest level that's full. Call it only when no slot is free.
+// Compacts the lowest level that's full.
 fn Sketch.make_room(edit self) {
+  proved require @stored() == slots
+  claim @count == old @count and @top >= old @top and @stored() < slots
+
   var level = 0, end = slots
   while @sizes[level] < capacity_of(level, @top) {
+    invariant level <= @top and end == slots - @sizes[..level].sum()
+    invariant @sizes[..level].sum() <= room_below(level, @top)
+
+    proof array_outgrows_levels(@top)
     end -= @sizes[level]
     level += 1
   }
@@ -115,8 +138,13 @@ fn Sketch.make_room(edit self) {
   // The survivors now touch the level above, and the levels below close the gap.
   if end < slots { @readings.copy_items(end, end - pairs, slots - end) }
   @sizes[level] = u16(size % 2)
+  proof resizing_one_level(old @sizes, @sizes, level, max_levels)
+  spec emptied = @sizes
   @sizes[level + 1] += u16(pairs)
+  proof resizing_one_level(emptied, @sizes, level + 1, max_levels)
+  spec promoted = @sizes
   @sizes[0] += u16(pairs)
+  proof resizing_one_level(promoted, @sizes, 0, max_levels)
   @top = max(@top, level + 1)
   @dropped += pairs
 }
@@ -124,7 +152,17 @@ fn Sketch.make_room(edit self) {
 // The rest of this file is for claims, and is never compiled.
 
 // The number of readings that the stored ones stand for.
-spec fn Sketch.weight(self) -> Int { weight_below(@sizes, max_levels) - (slots - @stored()) }
+spec fn Sketch.weight(self) -> Int { @weight_below(max_levels) }
+
+spec fn Sketch.weight_below(self, level: Int) -> Int {
+  if level <= 0 { 0 } else { weight_below(@sizes, level) - @free() }
+}
+
+spec fn Sketch.free(self) -> Int { slots - (@count - @dropped) }
+
+spec fn Sketch.size_of(self, level: Level) -> Int {
+  @sizes[level] - if level == 0 { @free() } else { 0 }
+}
 
 spec fn weight_below(sizes: [SlotCount; max_levels], end: Int) -> Int {
   claim result >= 0
