@@ -4,7 +4,6 @@ pub module
 
 part compactors, ranks
 
-import hint
 import masks
 import random { Rng }
 import cpu/simd512
@@ -12,7 +11,7 @@ import ./candidates { Candidates }
 import ./columns
 import ./keys { Extremes, Key, key_of, reading_of }
 import ./network
-import ./rows { Readings, Row, RowStart, load, padding, row_of, slots, width }
+import ./rows { Readings, Row, RowStart, lanes_between, load, padding, row_of, slots, width }
 
 // A share of the readings. The 95th percentile is at 0.95.
 pub type Fraction = F64 where 0.0 <= it <= 1.0
@@ -77,7 +76,7 @@ pub fn Sketch.new(seed: Int) -> Sketch {
 // Records one reading, which can be any number, even a negative or infinite one.
 pub fn Sketch.add(edit self, reading: F32) fails Refused {
   claim never allocates
-  tested claim never panics
+  claim never panics
   claim terminates
   claim fails == (reading.is_nan() or old @count == Int.max_value())
   claim if succeeds { @count == old @count + 1 } else { identical(self, old self) }
@@ -87,6 +86,8 @@ pub fn Sketch.add(edit self, reading: F32) fails Refused {
   }
 
   if reading.is_nan() { fail :not_a_number }
+
+  // This is never negative, but testing for that costs nothing, and saves a guard on the slot.
   stored = @count - @dropped
   if 0 <= stored < slots {
     @count = @count.checked_add(1) else fail :too_many_readings
@@ -99,13 +100,11 @@ pub fn Sketch.add(edit self, reading: F32) fails Refused {
   }
 }
 
-// This is out of line, so that what's left of `add` is a dozen instructions in its caller's loop.
 fn Sketch.add_when_full(edit self, reading: F32) fails Refused {
   proved require @stored() == slots
   claim fails == (old @count == Int.max_value())
   claim if succeeds { @count == old @count + 1 } else { identical(self, old self) }
 
-  hint.no_inline()
   if @count == Int.max_value() { fail :too_many_readings }
   @make_room()
   @readings[@stored()] = reading
@@ -115,7 +114,7 @@ fn Sketch.add_when_full(edit self, reading: F32) fails Refused {
 // Makes this a sketch of the other's readings as well as its own.
 pub fn Sketch.merge(edit self, other: Sketch) fails Refused {
   claim never allocates
-  tested claim never panics
+  claim never panics
   claim terminates
   claim fails == (old @count + other.count > Int.max_value())
   claim if succeeds { @count == old @count + other.count } else { identical(self, old self) }
@@ -142,7 +141,7 @@ pub fn Sketch.largest(self) -> F32? {
 // the sketch is empty.
 pub fn Sketch.rank(self, reading: F32) -> F64? fails Refused {
   claim never allocates
-  tested claim never panics
+  claim never panics
   claim terminates
 
   if reading.is_nan() { fail :not_a_number }
@@ -154,7 +153,7 @@ pub fn Sketch.rank(self, reading: F32) -> F64? fails Refused {
 // empty. At 0 and 1 it returns the exact extremes, even if a compaction has dropped them.
 pub fn Sketch.quantile(self, fraction: Fraction) -> F32? {
   claim never allocates
-  tested claim never panics
+  claim never panics
   claim terminates
 
   if @count == 0 { return none }

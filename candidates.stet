@@ -3,7 +3,7 @@
 import masks
 import cpu/filters
 import ./keys { Key }
-import ./rows { Row, row_of, width }
+import ./rows { Row, lanes_between, row_of, width }
 
 const max_candidates = 256
 
@@ -13,6 +13,7 @@ const room = max_candidates + width
 // Keys, and the weight of each, which together have to fit in an i32. They're kept as u32s, since
 // that's what the library can pack.
 pub type Candidates { keys: [u32; room], weights: [u32; room], size: Size }
+  where size <= max_candidates
 
 pub inline fn Candidates.new() -> Candidates {
   Candidates { keys: [0; room], weights: [0; room], size: 0 }
@@ -75,12 +76,18 @@ inline fn Candidates.ranks_of(self, pivots: Row) -> [i32; width] {
 }
 
 inline fn Candidates.keep_between(edit self, low: Key, high: Key) {
+  claim @size <= old @size
+
   var kept = 0
   for at in 0..@size by width {
+    invariant 0 <= kept <= min(at, @size)
+
     keys = row_of(k => i32.wrap(@keys[at + k]))
     weights = row_of(k => i32.wrap(@weights[at + k]))
-    in_use = (u64(1) << min(@size - at, width)) - 1
-    is_kept = u64(masks.bitmask_x16(k => (low < keys[k]) & (keys[k] < high))) & in_use
+    in_use = lanes_between(0, min(@size - at, width))
+    is_between = masks.bitmask_x16(k => (low < keys[k]) & (keys[k] < high))
+    prove (is_between & in_use).count_ones() <= in_use.count_ones() by bits
+    is_kept = u64(is_between & in_use)
     _ = filters.append_selected_u32(unsigned(weights), is_kept, edit @weights, kept)
     kept = filters.append_selected_u32(unsigned(keys), is_kept, edit @keys, kept)
   }

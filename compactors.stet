@@ -58,6 +58,7 @@ fn Sketch.end_of(self, level: Level) -> Int {
 
 // Returns the extremes of all the readings so far.
 simd fn Sketch.extremes(self) -> Extremes {
+  simd512.enable()
   var smallest = @settled.smallest, largest = @settled.largest
   for reading in @level(0) {
     smallest = min(smallest, key_of(reading))
@@ -116,6 +117,7 @@ fn Sketch.insert(edit self, level: Level, readings: [F32]) {
 // Compacts the lowest level that's full.
 fn Sketch.make_room(edit self) {
   proved require @stored() == slots
+  claim never panics
   claim @count == old @count and @top >= old @top and @stored() < slots
 
   var level = 0, end = slots

@@ -145,6 +145,8 @@ simd fn halve_pieces<n>(
   size: Size,
   keeps_larger: Bool,
 ) -> Extremes {
+  require block_size < size, start + size <= slots, 5 * size <= 4 * width * (n - 4)
+
   simd512.enable()
   var pieces = Pieces<n>.new()
 
@@ -152,6 +154,11 @@ simd fn halve_pieces<n>(
   end = start + size
   var loose_end = start, done = start
   while done < end {
+    spec taken = done - loose_end
+
+    invariant start <= loose_end <= done <= end
+    invariant 4 * width * pieces.height <= 5 * taken and runs.min_long * pieces.count <= taken
+
     (run_start, run_end) = runs.next_long(readings, done, end)
     if run_start < end { pieces.add_run(readings, run_start, run_end) }
     if loose_end < done { readings.copy_items(done, loose_end, run_start - done) }

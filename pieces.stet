@@ -14,22 +14,32 @@ import ./runs
 // The most readings that can be sorted in registers.
 pub const block_size = 256
 
-// Each piece is a whole number of rows, so n has to allow a spare one for each, and a few more.
+const max_pieces = slots / runs.min_long
+
+// A block can be stored with this many rows of padding after its keys.
+const spare_rows = 3
+
+// Each piece takes a whole number of rows, so a run may need a quarter more room than its keys do.
 pub type Pieces<n> {
   rows: [Row; n],
-  height: Size,
+  pub readonly height: Size,
   // The first row of each piece that's in reverse.
-  starts: [u8; slots / runs.min_long],
-  count: Size,
+  starts: [u8; max_pieces],
+  pub readonly count: Size,
 }
+  claim @count <= max_pieces and every piece in 0..@count { @starts[piece] + 2 <= @height }
 
 pub inline fn Pieces.new<n>() -> Pieces<n> {
-  Pieces { rows: [[padding; width]; n], height: 0, starts: [0; slots / runs.min_long], count: 0 }
+  claim result.height == 0 and result.count == 0
+
+  Pieces { rows: [[padding; width]; n], height: 0, starts: [0; max_pieces], count: 0 }
 }
 
 // Adds readings that are in order already.
 pub inline fn Pieces.add_run<n>(edit self, readings: Readings, start: Size, end: Size) {
-  require start + width <= end <= slots
+  require start + runs.min_long <= end <= slots
+  proved require @count < max_pieces, @height + (end - start).ceil_div(width) <= n <= 256
+  claim @count == old @count + 1 and @height == old @height + (end - start).ceil_div(width)
 
   height = (end - start).ceil_div(width)
   top = @reserve(height)
@@ -46,6 +56,9 @@ pub inline fn Pieces.add_run<n>(edit self, readings: Readings, start: Size, end:
 
 // Returns the first row for a new piece that's in reverse.
 inline fn Pieces.reserve<n>(edit self, height: Size) -> Size {
+  proved require @count < max_pieces, height >= 2, @height + height <= n <= 256
+  claim result == old @height and @height == old @height + height and @count == old @count + 1
+
   top = @height
   @starts[@count] = u8(top)
   @count += 1
@@ -57,9 +70,14 @@ inline fn Pieces.reserve<n>(edit self, height: Size) -> Size {
 // the right 32 keys, with the even ones in its first row and the odd ones in its second.
 pub inline fn Pieces.merge_with<n>(edit self, readings: Readings, start: Size, end: Size) {
   require start <= end <= slots
+  proved require @count + (end - start) / block_size <= max_pieces
+  proved require @height + (end - start).ceil_div(width) + spare_rows <= n <= 256
 
   var at = start
   while end - at > block_size {
+    invariant at <= end and @count + (end - at) / block_size <= max_pieces
+    invariant @height + (end - at).ceil_div(width) + spare_rows <= n
+
     top = @reserve(block_size / width)
     sort_block(readings, at, block_size, edit @rows[top..], in_reverse: true)
     at += block_size
@@ -100,7 +118,7 @@ simd fn sort_block(
   edit rows: [Row],
   in_reverse: Bool,
 ) {
-  require size <= block_size, start + size <= slots
+  require size <= block_size, start + size <= slots, rows.size >= size.ceil_div(width) + spare_rows
 
   simd512.enable()
   if size <= 32 {
@@ -132,6 +150,8 @@ inline fn put_rows<n>(sorted: [Row; n], edit rows: [Row], in_reverse: Bool) {
 // Takes keys that rise and then fall, and moves each to the right pair of rows. Every comparison
 // puts the smaller key later, so it can skip those that reach past the end.
 inline fn split(edit rows: [Row]) {
+  require rows.size >= 2
+
   var gap = 1 << ((rows.size - 1).bit_width() - 1)
   while gap > 1 {
     var at = gap

@@ -11,38 +11,74 @@ const window = 3
 // Each scan that misses moves on by one window, and it's rare for this many to.
 const max_scans = 5
 
+const all_lanes: u16 = 0xffff
+
 // A row for each sixteen slots, and one more for each level's last few readings.
 const max_rows = slots / width + max_levels
 
-// Calls visit with the place of each row of readings from `start` up to `end`, and a mask of its
-// lanes that are in that range.
-inline fn each_row(start: Size, end: Size, visit: fn(RowStart, u16)) {
-  require start <= end <= slots
+// Returns where a level ends, given where it starts.
+inline fn Sketch.level_end(self, level: Level, start: Size) -> Size {
+  proved require start == slots - @sizes[..level + 1].sum()
+  claim result == start + @size_of(level) and start <= result <= slots
+  claim level == 0 or result == slots - @sizes[..level].sum()
 
-  var at = start
-  while at + width <= end {
-    visit(at, 0xffff)
-    at += width
-  }
-
-  // A row can't reach past the end of the array, so there it begins early.
-  if at < end {
-    first = min(at, slots - width)
-    visit(first, u16((1 << (end - first)) - (1 << (at - first))))
-  }
+  min(start + @sizes[level], @stored())
 }
 
-// Returns the total weight of the stored readings that pass the test.
-inline fn Sketch.weight_where(self, is_counted: fn(F32) -> Bool) -> Int {
-  var weight = 0, start = 0
-  for level in reverse 0..@top + 1 {
-    end = min(start + @sizes[level], @stored())
-    var matches = 0
-    each_row(start, end, (at, in_level) => {
-      matches += (masks.bitmask_x16(k => is_counted(@readings[at + k])) & in_level).count_ones()
-    })
+// Returns the total weight of some of a level's readings.
+inline fn Sketch.weigh(self, count: Size, level: Level) -> Count {
+  proved require count <= @size_of(level)
+  claim result == count * pow2(level)
+  claim result <= @weight_below(level + 1) - @weight_below(level) and @weight_below(level) >= 0
 
-    weight += matches << level
+  proof more_levels_weigh_more(@sizes, level + 1, max_levels)
+  proof if level > 0 { more_levels_weigh_more(@sizes, 1, level) }
+  prove count * pow2(level) <= @size_of(level) * pow2(level)
+  count << level
+}
+
+// Returns the place of a row that has the last few readings of a range, and a mask of their lanes.
+// A row can't reach past the end of the array, so there it begins early.
+inline fn last_row(start: Size, end: Size) -> (RowStart, u16) {
+  require start <= end <= slots, end - start < width
+  claim result.1.count_ones() == end - start
+
+  at = min(start, slots - width)
+  (at, lanes_between(start - at, end - at))
+}
+
+// Returns a mask of those of a row's lanes whose readings pass a test.
+inline fn Sketch.lanes_where(self, at: RowStart, lanes: u16, passes: fn(F32) -> Bool) -> u16 {
+  claim result.count_ones() <= lanes.count_ones()
+
+  mask = masks.bitmask_x16(k => passes(@readings[at + k]))
+  prove (mask & lanes).count_ones() <= lanes.count_ones() by bits
+  mask & lanes
+}
+
+// Returns the total weight of the stored readings that pass a test.
+inline fn Sketch.weight_where(self, passes: fn(F32) -> Bool) -> Count {
+  var weight = 0, start = 0
+  proof empty_levels_weigh_nothing(@sizes, @top + 1, max_levels)
+  for level in reverse 0..@top + 1 {
+    invariant level == 0 or start == slots - @sizes[..level].sum()
+    invariant 0 <= weight <= @count - @weight_below(level)
+
+    end = @level_end(level, start)
+    var matches = 0, at = start
+    while at + width <= end {
+      invariant 0 <= matches <= at - start and at <= end
+
+      matches += @lanes_where(at, all_lanes, passes).count_ones()
+      at += width
+    }
+
+    if at < end {
+      (row, lanes) = last_row(at, end)
+      matches += @lanes_where(row, lanes, passes).count_ones()
+    }
+
+    weight += @weigh(matches, level)
     start = end
   }
 
@@ -96,10 +132,17 @@ inline fn Sketch.sample(self) -> [Row; 2] {
   var picked = [F32(0); sample_size]
   step = @count / sample_size
   var taken = 0, start = 0, weight_before = 0
+  proof empty_levels_weigh_nothing(@sizes, @top + 1, max_levels)
   for level in reverse 0..@top + 1 {
-    end = min(start + @sizes[level], @stored())
-    level_weight = (end - start) << level
+    invariant level == 0 or start == slots - @sizes[..level].sum()
+    invariant 0 <= weight_before <= @count - @weight_below(level)
+    invariant taken == sample_size or taken * step + step / 2 >= weight_before
+
+    end = @level_end(level, start)
+    level_weight = @weigh(end - start, level)
     while taken < sample_size {
+      invariant taken == sample_size or taken * step + step / 2 >= weight_before
+
       offset = taken * step + step / 2 - weight_before
       if offset >= level_weight { break }
       picked[taken] = @readings[start + (offset >> level)]
@@ -125,40 +168,71 @@ inline fn bound_in(sample: [Row; 2], place: Int) -> Key {
 
 // A row that has some readings in a range, with a mask of their lanes.
 type Hit { at: u16 = 0, lanes: u16 = 0, level: u8 = 0 }
+  where at <= slots - width and level < max_levels
 
 // What's below a range of readings, and what's within it.
 type Scan {
-  weight_below: Int = 0,
-  weight_within: Int = 0,
+  weight_below: Count = 0,
+  weight_within: Count = 0,
   hits: [Hit; max_rows] = [Hit {}; max_rows],
-  hit_count: Size = 0,
+  hit_count: HitCount = 0,
 }
+
+type HitCount = Int where 0 <= it <= max_rows
 
 inline fn Sketch.scan(self, low: Key, high: Key, edit scan: Scan) {
   (least, most) = (reading_of(low), reading_of(high))
   var weight_below = 0, weight_within = 0, hit_count = 0, start = 0
+  proof empty_levels_weigh_nothing(@sizes, @top + 1, max_levels)
   for level in reverse 0..@top + 1 {
-    end = min(start + @sizes[level], @stored())
-    var below = 0, within = 0
-    each_row(start, end, (at, in_level) => {
-      is_below = masks.bitmask_x16(k => @readings[at + k] < least) & in_level
-      is_within = (masks.bitmask_x16(k => @readings[at + k] <= most) & in_level) ^ is_below
+    invariant level == 0 or start == slots - @sizes[..level].sum()
+    invariant 0 <= weight_below <= @count - @weight_below(level)
+    invariant 0 <= weight_within <= @count - @weight_below(level)
+    invariant start <= slots and 0 <= hit_count <= start / width + max_levels - level
+
+    end = @level_end(level, start)
+    var below = 0, within = 0, at = start
+    while at + width <= end {
+      invariant 0 <= below <= at - start and 0 <= within <= at - start and at <= end
+      invariant 0 <= hit_count <= at / width + max_levels - level - 1
+
+      (is_below, is_within) = @classify(at, all_lanes, least, most)
       below += is_below.count_ones()
       within += is_within.count_ones()
 
       // Every row is written and only hits are kept, since a branch here couldn't be predicted.
       scan.hits[hit_count] = Hit { at: u16(at), lanes: is_within, level: u8(level) }
       hit_count += Int(is_within != 0)
-    })
+      at += width
+    }
 
-    weight_below += below << level
-    weight_within += within << level
+    if at < end {
+      (row, lanes) = last_row(at, end)
+      (is_below, is_within) = @classify(row, lanes, least, most)
+      below += is_below.count_ones()
+      within += is_within.count_ones()
+      scan.hits[hit_count] = Hit { at: u16(row), lanes: is_within, level: u8(level) }
+      hit_count += Int(is_within != 0)
+    }
+
+    weight_below += @weigh(below, level)
+    weight_within += @weigh(within, level)
     start = end
   }
 
   scan.weight_below = weight_below
   scan.weight_within = weight_within
   scan.hit_count = hit_count
+}
+
+// Returns masks of those of a row's lanes that are below a range, and of those within it.
+inline fn Sketch.classify(self, at: RowStart, lanes: u16, least: F32, most: F32) -> (u16, u16) {
+  claim result.0.count_ones() <= lanes.count_ones() and result.1.count_ones() <= lanes.count_ones()
+
+  is_below = @lanes_where(at, lanes, reading => reading < least)
+  is_at_most = @lanes_where(at, lanes, reading => reading <= most)
+  prove (is_at_most & ~is_below).count_ones() <= is_at_most.count_ones() by bits
+  (is_below, is_at_most & ~is_below)
 }
 
 // Returns the smallest key that a scan found which has at least `weight` of those at or below it.

@@ -32,6 +32,14 @@ pub inline fn store(edit readings: Readings, at: RowStart, row: Row) {
 
 pub inline fn reversed(row: Row) -> Row { row_of(k => row[width - 1 - k]) }
 
+// Returns a mask of the lanes from `first` up to `end`.
+pub inline fn lanes_between(first: Size, end: Size) -> u16 {
+  require first <= end <= width
+  claim result.count_ones() == end - first by { cases first, end }
+
+  u16((1 << end) - (1 << first))
+}
+
 // Returns the keys of the readings from `start` up to `end`, or of the first sixteen of them. They
 // may be in any lanes, and the other lanes are padding.
 pub inline fn load_unordered(readings: Readings, start: Size, end: Size) -> Row {

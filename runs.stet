@@ -30,6 +30,8 @@ pub inline fn is_one(readings: Readings, start: Size, end: Size) -> Bool {
 // none.
 pub inline fn next_long(readings: Readings, start: Size, end: Size) -> (Size, Size) {
   require start <= end <= slots
+  claim start <= result.0 <= result.1 <= end
+  claim result.0 == end or result.1 - result.0 >= min_long
 
   if end - start < min_long { return (end, end) }
   var run_start = start
