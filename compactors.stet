@@ -84,7 +84,6 @@ fn Sketch.take_in(edit self, other: Sketch) {
     var rest = other.level(level)
     while not rest.is_empty() {
       decreases rest.size
-      invariant @top >= other.top
       invariant @count + rest.size * pow2(level) + other.weight_below(level) == total
 
       if @stored() == slots { @make_room() }

@@ -76,7 +76,6 @@ pub inline fn Pieces.merge_with<n>(edit self, readings: Readings, start: Size, e
   var at = start
   while end - at > block_size {
     invariant at <= end and @count + (end - at) / block_size <= max_pieces
-    invariant @height + (end - at).ceil_div(width) + spare_rows <= n
 
     top = @reserve(block_size / width)
     sort_block(readings, at, block_size, edit @rows[top..], in_reverse: true)

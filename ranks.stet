@@ -51,9 +51,7 @@ inline fn last_row(start: Size, end: Size) -> (RowStart, u16) {
 inline fn Sketch.lanes_where(self, at: RowStart, lanes: u16, passes: fn(F32) -> Bool) -> u16 {
   claim result.count_ones() <= lanes.count_ones()
 
-  mask = masks.bitmask_x16(k => passes(@readings[at + k]))
-  prove (mask & lanes).count_ones() <= lanes.count_ones() by bits
-  mask & lanes
+  masks.bitmask_x16(k => passes(@readings[at + k])) & lanes
 }
 
 // Returns the total weight of the stored readings that pass a test.
@@ -231,7 +229,6 @@ inline fn Sketch.classify(self, at: RowStart, lanes: u16, least: F32, most: F32)
 
   is_below = @lanes_where(at, lanes, reading => reading < least)
   is_at_most = @lanes_where(at, lanes, reading => reading <= most)
-  prove (is_at_most & ~is_below).count_ones() <= is_at_most.count_ones() by bits
   (is_below, is_at_most & ~is_below)
 }
 

@@ -35,7 +35,7 @@ pub inline fn reversed(row: Row) -> Row { row_of(k => row[width - 1 - k]) }
 // Returns a mask of the lanes from `first` up to `end`.
 pub inline fn lanes_between(first: Size, end: Size) -> u16 {
   require first <= end <= width
-  claim result.count_ones() == end - first by { cases first, end }
+  claim result.count_ones() == end - first
 
   u16((1 << end) - (1 << first))
 }
