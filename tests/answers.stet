@@ -1,0 +1,72 @@
+// Prints digests of a sketch's answers, on streams that reach every part of the vector code.
+// test/processors.sh compares what its builds print.
+
+import bladesketch { Sketch }
+import random { Rng }
+
+type Shape = noise | any_bits | rising | falling | sawtooth | few_values | ends
+
+fn reading_of(shape: Shape, at: Int, edit rng: Rng) -> F32 {
+  match shape {
+    :noise => F32(rng.normal())
+    :any_bits => {
+      reading = F32.from_bits(u32.wrap(rng.next()))
+      if reading.is_nan() { F32.from_bits(1) } else { reading }
+    }
+    :rising => F32(at)
+    :falling => F32(-at)
+    :sawtooth => F32(at % 90)
+    :few_values => F32(rng.between(-9, 9))
+    :ends => [-F32.infinity(), -0.0, 0.0, F32.infinity()][rng.below(4)]
+  }
+}
+
+type Digest { value: u64 = 0 }
+
+fn Digest.note(edit self, bits: u64) { @value = (@value ^ bits) *% 0x100_0000_01b3 +% 1 }
+
+// Notes all that a caller can see of a sketch, down to the sign of a zero.
+fn Digest.note_answers(edit self, sketch: Sketch) {
+  sketch.each_stored((reading, weight) => {
+    @note(reading.bits())
+    @note(u64(weight))
+  })
+
+  for step in 0..=20 {
+    found = sketch.quantile(F64(step) / 20.0) else panic("the sketch has readings")
+    rank = sketch.rank(found) else panic("the sketch has readings")
+    @note(found.bits())
+    @note(rank.bits())
+  }
+}
+
+fn main() {
+  for shape in Shape.all {
+    var rng = random.new(1), digest = Digest {}
+
+    // Adds and merges of uneven sizes make levels of most sizes, with any number of runs.
+    for seed in 0..60 {
+      var turbine = Sketch.new(-seed)
+      for _ in 0..6 {
+        var blade = Sketch.new(seed)
+        for at in 0..1 + rng.below(2 << rng.below(13)) {
+          blade.add(reading_of(shape, at, edit rng))
+        }
+
+        turbine.merge(blade)
+        digest.note_answers(blade)
+        digest.note_answers(turbine)
+      }
+    }
+
+    // A tall stack has tiny levels, and weights that are too large for a vector's lanes.
+    var tall = Sketch.new(1)
+    for _ in 0..54 {
+      for at in 0..150 { tall.add(reading_of(shape, at, edit rng)) }
+      tall.merge(tall)
+      digest.note_answers(tall)
+    }
+
+    Console.print("{shape}: {digest.value}")
+  }
+}
