@@ -3,40 +3,76 @@
 // The keys are sorted down the columns: key i ends up in row i % n and lane i / n. That way most
 // comparisons are between whole rows, and need no shuffle.
 
+part proofs/columns
+
 import cpu/simd512
+import ./keys { Key }
 import ./rows {
-  Readings, Row, load, load_unordered, ordered, ordered_across, row_of, slots, width, zipped,
+  Readings, Row, has_keys, is_at_place, load, load_unordered, ordered, ordered_across, padding,
+  row_of, slots, tally, whole_row_has_keys, width, zipped,
 }
 
-// Returns the keys of `size` readings, sorted down the columns and followed by padding. The number
-// of rows is even, and has no prime factor over 5. The first `whole` rows have to be full.
+// Returns the keys of `size` readings, sorted down the columns and followed by padding. The first
+// `whole` rows have to be full.
 pub simd fn sorted<n, whole>(readings: Readings, start: Size, size: Size) -> [Row; n] {
   require whole * width <= size <= n * width, start + size <= slots
+  proved require is_height(n)
+  claim every r in 0..n {
+    every k in 0..width {
+      is_at_place(result[r][k], readings[start..start + size], k * n + r)
+    }
+  }
 
   simd512.enable()
   var rows = [[i32(0); width]; n]
-  for r in 0..whole { rows[r] = load(readings, start + r * width) }
+  for r in 0..whole {
+    invariant every j in 0..r { has_keys(rows[j], readings, start + j * width, start + size) }
+
+    rows[r] = load(readings, start + r * width)
+    proof whole_row_has_keys(rows[r], readings, start + r * width, start + size)
+  }
 
   for r in whole..n {
+    invariant every j in 0..r { has_keys(rows[j], readings, start + j * width, start + size) }
+
     rows[r] = load_unordered(readings, start + r * width, start + size)
   }
 
+  spec unsorted = rows
   sort(edit rows)
+  proof loaded_rows_are_placed(unsorted, rows, readings, start, start + size)
   rows
 }
 
 // Sorts the keys down the columns.
 pub inline fn sort<n>(edit rows: [Row; n]) {
+  proved require is_height(n)
+  claim every limit: Key { is_sorted_down(rows, limit, tally_in(old rows, limit)) }
+
   sort_each_column(edit rows, n)
+  prove every limit: Key { is_grouped(rows, old rows, 1, limit) } by {
+    columns_are_groups(old rows, rows, limit)
+  }
+
   merge_columns(edit rows, 2)
   merge_columns(edit rows, 4)
   merge_columns(edit rows, 8)
   merge_columns(edit rows, 16)
+  prove every limit: Key { is_sorted_down(rows, limit, tally_in(old rows, limit)) } by {
+    one_group_is_sorted(old rows, rows, limit)
+  }
 }
 
 // Sorts each stretch of `height` rows down its columns, by Batcher's odd-even merge sort. The steps
 // are written out, so that every row's index is a constant.
 inline fn sort_each_column<n>(edit rows: [Row; n], height: Int) {
+  proved require height > 0 and n % height == 0
+  claim every k in 0..width {
+    every limit: Key {
+      marks(rows, k, limit) == after_batcher(marks(old rows, k, limit), n, height)
+    }
+  }
+
   odd_even_step(edit rows, height, run: 1, gap: 1)
   odd_even_step(edit rows, height, run: 2, gap: 2)
   odd_even_step(edit rows, height, run: 2, gap: 1)
@@ -50,7 +86,20 @@ inline fn sort_each_column<n>(edit rows: [Row; n], height: Int) {
 }
 
 inline fn odd_even_step<n>(edit rows: [Row; n], height: Int, run: Int, gap: Int) {
+  proved require height > 0 and n % height == 0, run > 0, gap > 0
+  claim every k in 0..width {
+    every limit: Key {
+      marks(rows, k, limit) == after_step(marks(old rows, k, limit), n, height, run, gap)
+    }
+  }
+
   for r in 0..n {
+    invariant every k in 0..width {
+      every limit: Key {
+        marks(rows, k, limit) == after_step(marks(old rows, k, limit), r, height, run, gap)
+      }
+    }
+
     at = r % height
     is_in_one_merge = run < height and at / (2 * run) == (at + gap) / (2 * run)
     if is_in_one_merge and at + gap < height and at / gap % 2 == Int(gap < run) {
@@ -61,21 +110,66 @@ inline fn odd_even_step<n>(edit rows: [Row; n], height: Int, run: Int, gap: Int)
 
 // Merges the two sorted halves of each group of columns, by a bitonic network.
 inline fn merge_columns<n>(edit rows: [Row; n], group: Int) {
-  // Each key meets its mirror image in the group, and then the keys in its row and its half. That
-  // leaves every key in the right column.
-  half = group / 2
+  proved require is_height(n), is_group(group)
+  claim every unsorted: [Row; n] {
+    every limit: Key {
+      if is_grouped(old rows, unsorted, group / 2, limit) {
+        is_grouped(rows, unsorted, group, limit)
+      }
+    }
+  }
+
+  // This leaves every key in the right column.
   for r in 0..n / 2 {
-    (high, low) = ordered(rows[r], row_of(k => rows[n - 1 - r][k ^ (group - 1)]))
-    var a = unmirrored(high, half), b = unmirrored(low, half)
-    if half > 4 { (a, b) = ordered_across(a, b, 4) }
-    if half > 2 { (a, b) = ordered_across(a, b, 2) }
-    if half > 1 { (a, b) = ordered_across(a, b, 1) }
-    (first, last) = zipped(a, b, group)
+    invariant every j in 0..n {
+      if r <= j < n - r {
+        rows[j] == (old rows)[j]
+      } else {
+        is_merged(rows[j], (old rows)[j], (old rows)[n - 1 - j], group)
+      }
+    }
+
+    (first, last) = merge_lanes(rows[r], rows[n - 1 - r], group)
+    proof lanes_are_merged(rows[r], rows[n - 1 - r], group, first, last)
     rows[r] = first
     rows[n - 1 - r] = last
   }
 
-  // Each column is now bitonic, so it's halved for as long as its height is even.
+  spec merged = rows
+  sort_bitonic_columns(edit rows)
+  prove every unsorted: [Row; n] {
+    every limit: Key {
+      if is_grouped(old rows, unsorted, group / 2, limit) {
+        is_grouped(rows, unsorted, group, limit)
+      }
+    }
+  } by {
+    groups_double(unsorted, old rows, merged, rows, group, limit)
+  }
+}
+
+// In each group of lanes, merges each row's first half with the other row's second half.
+inline fn merge_lanes(upper: Row, lower: Row, group: Int) -> (Row, Row) {
+  // Each key meets its mirror image in the group, and then the keys in its row and its half.
+  half = group / 2
+  (high, low) = ordered(upper, row_of(k => lower[k ^ (group - 1)]))
+  var a = unmirrored(high, half), b = unmirrored(low, half)
+  if half > 4 { (a, b) = ordered_across(a, b, 4) }
+  if half > 2 { (a, b) = ordered_across(a, b, 2) }
+  if half > 1 { (a, b) = ordered_across(a, b, 1) }
+  zipped(a, b, group)
+}
+
+// Sorts columns that fall and then rise, or rise and then fall. Each is halved for as long as its
+// height is even.
+inline fn sort_bitonic_columns<n>(edit rows: [Row; n]) {
+  proved require is_height(n)
+  claim every k in 0..width {
+    every limit: Key {
+      marks(rows, k, limit) == after_bitonic(marks(old rows, k, limit), n)
+    }
+  }
+
   split_columns(edit rows, n / 2)
   if n % 4 == 0 { split_columns(edit rows, n / 4) }
   if n % 8 == 0 { split_columns(edit rows, n / 8) }
@@ -90,17 +184,38 @@ inline fn unmirrored(row: Row, half: Int) -> Row {
 }
 
 inline fn split_columns<n>(edit rows: [Row; n], gap: Int) {
+  proved require gap > 0 and n % (2 * gap) == 0
+  claim every k in 0..width {
+    every limit: Key {
+      marks(rows, k, limit) == after_split(marks(old rows, k, limit), n, gap)
+    }
+  }
+
   for r in 0..n {
+    invariant every k in 0..width {
+      every limit: Key {
+        marks(rows, k, limit) == after_split(marks(old rows, k, limit), r, gap)
+      }
+    }
+
     if r / gap % 2 == 0 { order_rows(edit rows, r, r + gap) }
   }
 }
 
 // Intel's cores have one port for a wide min or max, and two for xor, which finds the other key.
 inline fn order_rows<n>(edit rows: [Row; n], first: Int, second: Int) {
+  proved require 0 <= first < second < n
+  claim every k in 0..width {
+    every limit: Key {
+      marks(rows, k, limit) == after_ordering(marks(old rows, k, limit), first, second)
+    }
+  }
+
   (a, b) = (rows[first], rows[second])
   high = row_of(k => max(a[k], b[k]))
   rows[second] = row_of(k => a[k] ^ b[k] ^ high[k])
   rows[first] = high
+  proof ordering_moves_marks(old rows, rows, first, second)
 }
 
 // Takes keys that run down the columns, and returns them running along the rows.
@@ -134,4 +249,26 @@ inline fn interleave<n>(edit rows: [Row; n], parts: Int) {
       rows[r] = row_of(k => if (at + k) % parts == part { moved[k] } else { rows[r][k] })
     }
   }
+}
+
+// The rest of this file is for claims, and is never compiled.
+
+// The numbers of rows that the network can sort.
+pub spec fn is_height(n: Int) -> Bool { n % 2 == 0 and 2 <= n <= 16 and n != 14 }
+
+// Whether the first `count` keys down the columns reach the limit, and no others do.
+pub spec fn is_sorted_down<n>(rows: [Row; n], limit: Key, count: Int) -> Bool {
+  opaque
+
+  0 <= count <= n * width and every r in 0..n {
+    every k in 0..width { (rows[r][k] >= limit) == (k * n + r < count) }
+  }
+}
+
+// The number of keys that reach the limit.
+pub spec fn tally_in<n>(rows: [Row; n], limit: Key) -> Int { tally_across(rows, n, limit) }
+
+spec fn tally_across<n>(rows: [Row; n], end: Int, limit: Key) -> Int {
+  if end <= 0 or end > n { return 0 }
+  tally_across(rows, end - 1, limit) + rows[end - 1].count(key => key >= limit)
 }

@@ -44,12 +44,15 @@ pub inline fn lanes_between(first: Size, end: Size) -> u16 {
 // may be in any lanes, and the other lanes are padding.
 pub inline fn load_unordered(readings: Readings, start: Size, end: Size) -> Row {
   require start <= 2 * slots, end <= slots
+  claim has_keys(result, readings, start, end)
 
   // A row can't reach past the end of the array, so there it begins early.
   at = min(start, slots - width)
   (first, last) = (i32(start - at), i32(end - at))
   keys = load(readings, at)
-  row_of(k => if (first <= i32(k)) & (i32(k) < last) { keys[k] } else { padding })
+  row = row_of(k => if (first <= i32(k)) & (i32(k) < last) { keys[k] } else { padding })
+  proof row_has_keys(row, readings, at, start, end)
+  row
 }
 
 // Returns the larger key of each lane, and the smaller.
@@ -77,4 +80,64 @@ inline fn zipped_half(a: Row, b: Row, group: Int, offset: Int) -> Row {
     from = (k & ~(group - 1)) + (k & (group - 1)) / 2 + offset
     if (k & 1) == 0 { a[from] } else { b[from] }
   })
+}
+
+// The rest of this file is for claims, and is never compiled.
+
+// The number of readings whose keys reach the limit.
+pub spec fn tally(readings: [F32], limit: Key) -> Int {
+  readings.count(reading => key_of(reading) >= limit)
+}
+
+// Whether a key is the one at this place, when the readings' keys are sorted from the largest down
+// and followed by padding. That key reaches just those limits that more than `place` of them do.
+pub spec fn is_at_place(key: Key, readings: [F32], place: Int) -> Bool {
+  opaque
+
+  every limit: Key {
+    if limit > padding { (key >= limit) == (place < tally(readings, limit)) }
+  }
+}
+
+// Whether a row has the keys of up to sixteen readings, in any order, and otherwise padding.
+pub spec fn has_keys(row: Row, readings: Readings, start: Int, end: Int) -> Bool {
+  opaque
+
+  require 0 <= start, 0 <= end <= slots
+
+  every limit: Key {
+    if limit > padding {
+      row.count(key => key >= limit)
+        == tally(readings[min(start, end)..min(start + width, end)], limit)
+    }
+  }
+}
+
+pub proof fn whole_row_has_keys(row: Row, readings: Readings, start: Int, end: Int) {
+  require 0 <= start, start + width <= end <= slots
+  require every k in 0..width { row[k] == key_of(readings[start + k]) }
+  claim has_keys(row, readings, start, end)
+
+  row_has_keys(row, readings, start, start, end)
+}
+
+proof fn row_has_keys(row: Row, readings: Readings, at: Int, start: Int, end: Int) {
+  require 0 <= start, at == min(start, slots - width), 0 <= end <= slots
+  require every k in 0..width {
+    row[k] == if start <= at + k < end { key_of(readings[at + k]) } else { padding }
+  }
+
+  claim has_keys(row, readings, start, end)
+
+  prove every limit: Key {
+    if limit > padding {
+      row.count(key => key >= limit)
+        == tally(readings[min(start, end)..min(start + width, end)], limit)
+    }
+  } by {
+    prove every k in 0..=width {
+      row[..k].count(key => key >= limit)
+        == tally(readings[min(start, end)..min(max(at + k, start), end)], limit)
+    }
+  }
 }
