@@ -8,8 +8,8 @@ part proofs/columns
 import cpu/simd512
 import ./keys { Key }
 import ./rows {
-  Readings, Row, has_keys, is_at_place, load, load_unordered, ordered, ordered_across, padding,
-  row_of, slots, tally, whole_row_has_keys, width, zipped,
+  Readings, Row, has_keys, is_at_place, key_at, load, load_unordered, ordered, ordered_across,
+  padding, row_of, slots, tally, whole_row_has_keys, width, zipped,
 }
 
 // Returns the keys of `size` readings, sorted down the columns and followed by padding. The first
@@ -220,6 +220,9 @@ inline fn order_rows<n>(edit rows: [Row; n], first: Int, second: Int) {
 
 // Takes keys that run down the columns, and returns them running along the rows.
 pub inline fn along_rows<n>(columns: [Row; n]) -> [Row; n] {
+  proved require is_height(n) or is_height(2 * n)
+  claim every i in 0..n * width { key_at(result, i) == columns[i % n][i / n] }
+
   var rows = columns
   if n % 2 == 0 { zip_halves(edit rows) }
   if n % 4 == 0 { zip_halves(edit rows) }
@@ -231,6 +234,11 @@ pub inline fn along_rows<n>(columns: [Row; n]) -> [Row; n] {
 }
 
 inline fn zip_halves<n>(edit rows: [Row; n]) {
+  proved require n % 2 == 0
+  claim every i in 0..n * width {
+    key_at(rows, i) == key_at(old rows, i % 2 * (n * width / 2) + i / 2)
+  }
+
   before = rows
   for r in 0..n / 2 {
     (first, second) = zipped(before[r], before[r + n / 2], width)
@@ -241,11 +249,30 @@ inline fn zip_halves<n>(edit rows: [Row; n]) {
 
 // Cuts the rows into equal parts, and takes a key from each in turn.
 inline fn interleave<n>(edit rows: [Row; n], parts: Int) {
+  proved require parts == 3 or parts == 5, n % parts == 0
+  claim every i in 0..n * width { key_at(rows, i) == interleaved(old rows, parts, i) }
+
   before = rows
   for r in 0..n {
+    invariant every j in 0..r {
+      every k in 0..width { rows[j][k] == interleaved(before, parts, j * width + k) }
+    }
+
     at = r % parts * width
+    spec so_far = rows
     for part in 0..parts {
+      invariant every j in 0..r { rows[j] == so_far[j] }
+      invariant every k in 0..width {
+        (at + k) % parts >= part or rows[r][k] == interleaved(before, parts, r * width + k)
+      }
+
       moved = row_of(k => before[part * (n / parts) + r / parts][(at + k) / parts])
+      prove every k in 0..width {
+        (at + k) % parts != part or moved[k] == interleaved(before, parts, r * width + k)
+      } by {
+        cases parts
+      }
+
       rows[r] = row_of(k => if (at + k) % parts == part { moved[k] } else { rows[r][k] })
     }
   }

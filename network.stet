@@ -5,7 +5,10 @@ import cpu/simd512
 import ./columns
 import ./keys { Extremes, Key, key_of, reading_of }
 import ./pieces { Pieces, block_size }
-import ./rows { Readings, Row, RowStart, load, row_of, slots, store, width }
+import ./rows {
+  Readings, Row, RowStart, is_at_place, key_at, load, padding, placed_key_is_real, tally, row_of,
+  slots, store, width,
+}
 import ./runs
 
 // Sorts `size` readings, largest first, and gathers one of each pair at the start of their slots.
@@ -66,12 +69,20 @@ inline fn halve_block<n, whole>(
   size: Size,
   keeps_larger: Bool,
 ) -> Extremes {
+  proved require columns.is_height(n), 2 <= size <= n * width, start + size <= slots
+  proved require n == 2 or size >= n / 2 * width
+  claim is_halved(old readings, readings, start, size, keeps_larger, result)
+
+  spec level = readings[start..start + size]
   sorted = columns.sorted<n, whole>(readings, start, size)
 
   // The number of rows is even, so alternate keys are on alternate rows.
   var kept = [[i32(0); width]; n / 2]
   for r in 0..n / 2 { kept[r] = sorted[2 * r + Int(not keeps_larger)] }
   survivors = columns.along_rows(kept)
+  prove every pair in 0..size / 2 {
+    is_at_place(key_at(survivors, pair), level, 2 * pair + Int(not keeps_larger))
+  }
 
   // What follows the last survivor lands in slots that are being freed, unless the level is tiny.
   if size >= width {
@@ -82,6 +93,11 @@ inline fn halve_block<n, whole>(
 
   smallest = sorted[(size - 1) % n][(size - 1) / n]
   readings[start + size / 2] = reading_of(smallest)
+  prove every pair in 0..size / 2 { key_of(readings[start + pair]) == key_at(survivors, pair) } by {
+    placed_key_is_real(key_at(survivors, pair), level, 2 * pair + Int(not keeps_larger))
+  }
+
+  proof placed_key_is_real(smallest, level, size - 1)
   Extremes { smallest, largest: sorted[0][0] }
 }
 
@@ -174,4 +190,29 @@ simd fn halve_pieces<n>(
   smallest = pieces.key(size - 1)
   readings[start + size / 2] = reading_of(smallest)
   Extremes { smallest, largest: pieces.key(0) }
+}
+
+// The rest of this file is for claims, and is never compiled.
+
+// Whether a level has been halved just as a full sort would do it, and nothing else has changed.
+pub spec fn is_halved(
+  before: Readings,
+  after: Readings,
+  start: Int,
+  size: Int,
+  keeps_larger: Bool,
+  extremes: Extremes,
+) -> Bool {
+  require 0 <= start, size >= 2, start + size <= slots
+
+  level = before[start..start + size]
+  is_at_place(extremes.largest, level, 0)
+    and is_at_place(extremes.smallest, level, size - 1)
+    and key_of(after[start + size / 2]) == extremes.smallest
+    and (every pair in 0..size / 2 {
+      is_at_place(key_of(after[start + pair]), level, 2 * pair + Int(not keeps_larger))
+    })
+    and every at in 0..slots {
+      start <= at < start + size or identical(after[at], before[at])
+    }
 }

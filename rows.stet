@@ -27,6 +27,13 @@ pub inline fn load(readings: Readings, at: RowStart) -> Row {
 }
 
 pub inline fn store(edit readings: Readings, at: RowStart, row: Row) {
+  claim every i in 0..slots {
+    identical(
+      readings[i],
+      if at <= i < at + width { reading_of(row[i - at]) } else { (old readings)[i] },
+    )
+  }
+
   for k in 0..width { readings[at + k] = reading_of(row[k]) }
 }
 
@@ -84,6 +91,13 @@ inline fn zipped_half(a: Row, b: Row, group: Int, offset: Int) -> Row {
 
 // The rest of this file is for claims, and is never compiled.
 
+// Returns a key by its place along the rows.
+pub spec fn key_at(rows: [Row], place: Int) -> Key {
+  require 0 <= place < rows.size * width
+
+  rows[place / width][place % width]
+}
+
 // The number of readings whose keys reach the limit.
 pub spec fn tally(readings: [F32], limit: Key) -> Int {
   readings.count(reading => key_of(reading) >= limit)
@@ -96,6 +110,24 @@ pub spec fn is_at_place(key: Key, readings: [F32], place: Int) -> Bool {
 
   every limit: Key {
     if limit > padding { (key >= limit) == (place < tally(readings, limit)) }
+  }
+}
+
+pub proof fn placed_key_is_real(key: Key, readings: [F32], place: Int) {
+  require 0 <= place < readings.size, is_at_place(key, readings, place)
+  claim any reading in readings { key_of(reading) == key }
+  claim key_of(reading_of(key)) == key
+
+  prove every reading in readings { key_of(reading) > padding }
+  prove tally(readings, padding + 1) == readings.size
+  prove key > padding
+  prove place < tally(readings, key)
+
+  if key < Key.max_value() {
+    prove tally(readings, key + 1) <= place
+    if every reading in readings { key_of(reading) != key } {
+      count_same(readings, reading => key_of(reading) >= key, reading => key_of(reading) >= key + 1)
+    }
   }
 }
 

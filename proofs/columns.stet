@@ -468,3 +468,17 @@ proof fn loaded_rows_are_placed<n>(
     prove is_sorted_down(rows, limit, tally_in(unsorted, limit))
   }
 }
+
+// Returns the key that interleaving the parts puts at a place.
+spec fn interleaved<n>(rows: [Row; n], parts: Int, place: Int) -> Key {
+  require parts == 3 or parts == 5, n % parts == 0, 0 <= place < n * width
+
+  key_at(
+    rows,
+    if parts == 3 {
+      place % 3 * (n * width / 3) + place / 3
+    } else {
+      place % 5 * (n * width / 5) + place / 5
+    },
+  )
+}
