@@ -1,5 +1,7 @@
 // Halves a level: sorts it, and keeps one reading of each pair. That's most of a sketch's work.
 
+part proofs/network
+
 import lanes
 import cpu/simd512
 import ./columns
@@ -116,6 +118,8 @@ inline fn halve_run(
   keeps_larger: Bool,
 ) -> Extremes {
   require size > 2 * width, start + size < slots
+  proved require runs.is_run(readings, start + 1, start + size)
+  claim is_halved(old readings, readings, start, size, keeps_larger, result)
 
   stray = key_of(readings[start])
   largest = max(stray, key_of(readings[start + 1]))
@@ -125,11 +129,18 @@ inline fn halve_run(
   first = start + Int(not keeps_larger)
   pairs = size / 2
   last_row = alternate_keys(readings, first + 2 * (pairs - width), stray)
+  spec var done = 0
   for pair in 0..pairs - width by width {
+    invariant done == pair
+    invariant done < pairs and has_alternate_keys(old readings, readings, start, first, done)
+
     store(edit readings, start + pair, alternate_keys(readings, first + 2 * pair, stray))
+    spec done += width
   }
 
   store(edit readings, start + pairs - width, last_row)
+  prove has_alternate_keys(old readings, readings, start, first, pairs)
+  spec stored = readings
 
   // The two ends have no neighbour in the run to be compared with.
   if keeps_larger {
@@ -139,6 +150,11 @@ inline fn halve_run(
   }
 
   readings[start + pairs] = reading_of(smallest)
+  proof run_is_halved(old readings, stored, readings, start, size, keeps_larger, Extremes {
+    smallest,
+    largest,
+  })
+
   Extremes { smallest, largest }
 }
 
@@ -146,6 +162,7 @@ inline fn halve_run(
 // the stray key, unless that's beyond one of the two keys that it would lie between.
 inline fn alternate_keys(readings: Readings, at: Size, stray: Key) -> Row {
   require at + 2 * width <= slots
+  claim every k in 0..width { result[k] == clamped_key(readings, at + 2 * k, stray) }
 
   (a, b) = (load(readings, at), load(readings, at + width))
   even = row_of(k => if k < width / 2 { a[2 * k % width] } else { b[2 * k % width] })
