@@ -3,11 +3,14 @@
 // That takes keys that rise and then fall. So each piece but the last is stored in reverse, and
 // they're merged from the last to the first, each into the falling keys that follow it.
 
+part proofs/pieces
+
 import cpu/simd512
 import ./columns
 import ./keys { Key }
 import ./rows {
-  Readings, Row, load, ordered, ordered_across, padding, reversed, row_of, slots, width, zipped,
+  Readings, Row, is_at_place, load, tally, ordered, ordered_across, padding, reversed, row_of,
+  slots, width, zipped,
 }
 import ./runs
 
@@ -15,6 +18,9 @@ import ./runs
 pub const block_size = 256
 
 const max_pieces = slots / runs.min_long
+
+// The proofs go up to this many rows of scratch space.
+const max_rows = 128
 
 // A block can be stored with this many rows of padding after its keys.
 const spare_rows = 3
@@ -38,7 +44,7 @@ pub inline fn Pieces.new<n>() -> Pieces<n> {
 // Adds readings that are in order already.
 pub inline fn Pieces.add_run<n>(edit self, readings: Readings, start: Size, end: Size) {
   require start + runs.min_long <= end <= slots
-  proved require @count < max_pieces, @height + (end - start).ceil_div(width) <= n <= 256
+  proved require @count < max_pieces, @height + (end - start).ceil_div(width) <= n <= max_rows
   claim @count == old @count + 1 and @height == old @height + (end - start).ceil_div(width)
 
   height = (end - start).ceil_div(width)
@@ -56,7 +62,7 @@ pub inline fn Pieces.add_run<n>(edit self, readings: Readings, start: Size, end:
 
 // Returns the first row for a new piece that's in reverse.
 inline fn Pieces.reserve<n>(edit self, height: Size) -> Size {
-  proved require @count < max_pieces, height >= 2, @height + height <= n <= 256
+  proved require @count < max_pieces, height >= 2, @height + height <= n <= max_rows
   claim result == old @height and @height == old @height + height and @count == old @count + 1
 
   top = @height
@@ -71,7 +77,7 @@ inline fn Pieces.reserve<n>(edit self, height: Size) -> Size {
 pub inline fn Pieces.merge_with<n>(edit self, readings: Readings, start: Size, end: Size) {
   require start <= end <= slots
   proved require @count + (end - start) / block_size <= max_pieces
-  proved require @height + (end - start).ceil_div(width) + spare_rows <= n <= 256
+  proved require @height + (end - start).ceil_div(width) + spare_rows <= n <= max_rows
 
   var at = start
   while end - at > block_size {
@@ -88,14 +94,7 @@ pub inline fn Pieces.merge_with<n>(edit self, readings: Readings, start: Size, e
 
   bottom = @height + (end - at).ceil_div(width)
   for piece in reverse 0..@count {
-    top = Int(@starts[piece])
-    split(edit @rows[top..bottom])
-    for r in top..bottom by 2 {
-      var (first, second) = sorted_pair(@rows[r], @rows[r + 1])
-      if piece > 0 { (first, second) = zipped(first, second, width) }
-      @rows[r] = first
-      @rows[r + 1] = second
-    }
+    merge_piece(edit @rows, Int(@starts[piece]), bottom, is_last: piece == 0)
   }
 }
 
@@ -146,17 +145,69 @@ inline fn put_rows<n>(sorted: [Row; n], edit rows: [Row], in_reverse: Bool) {
   }
 }
 
+// Merges the piece that starts at `top` with the keys that follow it. The last merge leaves each
+// pair of rows with its even keys and then its odd ones, and the others sort along the rows.
+inline fn merge_piece<n>(edit rows: [Row; n], top: Size, bottom: Size, is_last: Bool) {
+  proved require top + 2 <= bottom < n <= max_rows
+  claim every r in 0..top { rows[r] == (old rows)[r] }
+  claim every peak: Peak {
+    if has_peak(old rows, top, bottom, peak) { is_merged(rows, top, peak.readings(), is_last) }
+  }
+
+  split(edit rows[top..bottom])
+  spec cycles = rows
+  for r in top..bottom by 2 {
+    invariant every j in 0..n { top <= j < r or rows[j] == cycles[j] }
+    invariant every j in top..r {
+      (j - top) % 2 == 1 or is_pair_of(cycles[j], cycles[j + 1], rows[j], rows[j + 1], is_last)
+    }
+
+    var (first, second) = sorted_pair(rows[r], rows[r + 1])
+    if not is_last { (first, second) = zipped(first, second, width) }
+    proof pair_is_sorted(rows[r], rows[r + 1], first, second, is_last)
+    rows[r] = first
+    rows[r + 1] = second
+  }
+
+  prove every peak: Peak {
+    if has_peak(old rows, top, bottom, peak) { is_merged(rows, top, peak.readings(), is_last) }
+  } by {
+    peak_is_a_cycle(old rows, top, bottom, peak)
+    pairs_are_merged(old rows, cycles, rows, top, bottom, peak, is_last)
+  }
+}
+
 // Takes keys that rise and then fall, and moves each to the right pair of rows. Every comparison
 // puts the smaller key later, so it can skip those that reach past the end.
 inline fn split(edit rows: [Row]) {
   require rows.size >= 2
+  proved require rows.size <= max_rows
+  claim every peak: Peak {
+    if has_cycles(old rows, first_gap(rows.size), peak) { has_cycles(rows, 1, peak) }
+  }
 
   var gap = 1 << ((rows.size - 1).bit_width() - 1)
   while gap > 1 {
+    invariant is_gap(gap) and gap < rows.size
+    invariant every peak: Peak {
+      if has_cycles(old rows, first_gap(rows.size), peak) { has_cycles(rows, gap, peak) }
+    }
+
+    spec before = rows
     var at = gap
     while at < rows.size {
+      invariant gap <= at <= 2 * max_rows and at & gap != 0
+      invariant every r in 0..rows.size { is_ordered_up_to(before, rows, gap, at, r) }
+
       (rows[at - gap], rows[at]) = ordered(rows[at - gap], rows[at])
+      proof next_row_is_next(at, gap)
       at = (at + 1) | gap
+    }
+
+    prove every peak: Peak {
+      if has_cycles(before, gap, peak) { has_cycles(rows, gap / 2, peak) }
+    } by {
+      cycles_are_halved(before, rows, gap, at, peak)
     }
 
     gap /= 2
