@@ -6,7 +6,7 @@ import lanes
 import cpu/simd512
 import ./columns
 import ./keys { Extremes, Key, key_of, reading_of }
-import ./pieces { Pieces, block_size }
+import ./pieces { Pieces, block_size, sorted_key_is_placed }
 import ./rows {
   Readings, Row, RowStart, is_at_place, key_at, load, padding, placed_key_is_real, tally, row_of,
   slots, store, width,
@@ -23,6 +23,7 @@ pub simd fn halve(
   keeps_larger: Bool,
 ) -> Extremes {
   require size >= 2, start + size <= slots
+  claim is_halved(old readings, readings, start, size, keeps_larger, result)
 
   simd512.enable()
   if size <= 32 {
@@ -179,6 +180,7 @@ simd fn halve_pieces<n>(
   keeps_larger: Bool,
 ) -> Extremes {
   require block_size < size, start + size <= slots, 5 * size <= 4 * width * (n - 4)
+  claim is_halved(old readings, readings, start, size, keeps_larger, result)
 
   simd512.enable()
   var pieces = Pieces<n>.new()
@@ -191,16 +193,66 @@ simd fn halve_pieces<n>(
 
     invariant start <= loose_end <= done <= end
     invariant 4 * width * pieces.height <= 5 * taken and runs.min_long * pieces.count <= taken
+    invariant pieces.is_stacked() and (pieces.count > 0 or taken == 0)
+    invariant is_permutation(
+      pieces.readings() + readings[start..loose_end],
+      (old readings)[start..done],
+    )
+    invariant every at in 0..slots {
+      start <= at < done or identical(readings[at], (old readings)[at])
+    }
 
+    spec before = readings
+    spec stacked = pieces.readings()
     (run_start, run_end) = runs.next_long(readings, done, end)
     if run_start < end { pieces.add_run(readings, run_start, run_end) }
     if loose_end < done { readings.copy_items(done, loose_end, run_start - done) }
+    prove identical(
+      readings[start..loose_end + run_start - done],
+      before[start..loose_end] + (old readings)[done..run_start],
+    )
+    prove identical(pieces.readings(), stacked + (old readings)[run_start..run_end])
+    prove identical(
+      (old readings)[start..run_end],
+      (old readings)[start..done]
+        + (old readings)[done..run_start]
+        + (old readings)[run_start..run_end],
+    )
+    proof run_is_taken_out(
+      stacked,
+      before[start..loose_end],
+      (old readings)[start..done],
+      (old readings)[done..run_start],
+      (old readings)[run_start..run_end],
+    )
     loose_end += run_start - done
     done = run_end
   }
 
+  spec level = (old readings)[start..end]
+  spec shuffled = pieces.readings() + readings[start..loose_end]
   pieces.merge_with(readings, start, loose_end)
+  prove every place in 0..size {
+    is_at_place(pieces.key_in_order(place), level, place)
+      and key_of(reading_of(pieces.key_in_order(place))) == pieces.key_in_order(place)
+  } by {
+    sorted_key_is_placed(pieces, shuffled, place)
+    order_is_ignored(pieces.key_in_order(place), shuffled, level, place)
+    placed_key_is_real(pieces.key_in_order(place), level, place)
+  }
+
   for r in 0..size.ceil_div(2 * width) {
+    invariant every at in 0..slots {
+      start <= at < end or identical(readings[at], (old readings)[at])
+    }
+
+    invariant every pair in 0..r * width {
+      identical(
+        readings[start + pair],
+        reading_of(pieces.key_in_order(2 * pair + Int(not keeps_larger))),
+      )
+    }
+
     store(edit readings, start + r * width, pieces.alternate_keys(r, is_odd: not keeps_larger))
   }
 

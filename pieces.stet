@@ -7,10 +7,10 @@ part proofs/pieces
 
 import cpu/simd512
 import ./columns
-import ./keys { Key }
+import ./keys { Key, key_of }
 import ./rows {
-  Readings, Row, is_at_place, load, tally, ordered, ordered_across, padding, reversed, row_of,
-  slots, width, zipped,
+  Readings, Row, is_at_place, key_at, load, tally, ordered, ordered_across, padding, reversed,
+  row_of, slots, width, zipped,
 }
 import ./runs
 
@@ -32,24 +32,42 @@ pub type Pieces<n> {
   // The first row of each piece that's in reverse.
   starts: [u8; max_pieces],
   pub readonly count: Size,
+  // The readings that each of those pieces was made from.
+  sources: ProofOnly<List<List<F32>>>,
 }
   claim @count <= max_pieces and every piece in 0..@count { @starts[piece] + 2 <= @height }
 
 pub inline fn Pieces.new<n>() -> Pieces<n> {
   claim result.height == 0 and result.count == 0
+  claim result.is_stacked() and result.readings().is_empty()
 
-  Pieces { rows: [[padding; width]; n], height: 0, starts: [0; max_pieces], count: 0 }
+  Pieces {
+    rows: [[padding; width]; n],
+    height: 0,
+    starts: [0; max_pieces],
+    count: 0,
+    sources: proof_only([]),
+  }
 }
 
 // Adds readings that are in order already.
 pub inline fn Pieces.add_run<n>(edit self, readings: Readings, start: Size, end: Size) {
   require start + runs.min_long <= end <= slots
   proved require @count < max_pieces, @height + (end - start).ceil_div(width) <= n <= max_rows
+  proved require @is_stacked(), runs.is_run(readings, start, end)
   claim @count == old @count + 1 and @height == old @height + (end - start).ceil_div(width)
+  claim @is_stacked() and identical(@readings(), (old self).readings() + readings[start..end])
 
   height = (end - start).ceil_div(width)
-  top = @reserve(height)
+  top = @reserve(height, proof_only(readings[start..end]))
   for r in 1..height {
+    invariant every j in 0..n { top < j < top + r or @rows[j] == (old @rows)[j] }
+    invariant every j in top + 1..top + r {
+      every k in 0..width {
+        @rows[j][k] == key_of(readings[start + (top + height - j) * width - 1 - k])
+      }
+    }
+
     @rows[top + r] = reversed(load(readings, start + (height - 1 - r) * width))
   }
 
@@ -58,17 +76,21 @@ pub inline fn Pieces.add_run<n>(edit self, readings: Readings, start: Size, end:
   spare = i32(height * width - (end - start))
   moved = row_of(k => keys[Int((i32(width - 1 - k) + spare) & (width - 1))])
   @rows[top] = row_of(k => if i32(k) < spare { padding } else { moved[k] })
+  proof run_is_rising(@rows, top, top + height, readings, start, end)
+  proof stack_grows(old self, self, readings[start..end])
 }
 
 // Returns the first row for a new piece that's in reverse.
-inline fn Pieces.reserve<n>(edit self, height: Size) -> Size {
+inline fn Pieces.reserve<n>(edit self, height: Size, source: ProofOnly<List<F32>>) -> Size {
   proved require @count < max_pieces, height >= 2, @height + height <= n <= max_rows
   claim result == old @height and @height == old @height + height and @count == old @count + 1
+  claim @follows(old self, source) and @rows == old @rows
 
   top = @height
   @starts[@count] = u8(top)
   @count += 1
   @height += height
+  @sources = proof_only(@sources + [source])
   top
 }
 
@@ -78,33 +100,59 @@ pub inline fn Pieces.merge_with<n>(edit self, readings: Readings, start: Size, e
   require start <= end <= slots
   proved require @count + (end - start) / block_size <= max_pieces
   proved require @height + (end - start).ceil_div(width) + spare_rows <= n <= max_rows
+  proved require @is_stacked(), @count > 0 or end - start > block_size
+  claim @is_sorted((old self).readings() + readings[start..end])
 
   var at = start
   while end - at > block_size {
-    invariant at <= end and @count + (end - at) / block_size <= max_pieces
+    invariant start <= at <= end and @count + (end - at) / block_size <= max_pieces
+    invariant @is_stacked() and (@count > 0 or end - at > block_size)
+    invariant identical(@readings(), (old self).readings() + readings[start..at])
 
-    top = @reserve(block_size / width)
+    spec before = self
+    top = @reserve(block_size / width, proof_only(readings[at..at + block_size]))
     sort_block(readings, at, block_size, edit @rows[top..], in_reverse: true)
+    proof stack_grows(before, self, readings[at..at + block_size])
     at += block_size
   }
 
+  spec stack = self
   if at < end {
     sort_block(readings, at, end - at, edit @rows[@height..], in_reverse: false)
   }
 
+  proof last_piece_is_merged(stack, @rows, readings[at..end])
   bottom = @height + (end - at).ceil_div(width)
+  spec var merged: List<F32> = readings[at..end]
   for piece in reverse 0..@count {
+    invariant stack.is_merged_from(piece, @rows, bottom, merged)
+    invariant identical(
+      joined(stack.sources[..piece]) + merged,
+      stack.readings() + readings[at..end],
+    )
+
+    spec before = @rows
     merge_piece(edit @rows, Int(@starts[piece]), bottom, is_last: piece == 0)
+    proof one_more_is_merged(stack, piece, before, @rows, bottom, merged)
+    spec merged = stack.sources[piece] + merged
   }
 }
 
 // Returns the even or the odd keys of one pair of rows, once they're merged.
 pub inline fn Pieces.alternate_keys<n>(self, pair: Size, is_odd: Bool) -> Row {
+  proved require 2 * pair + 1 < n
+  claim every k in 0..width {
+    result[k] == @key_in_order(2 * (pair * width + k) + Int(is_odd))
+  }
+
   @rows[2 * pair + Int(is_odd)]
 }
 
 // Returns the key at a place in the merged order.
 pub inline fn Pieces.key<n>(self, place: Size) -> Key {
+  proved require place < n / 2 * 2 * width
+  claim result == @key_in_order(place)
+
   @rows[place / (2 * width) * 2 + place % 2][place % (2 * width) / 2]
 }
 
@@ -117,6 +165,8 @@ simd fn sort_block(
   in_reverse: Bool,
 ) {
   require size <= block_size, start + size <= slots, rows.size >= size.ceil_div(width) + spare_rows
+  proved require not in_reverse or size == block_size
+  claim is_put(old rows, rows, readings[start..start + size], in_reverse)
 
   simd512.enable()
   if size <= 32 {
@@ -137,7 +187,22 @@ simd fn sort_block(
 }
 
 inline fn put_rows<n>(sorted: [Row; n], edit rows: [Row], in_reverse: Bool) {
+  proved require columns.is_height(n), n <= rows.size
+  claim every r in n..rows.size { rows[r] == (old rows)[r] }
+  claim every r in 0..n {
+    every k in 0..width {
+      rows[r][k]
+        == key_down(sorted, if in_reverse { (n - r) * width - 1 - k } else { r * width + k })
+    }
+  }
+
   in_order = columns.along_rows(sorted)
+  prove every r in 0..n {
+    every k in 0..width { in_order[r][k] == key_down(sorted, r * width + k) }
+  } by {
+    prove key_at(in_order, r * width + k) == in_order[r][k]
+  }
+
   if in_reverse {
     for r in 0..n { rows[n - 1 - r] = reversed(in_order[r]) }
   } else {
@@ -221,4 +286,47 @@ inline fn sorted_pair(first: Row, second: Row) -> (Row, Row) {
   (a, b) = ordered_across(a, b, 4)
   (a, b) = ordered_across(a, b, 2)
   ordered_across(a, b, 1)
+}
+
+// The rest of this file is for claims, and is never compiled.
+
+// The readings that the pieces were made from.
+pub spec fn Pieces.readings<n>(self) -> [F32] { joined(@sources) }
+
+// Whether each piece has its readings' keys in reverse, and the rows after them are padding.
+pub spec fn Pieces.is_stacked<n>(self) -> Bool {
+  opaque
+
+  @sources.size == @count
+    and @height <= n
+    and @top_of(0) == 0
+    and (every piece in 0..@count {
+      is_rising(@rows, @top_of(piece), @top_of(piece + 1), @sources[piece])
+    })
+    and every r in @height..n {
+      every k in 0..width { @rows[r][k] == padding }
+    }
+}
+
+// Whether the pieces have been merged into the keys of these readings.
+pub spec fn Pieces.is_sorted<n>(self, readings: [F32]) -> Bool {
+  opaque
+
+  is_merged(@rows, 0, readings, is_last: true)
+}
+
+pub spec fn Pieces.key_in_order<n>(self, place: Int) -> Key {
+  opaque
+
+  r = place / (2 * width) * 2 + place % 2
+  if 0 <= place and r < n { @rows[r][place % (2 * width) / 2] } else { padding }
+}
+
+pub proof fn sorted_key_is_placed<n>(pieces: Pieces<n>, readings: [F32], place: Int) {
+  require pieces.is_sorted(readings), 0 <= place < n / 2 * 2 * width
+  claim is_at_place(pieces.key_in_order(place), readings, place)
+
+  spec r = place / (2 * width) * 2 + place % 2
+  spec k = place % (2 * width) / 2
+  prove place_of(r, k, is_last: true) == place and pieces.key_in_order(place) == pieces.rows[r][k]
 }

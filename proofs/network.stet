@@ -1,4 +1,4 @@
-// The proof that a level which is nearly in order is halved without sorting it.
+// Lemmas for halving a level that's nearly in order, and one that's sorted in pieces.
 
 part of network
 
@@ -96,4 +96,16 @@ proof fn run_is_halved(
     stray_is_placed(before, start, size, place)
     prove identical(after[start + pair], reading_of(key_with_stray(before, start, size, place)))
   }
+}
+
+proof fn run_is_taken_out(stacked: [F32], loose: [F32], done: [F32], passed: [F32], run: [F32]) {
+  require is_permutation(stacked + loose, done)
+  claim is_permutation((stacked + run) + (loose + passed), done + passed + run)
+}
+
+proof fn order_is_ignored(key: Key, a: [F32], b: [F32], place: Int) {
+  require is_at_place(key, a, place), is_permutation(a, b)
+  claim is_at_place(key, b, place)
+
+  prove every limit: Key { tally(a, limit) == tally(b, limit) }
 }

@@ -401,3 +401,170 @@ proof fn pairs_are_merged(
     }
   }
 }
+
+// The stack of pieces.
+
+spec fn joined(sources: [List<F32>]) -> [F32] { sources.flat_map(source => source) }
+
+// The first row of a piece, or of what follows the last one.
+spec fn Pieces.top_of<n>(self, piece: Int) -> Int {
+  if 0 <= piece < @count { @starts[piece] } else { @height }
+}
+
+// Whether this has the pieces that `before` has, and then one for these readings.
+spec fn Pieces.follows<n>(self, before: Pieces<n>, source: [F32]) -> Bool {
+  @count == before.count + 1
+    and identical(@sources, before.sources + [source])
+    and every piece in 0..@count { @starts[piece] == before.top_of(piece) }
+}
+
+proof fn stack_grows<n>(before: Pieces<n>, after: Pieces<n>, source: [F32]) {
+  require before.is_stacked(), after.follows(before, source)
+  require is_rising(after.rows, before.height, after.height, source)
+  require every r in 0..n {
+    before.height <= r < after.height or after.rows[r] == before.rows[r]
+  }
+
+  claim after.is_stacked() and identical(after.readings(), before.readings() + source)
+
+  prove every piece in 0..after.count {
+    is_rising(after.rows, after.top_of(piece), after.top_of(piece + 1), after.sources[piece])
+  } by {
+    if piece < before.count {
+      prove is_rising(
+        before.rows,
+        before.top_of(piece),
+        before.top_of(piece + 1),
+        before.sources[piece],
+      )
+      prove before.top_of(piece + 1) <= before.height
+    }
+  }
+}
+
+proof fn run_is_rising(
+  rows: [Row],
+  top: Int,
+  bottom: Int,
+  readings: Readings,
+  start: Int,
+  end: Int,
+) {
+  require runs.is_run(readings, start, end),
+    0 <= top <= bottom <= rows.size,
+    end - start <= (bottom - top) * width
+  require every r in top..bottom {
+    every k in 0..width {
+      rows[r][k]
+        == if (bottom - r) * width - 1 - k < end - start {
+          key_of(readings[start + (bottom - r) * width - 1 - k])
+        } else {
+          padding
+        }
+    }
+  }
+
+  claim is_rising(rows, top, bottom, readings[start..end])
+
+  prove every r in top..bottom {
+    every k in 0..width {
+      is_at_place(rows[r][k], readings[start..end], (bottom - r) * width - 1 - k)
+    }
+  } by {
+    spec place = (bottom - r) * width - 1 - k
+    if place < end - start {
+      prove every limit: Key {
+        (rows[r][k] >= limit) == (place < tally(readings[start..end], limit))
+      } by {
+        runs.run_has_tally(readings, start, end, limit)
+      }
+    } else {
+      padding_is_placed(rows[r][k], readings[start..end], place)
+    }
+  }
+}
+
+// Returns a key by its place down the columns.
+spec fn key_down<n>(rows: [Row; n], place: Int) -> Key {
+  require 0 <= place < n * width
+
+  rows[place % n][place / n]
+}
+
+// Whether the rows now start with the readings' keys. Some padding may follow.
+spec fn is_put(before: [Row], after: [Row], readings: [F32], in_reverse: Bool) -> Bool {
+  before.size == after.size
+    and if in_reverse {
+      is_rising(after, 0, block_size / width, readings)
+        and every r in block_size / width..after.size { after[r] == before[r] }
+    } else {
+      every r in 0..after.size {
+        every k in 0..width {
+          is_at_place(after[r][k], readings, r * width + k)
+            or (r * width >= readings.size and after[r][k] == before[r][k])
+        }
+      }
+    }
+}
+
+// Whether the pieces from this one on have been merged, and the others are as they were.
+spec fn Pieces.is_merged_from<n>(
+  self,
+  piece: Int,
+  rows: [Row; n],
+  bottom: Int,
+  merged: [F32],
+) -> Bool {
+  top = @top_of(piece)
+  top <= n
+    and merged.size <= (bottom - top) * width
+    and is_merged(rows, top, merged, is_last: piece == 0)
+    and every r in 0..top { rows[r] == @rows[r] }
+}
+
+proof fn last_piece_is_merged<n>(stack: Pieces<n>, rows: [Row; n], readings: [F32]) {
+  require stack.is_stacked(), stack.height <= n
+  require is_put(stack.rows[stack.height..], rows[stack.height..], readings, in_reverse: false)
+  claim is_merged(rows, stack.height, readings, is_last: false)
+
+  prove every r in stack.height..n {
+    every k in 0..width {
+      is_at_place(rows[r][k], readings, (r - stack.height) * width + k)
+    }
+  } by {
+    spec place = (r - stack.height) * width + k
+    prove rows[stack.height..][r - stack.height][k] == rows[r][k]
+    if place >= readings.size { padding_is_placed(rows[r][k], readings, place) }
+  }
+}
+
+proof fn one_more_is_merged<n>(
+  stack: Pieces<n>,
+  piece: Int,
+  before: [Row; n],
+  rows: [Row; n],
+  bottom: Int,
+  merged: [F32],
+) {
+  require stack.is_stacked(),
+    0 <= piece < stack.count,
+    stack.is_merged_from(piece + 1, before, bottom, merged)
+
+  spec top = stack.top_of(piece)
+
+  require every r in 0..top { r < n and rows[r] == before[r] }
+  require every peak: Peak {
+    if has_peak(before, top, bottom, peak) { is_merged(rows, top, peak.readings(), piece == 0) }
+  }
+
+  claim stack.sources.size == stack.count
+  claim stack.is_merged_from(piece, rows, bottom, stack.sources[piece] + merged)
+
+  spec middle = stack.top_of(piece + 1)
+  prove is_rising(stack.rows, top, middle, stack.sources[piece])
+  prove has_peak(before, top, bottom, Peak {
+    rising: stack.sources[piece],
+    height: middle - top,
+    falling: merged,
+  })
+}
