@@ -2,7 +2,7 @@
 
 pub module
 
-part compactors, ranks
+part compactors, ranks, proofs/arrivals
 
 import masks
 import random { Rng }
@@ -11,7 +11,10 @@ import ./candidates { Candidates }
 import ./columns
 import ./keys { Extremes, Key, key_of, reading_of }
 import ./network
-import ./rows { Readings, Row, RowStart, lanes_between, load, padding, row_of, slots, width }
+import ./rows {
+  Readings, Row, RowStart, is_at_place, lanes_between, load, padding, placed_key_is_real, row_of,
+  slots, tally, width,
+}
 
 // A share of the readings. The 95th percentile is at 0.95.
 pub type Fraction = F64 where 0.0 <= it <= 1.0
@@ -47,18 +50,23 @@ pub type Sketch {
   settled: Extremes,
   // The number of slots on each level. Level 0's include the free ones.
   sizes: [SlotCount; max_levels],
+  // Every reading so far. Only claims can see this, and it takes no room.
+  pub readonly arrived: ProofOnly<List<F32>>,
 }
   // The stored weights always add up to the number of readings.
   claim @weight() == @count
   // Every slot is on one level, and the levels above the top are empty.
   claim @sizes.sum() == slots and slots - @sizes[0] <= @count - @dropped <= slots
   claim every level in @top + 1..max_levels { @sizes[level] == 0 }
+  // Every stored reading really arrived, and so did the extremes.
+  claim is_part_of(@readings[..@count - @dropped], @arrived)
+  claim keeps_extremes(@settled, @readings[slots - @sizes[0]..@count - @dropped], @arrived)
 
 // Returns an empty sketch. The same seed and the same calls always give the same answers.
 // Give each sketch a seed of its own, so that their errors tend to cancel when they're merged.
 pub fn Sketch.new(seed: Int) -> Sketch {
   claim never allocates
-  claim result.count == 0
+  claim result.count == 0 and result.arrived.is_empty()
 
   var sizes: [SlotCount; max_levels] = [0; max_levels]
   sizes[0] = slots
@@ -70,6 +78,7 @@ pub fn Sketch.new(seed: Int) -> Sketch {
     top: 0,
     settled: Extremes {},
     sizes,
+    arrived: proof_only([]),
   }
 }
 
@@ -80,7 +89,8 @@ pub fn Sketch.add(edit self, reading: F32) fails Refused {
   claim terminates
   claim fails == (reading.is_nan() or old @count == Int.max_value())
   claim if succeeds { @count == old @count + 1 } else { identical(self, old self) }
-  tested claim if succeeds {
+  claim if succeeds { identical(@arrived, old @arrived + [reading]) }
+  claim if succeeds {
     is_lesser(@smallest(), (old self).smallest(), reading)
       and is_greater(@largest(), (old self).largest(), reading)
   }
@@ -95,20 +105,26 @@ pub fn Sketch.add(edit self, reading: F32) fails Refused {
     // Stores wait for the cache one at a time, so a caller with many sketches gains by this.
     @readings.prefetch(stored)
     @readings[stored] = reading
+    @arrived = proof_only(@arrived + [reading])
+    proof reading_arrives(old self, @readings, reading)
   } else {
     @add_when_full(reading)
   }
 }
 
 fn Sketch.add_when_full(edit self, reading: F32) fails Refused {
-  proved require @stored() == slots
+  proved require @stored() == slots, not reading.is_nan()
   claim fails == (old @count == Int.max_value())
   claim if succeeds { @count == old @count + 1 } else { identical(self, old self) }
+  claim if succeeds { identical(@arrived, old @arrived + [reading]) }
 
   if @count == Int.max_value() { fail :too_many_readings }
   @make_room()
+  spec roomy = self
   @readings[@stored()] = reading
   @count += 1
+  @arrived = proof_only(@arrived + [reading])
+  proof reading_arrives(roomy, @readings, reading)
 }
 
 // Makes this a sketch of the other's readings as well as its own.
@@ -118,7 +134,8 @@ pub fn Sketch.merge(edit self, other: Sketch) fails Refused {
   claim terminates
   claim fails == (old @count + other.count > Int.max_value())
   claim if succeeds { @count == old @count + other.count } else { identical(self, old self) }
-  tested claim if succeeds {
+  claim if succeeds { identical(@arrived, old @arrived + other.arrived) }
+  claim if succeeds {
     is_lesser(@smallest(), (old self).smallest(), other.smallest())
       and is_greater(@largest(), (old self).largest(), other.largest())
   }
@@ -129,12 +146,26 @@ pub fn Sketch.merge(edit self, other: Sketch) fails Refused {
 
 // Returns exactly the smallest reading, or none if the sketch is empty.
 pub fn Sketch.smallest(self) -> F32? {
-  if @count == 0 { none } else { reading_of(@extremes().smallest) }
+  claim never allocates
+  claim never panics
+  claim terminates
+  claim is_least(result, @arrived)
+
+  extremes = @extremes()
+  proof extremes_are_exact(extremes, @arrived)
+  if extremes.is_empty() { none } else { reading_of(extremes.smallest) }
 }
 
 // Returns exactly the largest reading, or none if the sketch is empty.
 pub fn Sketch.largest(self) -> F32? {
-  if @count == 0 { none } else { reading_of(@extremes().largest) }
+  claim never allocates
+  claim never panics
+  claim terminates
+  claim is_greatest(result, @arrived)
+
+  extremes = @extremes()
+  proof extremes_are_exact(extremes, @arrived)
+  if extremes.is_empty() { none } else { reading_of(extremes.largest) }
 }
 
 // Estimates the share of the readings that are at most this one, from 0 to 1. It returns none if
@@ -179,6 +210,22 @@ pub fn Sketch.each_stored<E>(self, visit: fn(F32, Int) fails E) fails E {
 }
 
 // The rest of this file is for the claims above, and is never compiled.
+
+// Whether `found` is exactly the least of some readings, or is none if there aren't any. The order
+// of their bits puts -0.0 before 0.0.
+spec fn is_least(found: F32?, readings: [F32]) -> Bool {
+  x = found else return readings.is_empty()
+  is_among(x, readings) and every y in readings { x <= y and x.ordered_bits() <= y.ordered_bits() }
+}
+
+spec fn is_greatest(found: F32?, readings: [F32]) -> Bool {
+  x = found else return readings.is_empty()
+  is_among(x, readings) and every y in readings { x >= y and x.ordered_bits() >= y.ordered_bits() }
+}
+
+spec fn is_among(found: F32, readings: [F32]) -> Bool {
+  any reading in readings { identical(reading, found) }
+}
 
 // Whether `found` is exactly the lesser of two readings, either of which may be missing.
 spec fn is_lesser(found: F32?, a: F32?, b: F32?) -> Bool {

@@ -43,6 +43,8 @@ fn Sketch.stored(self) -> Size { @count - @dropped }
 // Returns the readings on one level.
 fn Sketch.level(self, level: Level) -> [F32] {
   claim result.size == @size_of(level)
+  claim is_part_of(result, @arrived)
+  claim level > 0 or identical(result, @readings[slots - @sizes[0]..@stored()])
 
   end = @end_of(level)
   @readings[end - @sizes[level]..min(end, @stored())]
@@ -58,9 +60,15 @@ fn Sketch.end_of(self, level: Level) -> Int {
 
 // Returns the extremes of all the readings so far.
 simd fn Sketch.extremes(self) -> Extremes {
+  claim keeps_extremes(result, [], @arrived)
+
   simd512.enable()
   var smallest = @settled.smallest, largest = @settled.largest
-  for reading in @level(0) {
+  newest = @level(0)
+  for at, reading in newest {
+    invariant keeps_extremes(Extremes { smallest, largest }, newest[at..], @arrived)
+
+    proof one_more_settles(Extremes { smallest, largest }, newest[at..], @arrived)
     smallest = min(smallest, key_of(reading))
     largest = max(largest, key_of(reading))
   }
@@ -72,19 +80,26 @@ simd fn Sketch.extremes(self) -> Extremes {
 // for them, so no larger array is needed in between.
 fn Sketch.take_in(edit self, other: Sketch) {
   proved require @count + other.count <= Int.max_value()
-  claim @count == old @count + other.count
+  claim @count == old @count + other.count and identical(@arrived, old @arrived + other.arrived)
 
   spec total = @count + other.count
   proof empty_levels_weigh_nothing(other.sizes, other.top + 1, max_levels)
-  @settled = @settled.including(other.extremes())
+  extremes = other.extremes()
+  proof sketch_arrives(self, extremes, other.arrived)
+  @settled = @settled.including(extremes)
+  @arrived = proof_only(@arrived + other.arrived)
+  spec arrived = @arrived
   @top = max(@top, other.top)
   for level in reverse 0..other.top + 1 {
     invariant @top >= other.top and @count + other.weight_below(level) == total
+    invariant identical(@arrived, arrived)
 
     var rest = other.level(level)
+    proof part_of_join(rest, old @arrived, other.arrived)
     while not rest.is_empty() {
       decreases rest.size
       invariant @count + rest.size * pow2(level) + other.weight_below(level) == total
+      invariant identical(@arrived, arrived) and is_part_of(rest, arrived)
 
       if @stored() == slots { @make_room() }
       left = max(rest.size - (slots - @stored()), 0)
@@ -98,11 +113,14 @@ fn Sketch.take_in(edit self, other: Sketch) {
 fn Sketch.insert(edit self, level: Level, readings: [F32]) {
   require @stored() + readings.size <= slots, level <= @top
   proved require @count + readings.size * pow2(level) <= Int.max_value()
+  proved require is_part_of(readings, @arrived)
   claim @count == old @count + readings.size * pow2(level) and @top == old @top
+  claim identical(@arrived, old @arrived)
 
   end = min(@end_of(level), @stored())
   @readings.copy_items(end, end + readings.size, @stored() - end)
   @readings[end..end + readings.size].copy_from(readings)
+  proof readings_are_inserted(old self, @readings, end, readings, is_newest: level == 0)
   @sizes[0] -= u16(readings.size)
   proof resizing_one_level(old @sizes, @sizes, 0, max_levels)
   spec halfway = @sizes
@@ -118,6 +136,7 @@ fn Sketch.make_room(edit self) {
   proved require @stored() == slots
   claim never panics
   claim @count == old @count and @top >= old @top and @stored() < slots
+  claim identical(@arrived, old @arrived)
 
   var level = 0, end = slots
   while @sizes[level] < capacity_of(level, @top) {
@@ -134,10 +153,13 @@ fn Sketch.make_room(edit self) {
 
   // One toss for the whole level: a rank is then off by at most one reading, as often up as down.
   keeps_larger = @coins.next() >> 63 == 1
-  @settled = @settled.including(network.halve(edit @readings, end - size, size, keeps_larger))
+  extremes = network.halve(edit @readings, end - size, size, keeps_larger)
+  @settled = @settled.including(extremes)
+  spec halved = @readings
 
   // The survivors now touch the level above, and the levels below close the gap.
   if end < slots { @readings.copy_items(end, end - pairs, slots - end) }
+  proof level_is_compacted(old self, halved, @readings, end - size, end, keeps_larger, extremes)
   @sizes[level] = u16(size % 2)
   proof resizing_one_level(old @sizes, @sizes, level, max_levels)
   spec emptied = @sizes

@@ -1,0 +1,241 @@
+// The proof that a sketch only stores readings that arrived, and never loses their extremes.
+
+part of bladesketch
+
+spec fn has_key(readings: [F32], key: Key) -> Bool {
+  opaque
+
+  any reading in readings { key_of(reading) == key }
+}
+
+spec fn is_part_of(part: [F32], whole: [F32]) -> Bool {
+  every reading in part { has_key(whole, key_of(reading)) }
+}
+
+spec fn covers(extremes: Extremes, key: Key) -> Bool {
+  extremes.smallest <= key <= extremes.largest
+}
+
+// Whether the settled extremes arrived, and any reading that lies beyond them is among the newest.
+spec fn keeps_extremes(settled: Extremes, newest: [F32], arrived: [F32]) -> Bool {
+  opaque
+
+  has_both = has_key(arrived, settled.smallest) and has_key(arrived, settled.largest)
+  (settled == Extremes {} or (has_both and not settled.is_empty())) and every reading in arrived {
+    not reading.is_nan() and (covers(settled, key_of(reading)) or has_key(newest, key_of(reading)))
+  }
+}
+
+proof fn key_in_join(a: [F32], b: [F32]) {
+  claim every key: Key { has_key(a + b, key) == (has_key(a, key) or has_key(b, key)) }
+}
+
+proof fn part_of_join(part: [F32], a: [F32], b: [F32]) {
+  require is_part_of(part, a) or is_part_of(part, b)
+  claim is_part_of(part, a + b)
+
+  key_in_join(a, b)
+}
+
+proof fn key_is_at(readings: [F32], at: Int) {
+  require 0 <= at < readings.size
+  claim has_key(readings, key_of(readings[at]))
+}
+
+proof fn key_of_part(part: [F32], whole: [F32], key: Key) {
+  require is_part_of(part, whole), has_key(part, key)
+  claim has_key(whole, key)
+}
+
+proof fn reading_arrives(before: Sketch, readings: Readings, reading: F32) {
+  spec stored = before.stored()
+  spec arrived = before.arrived + [reading]
+
+  require stored < slots, not reading.is_nan()
+  require identical(readings[..stored + 1], before.readings[..stored] + [reading])
+
+  claim is_part_of(readings[..stored + 1], arrived)
+  claim keeps_extremes(before.settled, readings[slots - before.sizes[0]..stored + 1], arrived)
+
+  spec newest = before.readings[slots - before.sizes[0]..stored]
+  prove identical(readings[slots - before.sizes[0]..stored + 1], newest + [reading])
+  key_is_at([reading], 0)
+  key_in_join(before.arrived, [reading])
+  key_in_join(newest, [reading])
+}
+
+proof fn sketch_arrives(sketch: Sketch, extremes: Extremes, more: [F32]) {
+  spec newest = sketch.readings[slots - sketch.sizes[0]..sketch.stored()]
+
+  require keeps_extremes(extremes, [], more)
+
+  claim is_part_of(sketch.readings[..sketch.stored()], sketch.arrived + more)
+  claim keeps_extremes(sketch.settled.including(extremes), newest, sketch.arrived + more)
+
+  key_in_join(sketch.arrived, more)
+}
+
+proof fn one_more_settles(settled: Extremes, newest: [F32], arrived: [F32]) {
+  require newest.size > 0,
+    keeps_extremes(settled, newest, arrived),
+    has_key(arrived, key_of(newest[0]))
+
+  spec key = key_of(newest[0])
+  claim keeps_extremes(
+    settled.including(Extremes { smallest: key, largest: key }),
+    newest[1..],
+    arrived,
+  )
+
+  prove identical(newest, [newest[0]] + newest[1..])
+  key_in_join([newest[0]], newest[1..])
+}
+
+proof fn extremes_are_exact(extremes: Extremes, arrived: [F32]) {
+  require keeps_extremes(extremes, [], arrived)
+  claim extremes.is_empty() == arrived.is_empty()
+  claim extremes.is_empty() or is_least(reading_of(extremes.smallest), arrived)
+  claim extremes.is_empty() or is_greatest(reading_of(extremes.largest), arrived)
+
+  prove every reading in arrived { not reading.is_nan() and covers(extremes, key_of(reading)) }
+
+  if not extremes.is_empty() {
+    key_arrived(extremes.smallest, arrived)
+    key_arrived(extremes.largest, arrived)
+    prove every reading in arrived {
+      is_in_order(reading_of(extremes.smallest), reading)
+        and is_in_order(reading, reading_of(extremes.largest))
+    } by {
+      keys_keep_order(reading_of(extremes.smallest), reading)
+      keys_keep_order(reading, reading_of(extremes.largest))
+    }
+  }
+}
+
+spec fn is_in_order(a: F32, b: F32) -> Bool { a <= b and a.ordered_bits() <= b.ordered_bits() }
+
+proof fn keys_keep_order(a: F32, b: F32) {
+  require not a.is_nan(), not b.is_nan(), key_of(a) <= key_of(b)
+  claim is_in_order(a, b)
+}
+
+proof fn key_arrived(key: Key, arrived: [F32]) {
+  require has_key(arrived, key), every reading in arrived { not reading.is_nan() }
+  claim is_among(reading_of(key), arrived) and not reading_of(key).is_nan()
+  claim key_of(reading_of(key)) == key
+
+  prove every reading in arrived { identical(reading_of(key_of(reading)), reading) }
+}
+
+// A level's newest readings may move, and more may join them.
+proof fn newest_may_grow(settled: Extremes, before: [F32], after: [F32], arrived: [F32]) {
+  require keeps_extremes(settled, before, arrived), is_part_of(before, after)
+  claim keeps_extremes(settled, after, arrived)
+
+  prove every key: Key {
+    if has_key(before, key) { has_key(after, key) }
+  } by {
+    key_of_part(before, after, key)
+  }
+}
+
+proof fn readings_are_inserted(
+  before: Sketch,
+  readings: Readings,
+  end: Int,
+  more: [F32],
+  is_newest: Bool,
+) {
+  spec stored = before.stored()
+  spec start = slots - before.sizes[0]
+
+  require stored + more.size <= slots, is_part_of(more, before.arrived)
+  require if is_newest { end == stored } else { 0 <= end <= start }
+  require identical(
+    readings[..stored + more.size],
+    before.readings[..end] + more + before.readings[end..stored],
+  )
+
+  spec moved_by = if is_newest { 0 } else { more.size }
+  claim is_part_of(readings[..stored + more.size], before.arrived)
+  claim keeps_extremes(
+    before.settled,
+    readings[start + moved_by..stored + more.size],
+    before.arrived,
+  )
+
+  spec (was, now) = (before.readings[start..stored], readings[start + moved_by..stored + more.size])
+  prove every at in 0..was.size { has_key(now, key_of(was[at])) } by { key_is_at(now, at) }
+  newest_may_grow(before.settled, was, now, before.arrived)
+}
+
+proof fn placed_key_arrived(key: Key, level: [F32], place: Int, arrived: [F32]) {
+  require 0 <= place < level.size, is_at_place(key, level, place), is_part_of(level, arrived)
+  claim has_key(arrived, key)
+
+  placed_key_is_real(key, level, place)
+}
+
+proof fn ends_cover_level(extremes: Extremes, level: [F32]) {
+  require level.size > 0
+  require is_at_place(extremes.largest, level, 0),
+    is_at_place(extremes.smallest, level, level.size - 1)
+  claim every reading in level { covers(extremes, key_of(reading)) }
+
+  placed_key_is_real(extremes.smallest, level, level.size - 1)
+  prove extremes.smallest > padding
+  prove tally(level, extremes.smallest) == level.size
+  prove every reading in level { key_of(reading) <= extremes.largest } by {
+    prove key_of(reading) > padding and tally(level, key_of(reading)) > 0
+  }
+}
+
+proof fn level_is_compacted(
+  before: Sketch,
+  halved: Readings,
+  readings: Readings,
+  start: Int,
+  end: Int,
+  keeps_larger: Bool,
+  extremes: Extremes,
+) {
+  spec pairs = (end - start) / 2
+  spec newest_start = slots - before.sizes[0]
+
+  require before.stored() == slots, 0 <= start, start + 2 <= end <= slots
+  require end <= newest_start or (start == newest_start and end == slots)
+  require network.is_halved(before.readings, halved, start, end - start, keeps_larger, extremes)
+  require every at in 0..slots - pairs {
+    identical(readings[at], halved[if at < end - pairs { at } else { at + pairs }])
+  }
+
+  spec newest =
+    readings[if end <= newest_start { newest_start - pairs } else { start + pairs }..slots - pairs]
+  claim is_part_of(readings[..slots - pairs], before.arrived)
+  claim keeps_extremes(before.settled.including(extremes), newest, before.arrived)
+
+  spec level = before.readings[start..end]
+  spec was = before.readings[newest_start..]
+  placed_key_arrived(extremes.largest, level, 0, before.arrived)
+  placed_key_arrived(extremes.smallest, level, level.size - 1, before.arrived)
+  ends_cover_level(extremes, level)
+  prove covers(extremes, key_of(level[0]))
+  prove every at in 0..slots - pairs { has_key(before.arrived, key_of(readings[at])) } by {
+    if start <= at < start + pairs {
+      placed_key_arrived(
+        key_of(halved[at]),
+        level,
+        2 * (at - start) + Int(not keeps_larger),
+        before.arrived,
+      )
+    }
+  }
+
+  if end <= newest_start {
+    prove identical(newest, was)
+  } else {
+    prove every key: Key {
+      if has_key(was, key) { covers(extremes, key) }
+    }
+  }
+}
