@@ -2,7 +2,7 @@
 
 pub module
 
-part compactors, ranks, proofs/arrivals
+part compactors, ranks, proofs/arrivals, proofs/weights
 
 import masks
 import random { Rng }
@@ -204,12 +204,57 @@ fn Sketch.share_of(self, weight: Int) -> F64 { F64(weight) / F64(@count) }
 // Calls visit with each stored reading and its weight, which is the number of readings that it
 // stands for. They come in no particular order.
 pub fn Sketch.each_stored<E>(self, visit: fn(F32, Int) fails E) fails E {
-  for level in 0..=@top {
-    for reading in reverse @level(level) { visit(reading, 1 << level) }
+  // It visits each of the entries once, from the last to the first.
+  spec entries = @entries()
+  claim before visit_one(reading, weight, _) {
+    entries.get(entries.size - 1 - visit_one.calls.size) is some(entry)
+      and identical(reading, entry.reading)
+      and weight == entry.weight
+  }
+
+  claim if succeeds { visit_one.calls.size == entries.size }
+
+  for level in 0..@top + 1 {
+    invariant visit_one.calls.size == @stored() - min(slots - @sizes[..level].sum(), @stored())
+
+    readings = @level(level)
+    for at, reading in reverse readings {
+      invariant visit_one.calls.size == @stored() - @start_of(level) - at
+
+      proof slot_has_weight(self, level, @start_of(level) + at)
+      visit_one(reading, 1 << level, visit)
+    }
   }
 }
 
+// A claim can't name the calls of a closure, so it names the calls of this.
+inline fn visit_one<E>(reading: F32, weight: Int, visit: fn(F32, Int) fails E) fails E {
+  visit(reading, weight)
+}
+
 // The rest of this file is for the claims above, and is never compiled.
+
+// A stored reading, and the number of readings that it stands for.
+pub spec data Entry { reading: F32, weight: Int }
+
+// What's stored. `each_stored` visits just these.
+pub spec fn Sketch.entries(self) -> [Entry] {
+  range_list(0, @stored()).map(at => Entry { reading: @readings[at], weight: @weight_of_slot(at) })
+}
+
+// The stored weights add up to the number of readings, and each stored reading really arrived.
+pub proof fn entries_stand_for_the_readings(sketch: Sketch) {
+  claim sketch.entries().sum(entry => entry.weight) == sketch.count
+  claim every entry in sketch.entries() {
+    entry.weight >= 1 and is_among(entry.reading, sketch.arrived)
+  }
+
+  entries_have_weight(sketch, Key.max_value(), _ => true)
+  weights_add_up(sketch)
+  prove every at in 0..sketch.stored() { is_among(sketch.readings[at], sketch.arrived) } by {
+    slot_arrived(sketch, at)
+  }
+}
 
 // Whether `found` is exactly the least of some readings, or is none if there aren't any. The order
 // of their bits puts -0.0 before 0.0.

@@ -44,7 +44,7 @@ fn Sketch.stored(self) -> Size { @count - @dropped }
 fn Sketch.level(self, level: Level) -> [F32] {
   claim result.size == @size_of(level)
   claim is_part_of(result, @arrived)
-  claim level > 0 or identical(result, @readings[slots - @sizes[0]..@stored()])
+  claim identical(result, @readings[@start_of(level)..@start_of(level) + @size_of(level)])
 
   end = @end_of(level)
   @readings[end - @sizes[level]..min(end, @stored())]
@@ -182,6 +182,27 @@ spec fn Sketch.weight_below(self, level: Int) -> Int {
 }
 
 spec fn Sketch.free(self) -> Int { slots - (@count - @dropped) }
+
+spec fn Sketch.start_of(self, level: Level) -> Int { slots - @sizes[..level + 1].sum() }
+
+spec fn Sketch.weight_of_slot(self, at: Int) -> Int {
+  opaque
+
+  claim result >= 1
+
+  pow2(@level_of_slot(at, 0))
+}
+
+// The first level from this one up that starts at or before a slot.
+spec fn Sketch.level_of_slot(self, at: Int, level: Level) -> Level {
+  decreases max_levels - level
+
+  if level == max_levels - 1 or @start_of(level) <= at {
+    level
+  } else {
+    @level_of_slot(at, level + 1)
+  }
+}
 
 spec fn Sketch.size_of(self, level: Level) -> Int {
   @sizes[level] - if level == 0 { @free() } else { 0 }

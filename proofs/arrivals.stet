@@ -239,3 +239,15 @@ proof fn level_is_compacted(
     }
   }
 }
+
+proof fn slot_arrived(sketch: Sketch, at: Int) {
+  spec reading = sketch.readings[at]
+
+  require 0 <= at < sketch.stored()
+
+  claim is_among(reading, sketch.arrived) and not reading.is_nan()
+
+  prove every each in sketch.arrived { not each.is_nan() }
+  key_arrived(key_of(reading), sketch.arrived)
+  prove identical(reading_of(key_of(reading)), reading)
+}
