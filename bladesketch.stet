@@ -2,7 +2,7 @@
 
 pub module
 
-part compactors, ranks, proofs/arrivals, proofs/weights
+part compactors, ranks, laws, proofs/arrivals, proofs/weights
 
 import masks
 import random { Rng }
@@ -12,8 +12,8 @@ import ./columns
 import ./keys { Extremes, Key, key_of, reading_of }
 import ./network
 import ./rows {
-  Readings, Row, RowStart, is_at_place, lanes_between, load, padding, placed_key_is_real, row_of,
-  slots, tally, width,
+  Readings, Row, RowStart, is_at_place, lanes_before, lanes_before_step, lanes_between, load,
+  padding, placed_key_is_real, row_of, slots, tally, width,
 }
 
 // A share of the readings. The 95th percentile is at 0.95.
@@ -174,9 +174,15 @@ pub fn Sketch.rank(self, reading: F32) -> F64? fails Refused {
   claim never allocates
   claim never panics
   claim terminates
+  claim fails == reading.is_nan()
+  claim if succeeds { (result is none) == (@count == 0) }
+  claim if succeeds and result is some(rank) {
+    0.0 <= rank <= 1.0 and rank == @share_where(stored => stored <= reading)
+  }
 
   if reading.is_nan() { fail :not_a_number }
   if @count == 0 { return none }
+  proof rank_is_a_share(self, reading)
   @share_of(@weight_at_most(reading))
 }
 
@@ -242,18 +248,13 @@ pub spec fn Sketch.entries(self) -> [Entry] {
   range_list(0, @stored()).map(at => Entry { reading: @readings[at], weight: @weight_of_slot(at) })
 }
 
-// The stored weights add up to the number of readings, and each stored reading really arrived.
-pub proof fn entries_stand_for_the_readings(sketch: Sketch) {
-  claim sketch.entries().sum(entry => entry.weight) == sketch.count
-  claim every entry in sketch.entries() {
-    entry.weight >= 1 and is_among(entry.reading, sketch.arrived)
-  }
+// The share of the count that's taken by the entries which pass a test.
+pub spec fn Sketch.share_where(self, passes: fn(F32) -> Bool) -> F64 {
+  share(@entries().sum(entry => if passes(entry.reading) { entry.weight } else { 0 }), @count)
+}
 
-  entries_have_weight(sketch, Key.max_value(), _ => true)
-  weights_add_up(sketch)
-  prove every at in 0..sketch.stored() { is_among(sketch.readings[at], sketch.arrived) } by {
-    slot_arrived(sketch, at)
-  }
+spec fn share(weight: Int, count: Int) -> F64 {
+  if 0 <= weight <= count <= Int.max_value() { F64(weight) / F64(count) } else { F64.nan() }
 }
 
 // Whether `found` is exactly the least of some readings, or is none if there aren't any. The order

@@ -20,7 +20,7 @@ const max_rows = slots / width + max_levels
 inline fn Sketch.level_end(self, level: Level, start: Size) -> Size {
   proved require start == slots - @sizes[..level + 1].sum()
   claim result == start + @size_of(level) and start <= result <= slots
-  claim level == 0 or result == slots - @sizes[..level].sum()
+  claim result == @start_after(level) and @is_on_level(level, start, result) and result <= @stored()
 
   min(start + @sizes[level], @stored())
 }
@@ -42,6 +42,7 @@ inline fn Sketch.weigh(self, count: Size, level: Level) -> Count {
 inline fn last_row(start: Size, end: Size) -> (RowStart, u16) {
   require start <= end <= slots, end - start < width
   claim result.1.count_ones() == end - start
+  claim has_slots(result.0, result.1, start, end)
 
   at = min(start, slots - width)
   (at, lanes_between(start - at, end - at))
@@ -50,32 +51,48 @@ inline fn last_row(start: Size, end: Size) -> (RowStart, u16) {
 // Returns a mask of those of a row's lanes whose readings pass a test.
 inline fn Sketch.lanes_where(self, at: RowStart, lanes: u16, passes: fn(F32) -> Bool) -> u16 {
   claim result.count_ones() <= lanes.count_ones()
+  claim every k in 0..width {
+    has_bit(result, k) == (has_bit(lanes, k) and passes(@readings[at + k]))
+  }
 
   masks.bitmask_x16(k => passes(@readings[at + k])) & lanes
 }
 
-// Returns the total weight of the stored readings that pass a test.
-inline fn Sketch.weight_where(self, passes: fn(F32) -> Bool) -> Count {
+// Returns the total weight of the stored readings that pass a test, which has to pick out the keys
+// up to a limit.
+inline fn Sketch.weight_where(self, limit: ProofOnly<Key>, passes: fn(F32) -> Bool) -> Count {
+  proved require every at in 0..@stored() {
+    passes(@readings[at]) == (key_of(@readings[at]) <= limit)
+  }
+
+  claim result == @weight_up_to(limit)
+
   var weight = 0, start = 0
   proof empty_levels_weigh_nothing(@sizes, @top + 1, max_levels)
   for level in reverse 0..@top + 1 {
-    invariant level == 0 or start == slots - @sizes[..level].sum()
+    invariant start == @start_after(level) and weight == @weight_before(start, limit)
     invariant 0 <= weight <= @count - @weight_below(level)
 
     end = @level_end(level, start)
     var matches = 0, at = start
     while at + width <= end {
       invariant 0 <= matches <= at - start and at <= end
+      invariant matches == count_up_to(@readings[start..at], limit)
 
-      matches += @lanes_where(at, all_lanes, passes).count_ones()
+      passing = @lanes_where(at, all_lanes, passes)
+      proof row_is_counted(@readings, at, passing, start, at, at + width, limit)
+      matches += passing.count_ones()
       at += width
     }
 
     if at < end {
       (row, lanes) = last_row(at, end)
-      matches += @lanes_where(row, lanes, passes).count_ones()
+      passing = @lanes_where(row, lanes, passes)
+      proof row_is_counted(@readings, row, passing, start, at, end, limit)
+      matches += passing.count_ones()
     }
 
+    proof slots_are_weighed(self, level, start, end, limit)
     weight += @weigh(matches, level)
     start = end
   }
@@ -84,8 +101,12 @@ inline fn Sketch.weight_where(self, passes: fn(F32) -> Bool) -> Count {
 }
 
 simd fn Sketch.weight_at_most(self, limit: F32) -> Int {
+  proved require not limit.is_nan()
+  claim result == @weight_up_to(last_key_of(limit))
+
   simd512.enable()
-  @weight_where(reading => reading <= limit)
+  proof floats_compare_as_keys(self, limit)
+  @weight_where(proof_only(last_key_of(limit)), reading => reading <= limit)
 }
 
 // Returns the smallest stored key that has at least `weight` at or below it.
@@ -254,7 +275,7 @@ simd fn Sketch.bisect(self, weight: Int, from: Key, to: Key) -> Key {
   var low = from, high = to
   while low < high {
     middle = Key((Int(low) + high) >> 1)
-    if @weight_where(reading => key_of(reading) <= middle) >= weight {
+    if @weight_where(proof_only(middle), reading => key_of(reading) <= middle) >= weight {
       high = middle
     } else {
       low = middle + 1

@@ -43,6 +43,7 @@ pub inline fn reversed(row: Row) -> Row { row_of(k => row[width - 1 - k]) }
 pub inline fn lanes_between(first: Size, end: Size) -> u16 {
   require first <= end <= width
   claim result.count_ones() == end - first
+  claim every k in 0..width { has_bit(result, k) == (first <= k < end) }
 
   u16((1 << end) - (1 << first))
 }
@@ -90,6 +91,20 @@ inline fn zipped_half(a: Row, b: Row, group: Int, offset: Int) -> Row {
 }
 
 // The rest of this file is for claims, and is never compiled.
+
+// The number of a mask's lanes that come before this one.
+pub spec fn lanes_before(lanes: u16, lane: Int) -> Int {
+  require 0 <= lane <= width
+
+  (lanes & u16((1 << lane) - 1)).count_ones()
+}
+
+pub proof fn lanes_before_step(lanes: u16, lane: Int) {
+  require 0 <= lane < width
+  claim lanes_before(lanes, lane + 1)
+    == lanes_before(lanes, lane) + Int(has_bit(lanes, lane)) by bits
+  claim lanes_before(lanes, 0) == 0 and lanes_before(lanes, width) == lanes.count_ones() by bits
+}
 
 // Returns a key by its place along the rows.
 pub spec fn key_at(rows: [Row], place: Int) -> Key {

@@ -86,3 +86,119 @@ proof fn entries_have_weight(sketch: Sketch, limit: Int, passes: fn(F32) -> Bool
       == sketch.weight_before(end, limit)
   }
 }
+
+// Where a scan from the top has got to, once it has done this level.
+spec fn Sketch.start_after(self, level: Int) -> Int {
+  if 0 < level <= max_levels { slots - @sizes[..level].sum() } else { @stored() }
+}
+
+// The smallest and the largest key of a reading that's equal to this one.
+spec fn first_key_of(reading: F32) -> Key {
+  key_of(if reading == 0.0 { -0.0 } else { reading })
+}
+
+spec fn last_key_of(reading: F32) -> Key {
+  key_of(if reading == 0.0 { 0.0 } else { reading })
+}
+
+proof fn floats_compare_as_keys(sketch: Sketch, limit: F32) {
+  require not limit.is_nan()
+  claim every at in 0..sketch.stored() { compares_as_key(sketch.readings[at], limit) }
+
+  prove every at in 0..sketch.stored() { compares_as_key(sketch.readings[at], limit) } by {
+    slot_arrived(sketch, at)
+    float_compares_as_key(sketch.readings[at], limit)
+  }
+}
+
+spec fn compares_as_key(reading: F32, limit: F32) -> Bool {
+  (reading <= limit) == (key_of(reading) <= last_key_of(limit))
+    and (reading < limit) == (key_of(reading) < first_key_of(limit))
+}
+
+proof fn float_compares_as_key(reading: F32, limit: F32) {
+  require not reading.is_nan(), not limit.is_nan()
+  claim compares_as_key(reading, limit)
+}
+
+// Whether a mask has just the lanes of the row at `at` that hold the slots from `start` up to
+// `end`.
+spec fn has_slots(at: Int, lanes: u16, start: Int, end: Int) -> Bool {
+  0 <= at <= start <= end <= at + width <= slots
+    and every k in 0..width { has_bit(lanes, k) == (start <= at + k < end) }
+}
+
+proof fn row_is_counted(
+  readings: Readings,
+  at: Int,
+  lanes: u16,
+  first: Int,
+  start: Int,
+  end: Int,
+  limit: Int,
+) {
+  require 0 <= at <= start <= end <= at + width <= slots, 0 <= first <= start
+  require every k in 0..width {
+    has_bit(lanes, k) == (start <= at + k < end and key_of(readings[at + k]) <= limit)
+  }
+
+  claim count_up_to(readings[first..end], limit)
+    == count_up_to(readings[first..start], limit) + lanes.count_ones()
+
+  lanes_are_counted(readings, at, lanes, start, end, limit, width)
+  lanes_before_step(lanes, 0)
+}
+
+proof fn lanes_are_counted(
+  readings: Readings,
+  at: Int,
+  lanes: u16,
+  start: Int,
+  end: Int,
+  limit: Int,
+  lane: Int,
+) {
+  require 0 <= at <= start <= end <= at + width <= slots, 0 <= lane <= width
+  require every k in 0..width {
+    has_bit(lanes, k) == (start <= at + k < end and key_of(readings[at + k]) <= limit)
+  }
+
+  claim lanes_before(lanes, lane)
+    == count_up_to(readings[start..min(max(at + lane, start), end)], limit)
+
+  lanes_before_step(lanes, max(lane - 1, 0))
+  if lane > 0 {
+    lanes_are_counted(readings, at, lanes, start, end, limit, lane - 1)
+  }
+}
+
+proof fn weight_never_falls(sketch: Sketch, lower: Int, higher: Int) {
+  require lower <= higher
+  claim sketch.weight_up_to(lower) <= sketch.weight_up_to(higher) <= sketch.count
+
+  weights_add_up(sketch)
+  prove every end in 0..=sketch.stored() {
+    sketch.weight_before(end, lower)
+      <= sketch.weight_before(end, higher)
+      <= sketch.weight_before(end, Key.max_value())
+  }
+}
+
+proof fn share_never_falls(lower: Int, higher: Int, count: Int) {
+  require 0 <= lower <= higher <= count, 0 < count <= Int.max_value()
+  claim 0.0 <= share(lower, count) <= share(higher, count) <= 1.0
+  claim share(0, count) == 0.0 and share(count, count) == 1.0
+}
+
+proof fn rank_is_a_share(sketch: Sketch, reading: F32) {
+  require sketch.count > 0, not reading.is_nan()
+
+  spec weight = sketch.weight_up_to(last_key_of(reading))
+  claim weight <= sketch.count and 0.0 <= share(weight, sketch.count) <= 1.0
+  claim sketch.share_where(stored => stored <= reading) == share(weight, sketch.count)
+
+  floats_compare_as_keys(sketch, reading)
+  entries_have_weight(sketch, last_key_of(reading), stored => stored <= reading)
+  weight_never_falls(sketch, last_key_of(reading), last_key_of(reading))
+  share_never_falls(weight, weight, sketch.count)
+}

@@ -1,0 +1,42 @@
+// Rules about a whole sketch, or about several of its answers. None of this is compiled.
+
+part of bladesketch
+
+// The stored weights add up to the number of readings, and each stored reading really arrived.
+pub proof fn entries_stand_for_the_readings(sketch: Sketch) {
+  claim sketch.entries().sum(entry => entry.weight) == sketch.count
+  claim every entry in sketch.entries() {
+    entry.weight >= 1 and is_among(entry.reading, sketch.arrived)
+  }
+
+  entries_have_weight(sketch, Key.max_value(), _ => true)
+  weights_add_up(sketch)
+  prove every at in 0..sketch.stored() { is_among(sketch.readings[at], sketch.arrived) } by {
+    slot_arrived(sketch, at)
+  }
+}
+
+// A higher reading never has a lower rank.
+pub proof fn rank_never_falls(sketch: Sketch, lower: F32, higher: F32) {
+  require lower <= higher, sketch.count > 0
+  claim sketch.rank(lower) is some(a) and sketch.rank(higher) is some(b) and a <= b
+
+  rank_is_a_share(sketch, lower)
+  rank_is_a_share(sketch, higher)
+  weight_never_falls(sketch, last_key_of(lower), last_key_of(higher))
+  share_never_falls(
+    sketch.weight_up_to(last_key_of(lower)),
+    sketch.weight_up_to(last_key_of(higher)),
+    sketch.count,
+  )
+}
+
+// A reading below all that arrived has a rank of 0, and one that's below none of them has 1.
+pub proof fn rank_spans_0_to_1(sketch: Sketch, reading: F32) {
+  require sketch.count > 0, not reading.is_nan()
+  claim if every other in sketch.arrived { reading < other } { sketch.rank(reading) == 0.0 }
+  claim if every other in sketch.arrived { reading >= other } { sketch.rank(reading) == 1.0 }
+
+  entries_stand_for_the_readings(sketch)
+  share_never_falls(0, sketch.count, sketch.count)
+}
