@@ -2,12 +2,12 @@
 
 pub module
 
-part compactors, ranks, laws, proofs/arrivals, proofs/weights
+part compactors, ranks, laws, proofs/arrivals, proofs/weights, proofs/scans
 
 import masks
 import random { Rng }
 import cpu/simd512
-import ./candidates { Candidates }
+import ./candidates { Candidates, count_in_lanes }
 import ./columns
 import ./keys { Extremes, Key, key_of, reading_of }
 import ./network

@@ -299,3 +299,25 @@ spec fn tally_across<n>(rows: [Row; n], end: Int, limit: Key) -> Int {
   if end <= 0 or end > n { return 0 }
   tally_across(rows, end - 1, limit) + rows[end - 1].count(key => key >= limit)
 }
+
+pub proof fn sorting_keeps_bounds<n>(before: [Row; n], after: [Row; n], low: Key, high: Key) {
+  require every limit: Key { is_sorted_down(after, limit, tally_in(before, limit)) }
+  require high < Key.max_value(), is_within(before, low, high)
+  claim is_within(after, low, high)
+
+  prove every r in 0..n {
+    before[r].count(key => key >= low) == width and before[r].count(key => key >= high + 1) == 0
+  }
+
+  prove every end in 0..=n {
+    tally_across(before, end, low) == end * width and tally_across(before, end, high + 1) == 0
+  }
+
+  prove is_sorted_down(after, low, n * width) and is_sorted_down(after, high + 1, 0)
+}
+
+pub spec fn is_within<n>(rows: [Row; n], low: Key, high: Key) -> Bool {
+  every r in 0..n {
+    every k in 0..width { low <= rows[r][k] <= high }
+  }
+}

@@ -112,9 +112,10 @@ simd fn Sketch.weight_at_most(self, limit: F32) -> Int {
 // Returns the smallest stored key that has at least `weight` at or below it.
 simd fn Sketch.key_at_weight(self, weight: Int) -> Key {
   require 1 <= weight <= @count
+  claim @is_at_weight(result, weight)
 
   simd512.enable()
-  var sample = [[padding; width]; 2], first = -1, last = sample_size
+  var sample = [[key_of(0.0); width]; 2], first = -1, last = sample_size
   if @stored() > 4 * width {
     sample = @sample()
     place =
@@ -130,10 +131,12 @@ simd fn Sketch.key_at_weight(self, weight: Int) -> Key {
       (first, last) = (last, last + window)
     } else if weight - scan.weight_below > scan.weight_within {
       (first, last) = (first - window, first)
-    } else if @choose(scan, weight - scan.weight_below) is some(key) {
+    } else if @choose(scan, proof_only(range_of(low, high)), weight - scan.weight_below)
+        is some(key) {
       return key
     } else {
       // A scan takes in both zeros if it takes in either.
+      proof range_has_both_zeros(low, high)
       return @bisect(
         weight,
         if low == key_of(0.0) { key_of(-0.0) } else { low },
@@ -142,18 +145,22 @@ simd fn Sketch.key_at_weight(self, weight: Int) -> Key {
     }
   }
 
+  proof weights_add_up(self)
+  proof nothing_is_below_padding(self)
   @bisect(weight, Key.min_value(), Key.max_value())
 }
 
 // Returns keys from even steps of weight, sorted down the columns. Most of the weight is in a few
 // sorted runs, so that's far more accurate than a random sample.
 inline fn Sketch.sample(self) -> [Row; 2] {
+  claim are_numbers(result)
+
   var picked = [F32(0); sample_size]
   step = @count / sample_size
   var taken = 0, start = 0, weight_before = 0
   proof empty_levels_weigh_nothing(@sizes, @top + 1, max_levels)
   for level in reverse 0..@top + 1 {
-    invariant level == 0 or start == slots - @sizes[..level].sum()
+    invariant start == @start_after(level) and picked.all(reading => not reading.is_nan())
     invariant 0 <= weight_before <= @count - @weight_below(level)
     invariant taken == sample_size or taken * step + step / 2 >= weight_before
 
@@ -161,9 +168,11 @@ inline fn Sketch.sample(self) -> [Row; 2] {
     level_weight = @weigh(end - start, level)
     while taken < sample_size {
       invariant taken == sample_size or taken * step + step / 2 >= weight_before
+      invariant picked.all(reading => not reading.is_nan())
 
       offset = taken * step + step / 2 - weight_before
       if offset >= level_weight { break }
+      proof slot_arrived(self, start + (offset >> level))
       picked[taken] = @readings[start + (offset >> level)]
       taken += 1
     }
@@ -172,14 +181,31 @@ inline fn Sketch.sample(self) -> [Row; 2] {
     start = end
   }
 
+  sorted_sample(picked)
+}
+
+inline fn sorted_sample(picked: [F32; sample_size]) -> [Row; 2] {
+  proved require picked.all(reading => not reading.is_nan())
+  claim are_numbers(result)
+
   var rows = [[padding; width]; 2]
   for r in 0..2 { rows[r] = row_of(k => key_of(picked[r * width + k])) }
+  spec unsorted = rows
+  prove every reading in picked { is_number(key_of(reading)) }
   columns.sort(edit rows)
+  proof columns.sorting_keeps_bounds(
+    unsorted,
+    rows,
+    key_of(-F32.infinity()),
+    key_of(F32.infinity()),
+  )
   rows
 }
 
 // Returns a key of the sample, which goes from the largest down. The infinities lie beyond it.
 inline fn bound_in(sample: [Row; 2], place: Int) -> Key {
+  claim if are_numbers(sample) { is_number(result) }
+
   if place < 0 { return key_of(F32.infinity()) }
   if place >= sample_size { return key_of(-F32.infinity()) }
   sample[place % 2][place / 2]
@@ -200,11 +226,19 @@ type Scan {
 type HitCount = Int where 0 <= it <= max_rows
 
 inline fn Sketch.scan(self, low: Key, high: Key, edit scan: Scan) {
+  proved require is_number(low), is_number(high)
+  spec range = range_of(low, high)
+  claim @has_scanned(scan, range)
+
   (least, most) = (reading_of(low), reading_of(high))
   var weight_below = 0, weight_within = 0, hit_count = 0, start = 0
   proof empty_levels_weigh_nothing(@sizes, @top + 1, max_levels)
+  proof bounds_compare_as_keys(self, low, high)
+  proof scan_starts(self, scan.hits, range)
   for level in reverse 0..@top + 1 {
-    invariant level == 0 or start == slots - @sizes[..level].sum()
+    invariant start == @start_after(level) and @has_hits(scan.hits, hit_count, start, range)
+    invariant weight_below == @weight_before(start, range.floor)
+    invariant weight_below + weight_within == @weight_before(start, range.ceiling)
     invariant 0 <= weight_below <= @count - @weight_below(level)
     invariant 0 <= weight_within <= @count - @weight_below(level)
     invariant start <= slots and 0 <= hit_count <= start / width + max_levels - level
@@ -214,13 +248,18 @@ inline fn Sketch.scan(self, low: Key, high: Key, edit scan: Scan) {
     while at + width <= end {
       invariant 0 <= below <= at - start and 0 <= within <= at - start and at <= end
       invariant 0 <= hit_count <= at / width + max_levels - level - 1
+      invariant @has_counts(below, within, start, at, range)
+      invariant @has_hits(scan.hits, hit_count, at, range)
 
       (is_below, is_within) = @classify(at, all_lanes, least, most)
+      proof row_is_scanned(self, start, at, at + width, at, is_below, is_within, range)
       below += is_below.count_ones()
       within += is_within.count_ones()
 
       // Every row is written and only hits are kept, since a branch here couldn't be predicted.
+      spec hits = scan.hits
       scan.hits[hit_count] = Hit { at: u16(at), lanes: is_within, level: u8(level) }
+      proof hit_is_noted(self, hits, scan.hits, hit_count, at, at + width, range)
       hit_count += Int(is_within != 0)
       at += width
     }
@@ -228,12 +267,16 @@ inline fn Sketch.scan(self, low: Key, high: Key, edit scan: Scan) {
     if at < end {
       (row, lanes) = last_row(at, end)
       (is_below, is_within) = @classify(row, lanes, least, most)
+      proof row_is_scanned(self, start, at, end, row, is_below, is_within, range)
       below += is_below.count_ones()
       within += is_within.count_ones()
+      spec hits = scan.hits
       scan.hits[hit_count] = Hit { at: u16(row), lanes: is_within, level: u8(level) }
+      proof hit_is_noted(self, hits, scan.hits, hit_count, at, end, range)
       hit_count += Int(is_within != 0)
     }
 
+    proof level_is_scanned(self, level, below, within, start, end, range)
     weight_below += @weigh(below, level)
     weight_within += @weigh(within, level)
     start = end
@@ -247,6 +290,11 @@ inline fn Sketch.scan(self, low: Key, high: Key, edit scan: Scan) {
 // Returns masks of those of a row's lanes that are below a range, and of those within it.
 inline fn Sketch.classify(self, at: RowStart, lanes: u16, least: F32, most: F32) -> (u16, u16) {
   claim result.0.count_ones() <= lanes.count_ones() and result.1.count_ones() <= lanes.count_ones()
+  claim every k in 0..width {
+    has_bit(result.0, k) == (has_bit(lanes, k) and @readings[at + k] < least)
+      and has_bit(result.1, k)
+        == (has_bit(lanes, k) and @readings[at + k] <= most and not has_bit(result.0, k))
+  }
 
   is_below = @lanes_where(at, lanes, reading => reading < least)
   is_at_most = @lanes_where(at, lanes, reading => reading <= most)
@@ -255,25 +303,40 @@ inline fn Sketch.classify(self, at: RowStart, lanes: u16, least: F32, most: F32)
 
 // Returns the smallest key that a scan found which has at least `weight` of those at or below it.
 // It returns none if there are too many, as there are with many ties, or they weigh too much.
-inline fn Sketch.choose(self, scan: Scan, weight: Int) -> Key? {
+inline fn Sketch.choose(self, scan: Scan, range: ProofOnly<KeyRange>, weight: Int) -> Key? {
   require 1 <= weight <= scan.weight_within
+  proved require @has_scanned(scan, range)
+  claim if result is some(key) { @is_at_weight(key, scan.weight_below + weight) }
 
   if scan.weight_within > i32.max_value() { return none }
   var candidates = Candidates.new()
-  for hit in scan.hits[..scan.hit_count] {
+  for done, hit in scan.hits[..scan.hit_count] {
+    invariant every limit: Key {
+      candidates.weight_up_to(limit) == @weight_of_hits(scan.hits, done, limit)
+    }
+
     if not candidates.append(load(@readings, hit.at), hit.lanes, try i32.of(1 << Int(hit.level))) {
       return none
     }
   }
 
-  candidates.key_at_weight(i32(weight))
+  spec found = candidates
+  proof hits_are_candidates(self, scan, range, found)
+  key = candidates.key_at_weight(i32(weight))
+  proof candidate_is_at_weight(self, scan, range, found, key, weight)
+  key
 }
 
 // Finds a key by its weight in a range that has it, with up to 32 scans.
 simd fn Sketch.bisect(self, weight: Int, from: Key, to: Key) -> Key {
+  proved require from <= to, @weight_up_to(from - 1) < weight <= @weight_up_to(to)
+  claim @is_at_weight(result, weight)
+
   simd512.enable()
   var low = from, high = to
   while low < high {
+    invariant low <= high and @weight_up_to(low - 1) < weight <= @weight_up_to(high)
+
     middle = Key((Int(low) + high) >> 1)
     if @weight_where(proof_only(middle), reading => key_of(reading) <= middle) >= weight {
       high = middle

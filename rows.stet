@@ -95,6 +95,7 @@ inline fn zipped_half(a: Row, b: Row, group: Int, offset: Int) -> Row {
 // The number of a mask's lanes that come before this one.
 pub spec fn lanes_before(lanes: u16, lane: Int) -> Int {
   require 0 <= lane <= width
+  claim 0 <= result <= lane by bits
 
   (lanes & u16((1 << lane) - 1)).count_ones()
 }
