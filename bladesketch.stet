@@ -192,17 +192,32 @@ pub fn Sketch.quantile(self, fraction: Fraction) -> F32? {
   claim never allocates
   claim never panics
   claim terminates
+  claim (result is none) == (@count == 0)
+  claim if result is some(found) { is_among(found, @arrived) }
+  claim if @count > 0 and fraction == 0.0 { is_least(result, @arrived) }
+  claim if @count > 0 and fraction == 1.0 { is_greatest(result, @arrived) }
+  claim if 0.0 < fraction < 1.0 and result is some(found) { @is_quantile(found, fraction) }
 
   if @count == 0 { return none }
+  proof something_arrived(self)
   if fraction == 0.0 { return @smallest() }
   if fraction == 1.0 { return @largest() }
 
   // The product is nearly the weight that's needed, but the quotient decides, as it does for a
   // rank. In floats 7 / 100 is 0.07, while 0.07 * 100 is over 7.
   var weight = (fraction * F64(@count)).to_int_clamped(1, @count)
+  proof share_never_falls(0, @count, @count)
   while weight > 1 and @share_of(weight - 1) >= fraction { weight -= 1 }
-  while weight < @count and @share_of(weight) < fraction { weight += 1 }
-  reading_of(@key_at_weight(weight))
+  proof share_never_falls(weight - 1, weight, @count)
+  while weight < @count and @share_of(weight) < fraction {
+    invariant 1 <= weight <= @count and share(weight - 1, @count) < fraction
+
+    weight += 1
+  }
+
+  key = @key_at_weight(weight)
+  proof key_is_the_quantile(self, key, weight, fraction)
+  reading_of(key)
 }
 
 fn Sketch.share_of(self, weight: Int) -> F64 { F64(weight) / F64(@count) }
@@ -251,6 +266,14 @@ pub spec fn Sketch.entries(self) -> [Entry] {
 // The share of the count that's taken by the entries which pass a test.
 pub spec fn Sketch.share_where(self, passes: fn(F32) -> Bool) -> F64 {
   share(@entries().sum(entry => if passes(entry.reading) { entry.weight } else { 0 }), @count)
+}
+
+// Whether `found` is the first stored reading that takes the share up to the fraction.
+pub spec fn Sketch.is_quantile(self, found: F32, fraction: F64) -> Bool {
+  place = found.ordered_bits()
+  (any entry in @entries() { identical(entry.reading, found) })
+    and @share_where(stored => stored.ordered_bits() < place) < fraction
+    and @share_where(stored => stored.ordered_bits() <= place) >= fraction
 }
 
 spec fn share(weight: Int, count: Int) -> F64 {

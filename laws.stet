@@ -40,3 +40,38 @@ pub proof fn rank_spans_0_to_1(sketch: Sketch, reading: F32) {
   entries_stand_for_the_readings(sketch)
   share_never_falls(0, sketch.count, sketch.count)
 }
+
+// A higher percentile is never a lower reading.
+pub proof fn quantile_never_falls(sketch: Sketch, lower: Fraction, higher: Fraction) {
+  require lower <= higher, sketch.count > 0
+  claim sketch.quantile(lower) is some(a) and sketch.quantile(higher) is some(b) and a <= b
+
+  if sketch.quantile(lower) is some(a) and sketch.quantile(higher) is some(b) {
+    only_numbers_arrived(sketch)
+    if 0.0 < lower and higher < 1.0 {
+      quantiles_are_in_order(sketch, a, b, lower, higher)
+      keys_keep_order(a, b)
+    }
+  }
+}
+
+// A percentile's own rank reaches its fraction.
+pub proof fn quantile_has_its_rank(sketch: Sketch, fraction: Fraction) {
+  require sketch.count > 0
+  claim sketch.quantile(fraction) is some(found)
+    and sketch.rank(found) is some(rank)
+    and rank >= fraction
+
+  if sketch.quantile(fraction) is some(found) {
+    only_numbers_arrived(sketch)
+    rank_spans_0_to_1(sketch, found)
+    rank_is_a_share(sketch, found)
+    quantile_has_weights(sketch, found)
+    weight_never_falls(sketch, key_of(found), last_key_of(found))
+    share_never_falls(
+      sketch.weight_up_to(key_of(found)),
+      sketch.weight_up_to(last_key_of(found)),
+      sketch.count,
+    )
+  }
+}

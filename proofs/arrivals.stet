@@ -240,6 +240,10 @@ proof fn level_is_compacted(
   }
 }
 
+proof fn only_numbers_arrived(sketch: Sketch) {
+  claim every reading in sketch.arrived { not reading.is_nan() }
+}
+
 proof fn slot_arrived(sketch: Sketch, at: Int) {
   spec reading = sketch.readings[at]
 
@@ -247,7 +251,7 @@ proof fn slot_arrived(sketch: Sketch, at: Int) {
 
   claim is_among(reading, sketch.arrived) and not reading.is_nan()
 
-  prove every each in sketch.arrived { not each.is_nan() }
+  only_numbers_arrived(sketch)
   key_arrived(key_of(reading), sketch.arrived)
   prove identical(reading_of(key_of(reading)), reading)
 }

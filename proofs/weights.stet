@@ -202,3 +202,78 @@ proof fn rank_is_a_share(sketch: Sketch, reading: F32) {
   weight_never_falls(sketch, last_key_of(reading), last_key_of(reading))
   share_never_falls(weight, weight, sketch.count)
 }
+
+proof fn something_arrived(sketch: Sketch) {
+  require sketch.count > 0
+  claim not sketch.arrived.is_empty()
+
+  weights_add_up(sketch)
+  slot_arrived(sketch, 0)
+}
+
+proof fn weight_rises_at_a_key(sketch: Sketch, end: Int, key: Key) {
+  require 0 <= end <= slots, sketch.weight_before(end, key - 1) < sketch.weight_before(end, key)
+  claim any at in 0..end { key_of(sketch.readings[at]) == key }
+
+  if key_of(sketch.readings[end - 1]) != key { weight_rises_at_a_key(sketch, end - 1, key) }
+}
+
+proof fn bits_are_in_key_order(found: F32) {
+  claim every other: F32 {
+    (other.ordered_bits() < found.ordered_bits()) == (key_of(other) < key_of(found))
+      and (other.ordered_bits() <= found.ordered_bits()) == (key_of(other) <= key_of(found))
+  }
+}
+
+proof fn quantile_has_weights(sketch: Sketch, found: F32) {
+  spec place = found.ordered_bits()
+  claim identical(
+    sketch.share_where(stored => stored.ordered_bits() < place),
+    share(sketch.weight_up_to(key_of(found) - 1), sketch.count),
+  )
+  claim identical(
+    sketch.share_where(stored => stored.ordered_bits() <= place),
+    share(sketch.weight_up_to(key_of(found)), sketch.count),
+  )
+
+  bits_are_in_key_order(found)
+  entries_have_weight(sketch, key_of(found) - 1, stored => stored.ordered_bits() < place)
+  entries_have_weight(sketch, key_of(found), stored => stored.ordered_bits() <= place)
+}
+
+proof fn key_is_the_quantile(sketch: Sketch, key: Key, weight: Int, fraction: F64) {
+  require 1 <= weight <= sketch.count, sketch.is_at_weight(key, weight)
+  require share(weight - 1, sketch.count) < fraction <= share(weight, sketch.count)
+  claim sketch.is_quantile(reading_of(key), fraction) and is_among(reading_of(key), sketch.arrived)
+
+  weight_rises_at_a_key(sketch, sketch.stored(), key)
+  spec at =
+    sketch.readings[..sketch.stored()].find_where(stored => key_of(stored) == key) else never
+  slot_arrived(sketch, at)
+  prove identical(reading_of(key), sketch.readings[at])
+  prove identical(sketch.entries()[at].reading, reading_of(key))
+  quantile_has_weights(sketch, reading_of(key))
+  weight_never_falls(sketch, key, key)
+  share_never_falls(sketch.weight_up_to(key - 1), weight - 1, sketch.count)
+  share_never_falls(weight, sketch.weight_up_to(key), sketch.count)
+}
+
+// The quantile of a higher fraction has a key that's no lower.
+proof fn quantiles_are_in_order(sketch: Sketch, a: F32, b: F32, lower: F64, higher: F64) {
+  require sketch.count > 0,
+    lower <= higher,
+    sketch.is_quantile(a, lower),
+    sketch.is_quantile(b, higher)
+  claim key_of(a) <= key_of(b)
+
+  if key_of(b) < key_of(a) {
+    quantile_has_weights(sketch, a)
+    quantile_has_weights(sketch, b)
+    weight_never_falls(sketch, key_of(b), key_of(a) - 1)
+    share_never_falls(
+      sketch.weight_up_to(key_of(b)),
+      sketch.weight_up_to(key_of(a) - 1),
+      sketch.count,
+    )
+  }
+}
