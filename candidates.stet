@@ -64,6 +64,7 @@ pub inline fn Candidates.key_at_weight(edit self, weight: i32) -> Key {
     ranks = @ranks_of(pivots)
     spec higher = high
     for k in 0..width {
+      // The answer is at most any pivot whose rank is enough.
       invariant is_lowest_reaching(pivots, ranks, k, wanted, higher, high)
 
       high = min(high, if ranks[k] >= wanted { pivots[k] } else { Key.max_value() })
@@ -116,8 +117,6 @@ inline fn Candidates.ranks_of(self, pivots: Row) -> [i32; width] {
 
   var ranks = [i32(0); width]
   for at in 0..@size {
-    invariant every k in 0..width { ranks[k] == weight_in(@keys, @weights, at, pivots[k]) }
-
     prove every k in 0..width {
       weight_in(@keys, @weights, at + 1, pivots[k]) <= i32.max_value()
     } by {
@@ -155,11 +154,6 @@ inline fn Candidates.keep_between(edit self, low: Key, high: Key) {
     is_between = masks.bitmask_x16(k => (low < keys[k]) & (keys[k] < high))
     prove (is_between & in_use).count_ones() <= in_use.count_ones() by bits
     is_kept = is_between & in_use
-    prove every k in 0..width {
-      has_bit(is_kept, k) == (at + k < @size and low < keys[k] < high)
-    }
-
-    prove is_kept.count_ones() < in_use.count_ones() or is_kept == in_use by bits
     _ = append_lanes(weights, is_kept, edit @weights, kept)
     kept = append_lanes(keys, is_kept, edit @keys, kept)
     proof row_is_kept(

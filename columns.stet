@@ -33,8 +33,6 @@ pub simd fn sorted<n, whole>(readings: Readings, start: Size, size: Size) -> [Ro
   }
 
   for r in whole..n {
-    invariant every j in 0..r { has_keys(rows[j], readings, start + j * width, start + size) }
-
     rows[r] = load_unordered(readings, start + r * width, start + size)
   }
 
@@ -230,6 +228,9 @@ pub inline fn along_rows<n>(columns: [Row; n]) -> [Row; n] {
   if n % 16 == 0 { zip_halves(edit rows) }
   if n % 3 == 0 { interleave(edit rows, 3) }
   if n % 5 == 0 { interleave(edit rows, 5) }
+
+  // The proof is much quicker if it takes one of the columns' rows at a time.
+  prove every i in 0..n * width { key_at(rows, i) == columns[i % n][i / n] } by { cases i % n }
   rows
 }
 
@@ -305,15 +306,9 @@ pub proof fn sorting_keeps_bounds<n>(before: [Row; n], after: [Row; n], low: Key
   require high < Key.max_value(), is_within(before, low, high)
   claim is_within(after, low, high)
 
-  prove every r in 0..n {
-    before[r].count(key => key >= low) == width and before[r].count(key => key >= high + 1) == 0
-  }
-
   prove every end in 0..=n {
     tally_across(before, end, low) == end * width and tally_across(before, end, high + 1) == 0
   }
-
-  prove is_sorted_down(after, low, n * width) and is_sorted_down(after, high + 1, 0)
 }
 
 pub spec fn is_within<n>(rows: [Row; n], low: Key, high: Key) -> Bool {

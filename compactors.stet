@@ -66,6 +66,7 @@ simd fn Sketch.extremes(self) -> Extremes {
   var smallest = @settled.smallest, largest = @settled.largest
   newest = @level(0)
   for at, reading in newest {
+    // Any reading that lies beyond these two is still to come.
     invariant keeps_extremes(Extremes { smallest, largest }, newest[at..], @arrived)
 
     proof one_more_settles(Extremes { smallest, largest }, newest[at..], @arrived)
@@ -85,17 +86,14 @@ fn Sketch.take_in(edit self, other: Sketch) {
   spec total = @count + other.count
   proof empty_levels_weigh_nothing(other.sizes, other.top + 1, max_levels)
   extremes = other.extremes()
-  proof sketch_arrives(self, extremes, other.arrived)
   @settled = @settled.including(extremes)
   @arrived = proof_only(@arrived + other.arrived)
   spec arrived = @arrived
   @top = max(@top, other.top)
   for level in reverse 0..other.top + 1 {
     invariant @top >= other.top and @count + other.weight_below(level) == total
-    invariant identical(@arrived, arrived)
 
     var rest = other.level(level)
-    proof part_of_join(rest, old @arrived, other.arrived)
     while not rest.is_empty() {
       decreases rest.size
       invariant @count + rest.size * pow2(level) + other.weight_below(level) == total

@@ -9,7 +9,6 @@ pub proof fn entries_stand_for_the_readings(sketch: Sketch) {
     entry.weight >= 1 and is_among(entry.reading, sketch.arrived)
   }
 
-  entries_have_weight(sketch, Key.max_value(), _ => true)
   weights_add_up(sketch)
   prove every at in 0..sketch.stored() { is_among(sketch.readings[at], sketch.arrived) } by {
     slot_arrived(sketch, at)
@@ -21,8 +20,6 @@ pub proof fn rank_never_falls(sketch: Sketch, lower: F32, higher: F32) {
   require lower <= higher, sketch.count > 0
   claim sketch.rank(lower) is some(a) and sketch.rank(higher) is some(b) and a <= b
 
-  rank_is_a_share(sketch, lower)
-  rank_is_a_share(sketch, higher)
   weight_never_falls(sketch, last_key_of(lower), last_key_of(higher))
   share_never_falls(
     sketch.weight_up_to(last_key_of(lower)),
@@ -47,7 +44,6 @@ pub proof fn quantile_never_falls(sketch: Sketch, lower: Fraction, higher: Fract
   claim sketch.quantile(lower) is some(a) and sketch.quantile(higher) is some(b) and a <= b
 
   if sketch.quantile(lower) is some(a) and sketch.quantile(higher) is some(b) {
-    only_numbers_arrived(sketch)
     if 0.0 < lower and higher < 1.0 {
       quantiles_are_in_order(sketch, a, b, lower, higher)
       keys_keep_order(a, b)
@@ -63,9 +59,7 @@ pub proof fn quantile_has_its_rank(sketch: Sketch, fraction: Fraction) {
     and rank >= fraction
 
   if sketch.quantile(fraction) is some(found) {
-    only_numbers_arrived(sketch)
     rank_spans_0_to_1(sketch, found)
-    rank_is_a_share(sketch, found)
     quantile_has_weights(sketch, found)
     weight_never_falls(sketch, key_of(found), last_key_of(found))
     share_never_falls(

@@ -140,7 +140,6 @@ inline fn halve_run(
   }
 
   store(edit readings, start + pairs - width, last_row)
-  prove has_alternate_keys(old readings, readings, start, first, pairs)
   spec stored = readings
 
   // The two ends have no neighbour in the run to be compared with.
@@ -193,7 +192,6 @@ simd fn halve_pieces<n>(
 
     invariant start <= loose_end <= done <= end
     invariant 4 * width * pieces.height <= 5 * taken and runs.min_long * pieces.count <= taken
-    invariant pieces.is_stacked() and (pieces.count > 0 or taken == 0)
     invariant is_permutation(
       pieces.readings() + readings[start..loose_end],
       (old readings)[start..done],
@@ -212,19 +210,6 @@ simd fn halve_pieces<n>(
       before[start..loose_end] + (old readings)[done..run_start],
     )
     prove identical(pieces.readings(), stacked + (old readings)[run_start..run_end])
-    prove identical(
-      (old readings)[start..run_end],
-      (old readings)[start..done]
-        + (old readings)[done..run_start]
-        + (old readings)[run_start..run_end],
-    )
-    proof run_is_taken_out(
-      stacked,
-      before[start..loose_end],
-      (old readings)[start..done],
-      (old readings)[done..run_start],
-      (old readings)[run_start..run_end],
-    )
     loose_end += run_start - done
     done = run_end
   }
@@ -242,10 +227,6 @@ simd fn halve_pieces<n>(
   }
 
   for r in 0..size.ceil_div(2 * width) {
-    invariant every at in 0..slots {
-      start <= at < end or identical(readings[at], (old readings)[at])
-    }
-
     invariant every pair in 0..r * width {
       identical(
         readings[start + pair],

@@ -61,7 +61,6 @@ pub inline fn Pieces.add_run<n>(edit self, readings: Readings, start: Size, end:
   height = (end - start).ceil_div(width)
   top = @reserve(height, proof_only(readings[start..end]))
   for r in 1..height {
-    invariant every j in 0..n { top < j < top + r or @rows[j] == (old @rows)[j] }
     invariant every j in top + 1..top + r {
       every k in 0..width {
         @rows[j][k] == key_of(readings[start + (top + height - j) * width - 1 - k])
@@ -105,14 +104,11 @@ pub inline fn Pieces.merge_with<n>(edit self, readings: Readings, start: Size, e
 
   var at = start
   while end - at > block_size {
-    invariant start <= at <= end and @count + (end - at) / block_size <= max_pieces
     invariant @is_stacked() and (@count > 0 or end - at > block_size)
     invariant identical(@readings(), (old self).readings() + readings[start..at])
 
-    spec before = self
     top = @reserve(block_size / width, proof_only(readings[at..at + block_size]))
     sort_block(readings, at, block_size, edit @rows[top..], in_reverse: true)
-    proof stack_grows(before, self, readings[at..at + block_size])
     at += block_size
   }
 
@@ -121,10 +117,10 @@ pub inline fn Pieces.merge_with<n>(edit self, readings: Readings, start: Size, e
     sort_block(readings, at, end - at, edit @rows[@height..], in_reverse: false)
   }
 
-  proof last_piece_is_merged(stack, @rows, readings[at..end])
   bottom = @height + (end - at).ceil_div(width)
   spec var merged: List<F32> = readings[at..end]
   for piece in reverse 0..@count {
+    // The later pieces have become one, and the earlier ones haven't been touched.
     invariant stack.is_merged_from(piece, @rows, bottom, merged)
     invariant identical(
       joined(stack.sources[..piece]) + merged,
@@ -199,8 +195,6 @@ inline fn put_rows<n>(sorted: [Row; n], edit rows: [Row], in_reverse: Bool) {
   in_order = columns.along_rows(sorted)
   prove every r in 0..n {
     every k in 0..width { in_order[r][k] == key_down(sorted, r * width + k) }
-  } by {
-    prove key_at(in_order, r * width + k) == in_order[r][k]
   }
 
   if in_reverse {
@@ -253,7 +247,7 @@ inline fn split(edit rows: [Row]) {
 
   var gap = 1 << ((rows.size - 1).bit_width() - 1)
   while gap > 1 {
-    invariant is_gap(gap) and gap < rows.size
+    // Each key is in the right block of twice `gap` rows, and each block is still bitonic.
     invariant every peak: Peak {
       if has_cycles(old rows, first_gap(rows.size), peak) { has_cycles(rows, gap, peak) }
     }
@@ -261,9 +255,6 @@ inline fn split(edit rows: [Row]) {
     spec before = rows
     var at = gap
     while at < rows.size {
-      invariant gap <= at <= 2 * max_rows and at & gap != 0
-      invariant every r in 0..rows.size { is_ordered_up_to(before, rows, gap, at, r) }
-
       (rows[at - gap], rows[at]) = ordered(rows[at - gap], rows[at])
       proof next_row_is_next(at, gap)
       at = (at + 1) | gap
@@ -325,8 +316,4 @@ pub spec fn Pieces.key_in_order<n>(self, place: Int) -> Key {
 pub proof fn sorted_key_is_placed<n>(pieces: Pieces<n>, readings: [F32], place: Int) {
   require pieces.is_sorted(readings), 0 <= place < n / 2 * 2 * width
   claim is_at_place(pieces.key_in_order(place), readings, place)
-
-  spec r = place / (2 * width) * 2 + place % 2
-  spec k = place % (2 * width) / 2
-  prove place_of(r, k, is_last: true) == place and pieces.key_in_order(place) == pieces.rows[r][k]
 }

@@ -33,7 +33,6 @@ inline fn Sketch.weigh(self, count: Size, level: Level) -> Count {
 
   proof more_levels_weigh_more(@sizes, level + 1, max_levels)
   proof if level > 0 { more_levels_weigh_more(@sizes, 1, level) }
-  prove count * pow2(level) <= @size_of(level) * pow2(level)
   count << level
 }
 
@@ -160,16 +159,11 @@ inline fn Sketch.sample(self) -> [Row; 2] {
   var taken = 0, start = 0, weight_before = 0
   proof empty_levels_weigh_nothing(@sizes, @top + 1, max_levels)
   for level in reverse 0..@top + 1 {
-    invariant start == @start_after(level) and picked.all(reading => not reading.is_nan())
     invariant 0 <= weight_before <= @count - @weight_below(level)
-    invariant taken == sample_size or taken * step + step / 2 >= weight_before
 
     end = @level_end(level, start)
     level_weight = @weigh(end - start, level)
     while taken < sample_size {
-      invariant taken == sample_size or taken * step + step / 2 >= weight_before
-      invariant picked.all(reading => not reading.is_nan())
-
       offset = taken * step + step / 2 - weight_before
       if offset >= level_weight { break }
       proof slot_arrived(self, start + (offset >> level))

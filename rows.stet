@@ -134,17 +134,11 @@ pub proof fn placed_key_is_real(key: Key, readings: [F32], place: Int) {
   claim any reading in readings { key_of(reading) == key }
   claim key_of(reading_of(key)) == key
 
-  prove every reading in readings { key_of(reading) > padding }
   prove tally(readings, padding + 1) == readings.size
   prove key > padding
   prove place < tally(readings, key)
 
-  if key < Key.max_value() {
-    prove tally(readings, key + 1) <= place
-    if every reading in readings { key_of(reading) != key } {
-      count_same(readings, reading => key_of(reading) >= key, reading => key_of(reading) >= key + 1)
-    }
-  }
+  if key < Key.max_value() { prove tally(readings, key + 1) <= place }
 }
 
 // Whether a row has the keys of up to sixteen readings, in any order, and otherwise padding.
@@ -165,8 +159,6 @@ pub proof fn whole_row_has_keys(row: Row, readings: Readings, start: Int, end: I
   require 0 <= start, start + width <= end <= slots
   require every k in 0..width { row[k] == key_of(readings[start + k]) }
   claim has_keys(row, readings, start, end)
-
-  row_has_keys(row, readings, start, start, end)
 }
 
 proof fn row_has_keys(row: Row, readings: Readings, at: Int, start: Int, end: Int) {

@@ -48,7 +48,6 @@ pub inline fn next_long(readings: Readings, start: Size, end: Size) -> (Size, Si
     at = min(row, end - 1 - width)
     breaks = breaks_at(readings, at)
     proof breaks_lie_between(breaks)
-    prove every i in at + 1..=at + width { has_bit(breaks, i - at - 1) or follows(readings, i) }
     if breaks == 0 { continue }
     run_end = at + breaks.trailing_zeros() + 1
     if run_end - run_start >= min_long { return (run_start, run_end) }
@@ -76,10 +75,7 @@ pub proof fn run_has_tally(readings: Readings, start: Int, end: Int, limit: Key)
     (key_of(readings[at]) >= limit) == (at - start < tally(readings[start..end], limit))
   }
 
-  if start < end {
-    run_has_tally(readings, start, end - 1, limit)
-    prove end - 1 == start or follows(readings, end - 1)
-  }
+  if start < end { run_has_tally(readings, start, end - 1, limit) }
 }
 
 proof fn breaks_lie_between(breaks: u16) {

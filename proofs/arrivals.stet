@@ -30,23 +30,6 @@ proof fn key_in_join(a: [F32], b: [F32]) {
   claim every key: Key { has_key(a + b, key) == (has_key(a, key) or has_key(b, key)) }
 }
 
-proof fn part_of_join(part: [F32], a: [F32], b: [F32]) {
-  require is_part_of(part, a) or is_part_of(part, b)
-  claim is_part_of(part, a + b)
-
-  key_in_join(a, b)
-}
-
-proof fn key_is_at(readings: [F32], at: Int) {
-  require 0 <= at < readings.size
-  claim has_key(readings, key_of(readings[at]))
-}
-
-proof fn key_of_part(part: [F32], whole: [F32], key: Key) {
-  require is_part_of(part, whole), has_key(part, key)
-  claim has_key(whole, key)
-}
-
 proof fn reading_arrives(before: Sketch, readings: Readings, reading: F32) {
   spec stored = before.stored()
   spec arrived = before.arrived + [reading]
@@ -58,21 +41,7 @@ proof fn reading_arrives(before: Sketch, readings: Readings, reading: F32) {
   claim keeps_extremes(before.settled, readings[slots - before.sizes[0]..stored + 1], arrived)
 
   spec newest = before.readings[slots - before.sizes[0]..stored]
-  prove identical(readings[slots - before.sizes[0]..stored + 1], newest + [reading])
-  key_is_at([reading], 0)
-  key_in_join(before.arrived, [reading])
   key_in_join(newest, [reading])
-}
-
-proof fn sketch_arrives(sketch: Sketch, extremes: Extremes, more: [F32]) {
-  spec newest = sketch.readings[slots - sketch.sizes[0]..sketch.stored()]
-
-  require keeps_extremes(extremes, [], more)
-
-  claim is_part_of(sketch.readings[..sketch.stored()], sketch.arrived + more)
-  claim keeps_extremes(sketch.settled.including(extremes), newest, sketch.arrived + more)
-
-  key_in_join(sketch.arrived, more)
 }
 
 proof fn one_more_settles(settled: Extremes, newest: [F32], arrived: [F32]) {
@@ -86,9 +55,6 @@ proof fn one_more_settles(settled: Extremes, newest: [F32], arrived: [F32]) {
     newest[1..],
     arrived,
   )
-
-  prove identical(newest, [newest[0]] + newest[1..])
-  key_in_join([newest[0]], newest[1..])
 }
 
 proof fn extremes_are_exact(extremes: Extremes, arrived: [F32]) {
@@ -96,8 +62,6 @@ proof fn extremes_are_exact(extremes: Extremes, arrived: [F32]) {
   claim extremes.is_empty() == arrived.is_empty()
   claim extremes.is_empty() or is_least(reading_of(extremes.smallest), arrived)
   claim extremes.is_empty() or is_greatest(reading_of(extremes.largest), arrived)
-
-  prove every reading in arrived { not reading.is_nan() and covers(extremes, key_of(reading)) }
 
   if not extremes.is_empty() {
     key_arrived(extremes.smallest, arrived)
@@ -107,7 +71,6 @@ proof fn extremes_are_exact(extremes: Extremes, arrived: [F32]) {
         and is_in_order(reading, reading_of(extremes.largest))
     } by {
       keys_keep_order(reading_of(extremes.smallest), reading)
-      keys_keep_order(reading, reading_of(extremes.largest))
     }
   }
 }
@@ -125,18 +88,6 @@ proof fn key_arrived(key: Key, arrived: [F32]) {
   claim key_of(reading_of(key)) == key
 
   prove every reading in arrived { identical(reading_of(key_of(reading)), reading) }
-}
-
-// A level's newest readings may move, and more may join them.
-proof fn newest_may_grow(settled: Extremes, before: [F32], after: [F32], arrived: [F32]) {
-  require keeps_extremes(settled, before, arrived), is_part_of(before, after)
-  claim keeps_extremes(settled, after, arrived)
-
-  prove every key: Key {
-    if has_key(before, key) { has_key(after, key) }
-  } by {
-    key_of_part(before, after, key)
-  }
 }
 
 proof fn readings_are_inserted(
@@ -163,10 +114,6 @@ proof fn readings_are_inserted(
     readings[start + moved_by..stored + more.size],
     before.arrived,
   )
-
-  spec (was, now) = (before.readings[start..stored], readings[start + moved_by..stored + more.size])
-  prove every at in 0..was.size { has_key(now, key_of(was[at])) } by { key_is_at(now, at) }
-  newest_may_grow(before.settled, was, now, before.arrived)
 }
 
 proof fn placed_key_arrived(key: Key, level: [F32], place: Int, arrived: [F32]) {
@@ -182,8 +129,6 @@ proof fn ends_cover_level(extremes: Extremes, level: [F32]) {
     is_at_place(extremes.smallest, level, level.size - 1)
   claim every reading in level { covers(extremes, key_of(reading)) }
 
-  placed_key_is_real(extremes.smallest, level, level.size - 1)
-  prove extremes.smallest > padding
   prove tally(level, extremes.smallest) == level.size
   prove every reading in level { key_of(reading) <= extremes.largest } by {
     prove key_of(reading) > padding and tally(level, key_of(reading)) > 0
@@ -215,33 +160,9 @@ proof fn level_is_compacted(
   claim keeps_extremes(before.settled.including(extremes), newest, before.arrived)
 
   spec level = before.readings[start..end]
-  spec was = before.readings[newest_start..]
   placed_key_arrived(extremes.largest, level, 0, before.arrived)
-  placed_key_arrived(extremes.smallest, level, level.size - 1, before.arrived)
   ends_cover_level(extremes, level)
   prove covers(extremes, key_of(level[0]))
-  prove every at in 0..slots - pairs { has_key(before.arrived, key_of(readings[at])) } by {
-    if start <= at < start + pairs {
-      placed_key_arrived(
-        key_of(halved[at]),
-        level,
-        2 * (at - start) + Int(not keeps_larger),
-        before.arrived,
-      )
-    }
-  }
-
-  if end <= newest_start {
-    prove identical(newest, was)
-  } else {
-    prove every key: Key {
-      if has_key(was, key) { covers(extremes, key) }
-    }
-  }
-}
-
-proof fn only_numbers_arrived(sketch: Sketch) {
-  claim every reading in sketch.arrived { not reading.is_nan() }
 }
 
 proof fn slot_arrived(sketch: Sketch, at: Int) {
@@ -251,7 +172,6 @@ proof fn slot_arrived(sketch: Sketch, at: Int) {
 
   claim is_among(reading, sketch.arrived) and not reading.is_nan()
 
-  only_numbers_arrived(sketch)
   key_arrived(key_of(reading), sketch.arrived)
   prove identical(reading_of(key_of(reading)), reading)
 }

@@ -36,12 +36,6 @@ proof fn weight_never_falls(candidates: Candidates, lower: Int, higher: Int) {
   claim if lower <= higher {
     candidates.weight_up_to(lower) <= candidates.weight_up_to(higher)
   }
-
-  if lower <= higher {
-    more_weigh_more(
-      candidates.keys, candidates.weights, candidates.size, candidates.size, lower, higher,
-    )
-  }
 }
 
 // Packing lanes.
@@ -103,11 +97,7 @@ proof fn lanes_are_appended(
       == weight_in(keys_before, weights_before, at, limit)
         + weight_in_lanes(row, row_weights, lanes, width, limit)
   } by {
-    lanes_before_step(lanes, 0)
     packed_lanes_add_up(keys, weights, at, row, row_weights, lanes, width, limit)
-    prove every end in 0..=at {
-      weight_in(keys, weights, end, limit) == weight_in(keys_before, weights_before, end, limit)
-    }
   }
 }
 
@@ -334,11 +324,7 @@ proof fn high_is_lowered(
 proof fn pivots_are_everywhere(keys: Column, size: Int, pivots: Row) {
   require 0 < size <= width
   require every k in 0..width { pivots[k] == key_in(keys, (2 * k + 1) * size / (2 * width)) }
-  claim every at in 0..size { pivots.has(key_in(keys, at)) } by {
-    spec k = (2 * at + 1) * width / (2 * size)
-    prove 0 <= k < width and (2 * k + 1) * size / (2 * width) == at by { cases size }
-    prove pivots[k] == key_in(keys, at)
-  }
+  claim every at in 0..size { pivots.has(key_in(keys, at)) }
 }
 
 // The largest of the keys that are at most the limit.
@@ -381,10 +367,6 @@ proof fn low_has_passed(
   require is_highest_short(pivots, ranks, width, wanted, padding, low)
   require is_highest_short(ranks, ranks, width, wanted, 0, passed)
   claim passed == left.weight_up_to(low) and passed < wanted
-
-  prove every k in 0..width { ranks[k] >= wanted or ranks[k] <= left.weight_up_to(low) } by {
-    weight_never_falls(left, pivots[k], low)
-  }
 }
 
 proof fn fewer_stand_for_them(
@@ -406,11 +388,4 @@ proof fn fewer_stand_for_them(
   claim left.stands_for(all, weight, still_wanted, high)
 
   weight_never_falls(before, max(high - 1, low), Key.max_value())
-  prove every limit: Key {
-    if limit < high {
-      (left.weight_up_to(limit) >= still_wanted) == (all.weight_up_to(limit) >= weight)
-    }
-  } by {
-    weight_never_falls(before, limit, low)
-  }
 }

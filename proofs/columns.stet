@@ -236,8 +236,6 @@ proof fn one_group_merges<group>(upper: Row, lower: Row, start: Int, limit: Key,
 proof fn column_is_sorted<n>(rows: [Row; n], k: Int, limit: Key, count: Int) {
   require 0 <= k < width, 0 <= count <= n, marks(rows, k, limit) == first_marks(count)
   claim every r in 0..n { (rows[r][k] >= limit) == (r < count) }
-
-  prove every r in 0..n { has_bit(first_marks(count), r) == (r < count) }
 }
 
 proof fn columns_are_groups<n>(unsorted: [Row; n], rows: [Row; n], limit: Key) {
@@ -257,18 +255,6 @@ proof fn columns_are_groups<n>(unsorted: [Row; n], rows: [Row; n], limit: Key) {
 
 // The number of marks on row r of a block.
 spec fn share_of<n>(count: Int, r: Int) -> Int { count / n + Int(r < count % n) }
-
-proof fn block_has_stretches<n>(
-  rows: [Row; n],
-  start: Int,
-  size: Int,
-  limit: Key,
-  count: Int,
-  r: Int,
-) {
-  require is_block(rows, start, size, limit, count), 0 <= r < n
-  claim is_stretch(rows[r], start, size, limit, share_of<n>(count, r))
-}
 
 // A column whose rows have those marks is bitonic, and sorting it makes it part of a block.
 proof fn merged_column<n>(
@@ -292,19 +278,8 @@ proof fn merged_column<n>(
   spec top = if needed < 0 { n } else if needed > 1 { 0 } else { a % n }
   spec bottom = b % n
   spec mask = marks(merged, k, limit)
-  prove every r in 0..16 {
-    has_bit(mask, r)
-      == (r < n
-        and if needed <= 0 { r < top or r >= n - bottom } else { r < top and r >= n - bottom })
-  }
 
   bitonic_sorts<n>(mask, top, bottom, needed <= 0)
-  column_is_sorted(
-    rows,
-    k,
-    limit,
-    if needed <= 0 { min(top + bottom, n) } else { max(top + bottom - n, 0) },
-  )
 }
 
 proof fn blocks_merge<n>(
@@ -327,12 +302,9 @@ proof fn blocks_merge<n>(
 
   claim is_block(rows, start, group, limit, a + b)
 
-  prove a >= 0 and b >= 0 and a + b <= group * n
   prove every r in 0..n {
     is_stretch(merged[r], start, group, limit, share_of<n>(a, r) + share_of<n>(b, n - 1 - r))
   } by {
-    block_has_stretches(before, start, group / 2, limit, a, r)
-    block_has_stretches(before, start + group / 2, group / 2, limit, b, n - 1 - r)
     prove merges(
       merged[r],
       before[r],
@@ -374,7 +346,6 @@ proof fn groups_double<n>(
       is_block(rows, start, group, limit, marks_in(unsorted, start, group, limit))
     }
   } by {
-    prove starts_group(start, half) and starts_group(start + half, half) by { cases group }
     blocks_merge(
       before,
       merged,
@@ -412,8 +383,6 @@ proof fn counts_agree<n>(rows: [Row; n], end: Int, limit: Key) {
   if end > 0 {
     counts_agree(rows, end - 1, limit)
     one_more_row(rows, end - 1, width, limit)
-  } else {
-    prove every lane in 0..=width { marks_before(rows, 0, lane, limit) == 0 }
   }
 }
 
@@ -422,7 +391,6 @@ proof fn one_group_is_sorted<n>(unsorted: [Row; n], rows: [Row; n], limit: Key) 
   claim is_sorted_down(rows, limit, tally_in(unsorted, limit))
 
   counts_agree(unsorted, n, limit)
-  prove starts_group(0, width)
   prove is_block(rows, 0, width, limit, marks_in(unsorted, 0, width, limit))
 }
 
@@ -465,7 +433,6 @@ proof fn loaded_rows_are_placed<n>(
     }
   } by {
     loaded_rows_add_up(unsorted, n, readings, start, end, limit)
-    prove is_sorted_down(rows, limit, tally_in(unsorted, limit))
   }
 }
 

@@ -48,8 +48,6 @@ proof fn stray_is_placed(readings: Readings, start: Int, size: Int, place: Int) 
 
   prove every limit: Key { (key >= limit) == (place < tally(level, limit)) } by {
     runs.run_has_tally(readings, start + 1, start + size, limit)
-    prove tally(level, limit)
-      == Int(key_of(readings[start]) >= limit) + tally(readings[start + 1..start + size], limit)
   }
 
   placed_key_is_real(key, level, place)
@@ -94,18 +92,10 @@ proof fn run_is_halved(
   } by {
     spec place = 2 * pair + Int(not keeps_larger)
     stray_is_placed(before, start, size, place)
-    prove identical(after[start + pair], reading_of(key_with_stray(before, start, size, place)))
   }
-}
-
-proof fn run_is_taken_out(stacked: [F32], loose: [F32], done: [F32], passed: [F32], run: [F32]) {
-  require is_permutation(stacked + loose, done)
-  claim is_permutation((stacked + run) + (loose + passed), done + passed + run)
 }
 
 proof fn order_is_ignored(key: Key, a: [F32], b: [F32], place: Int) {
   require is_at_place(key, a, place), is_permutation(a, b)
   claim is_at_place(key, b, place)
-
-  prove every limit: Key { tally(a, limit) == tally(b, limit) }
 }

@@ -117,9 +117,6 @@ proof fn peak_is_a_cycle(rows: [Row], top: Int, bottom: Int, peak: Peak) {
   claim has_cycles(rows[top..bottom], first_gap(bottom - top), peak)
 
   spec gap = first_gap(bottom - top)
-  prove peak.fits()
-    and peak.height >= 0
-    and peak.height * width + peak.falling.size <= (bottom - top) * width
   prove every limit: Key {
     every r in 0..max_rows {
       every k in 0..width {
@@ -134,11 +131,6 @@ proof fn peak_is_a_cycle(rows: [Row], top: Int, bottom: Int, peak: Peak) {
     }
   } by {
     one_block_is_a_cycle(r * width + k, gap, peak.first_mark(limit), peak.marks(limit))
-    if r < peak.height {
-      prove is_at_place(rows[top + r][k], peak.rising, (peak.height - r) * width - 1 - k)
-    } else if top + r < bottom {
-      prove is_at_place(rows[top + r][k], peak.falling, (r - peak.height) * width + k)
-    }
   }
 }
 
@@ -199,7 +191,6 @@ proof fn cycles_are_halved(before: [Row], rows: [Row], gap: Int, at: Int, peak: 
   require every r in 0..rows.size { is_ordered_up_to(before, rows, gap, at, r) }
   claim has_cycles(rows, gap / 2, peak)
 
-  prove is_gap(gap) and peak.fits()
   prove every limit: Key {
     every r in 0..max_rows {
       every k in 0..width {
@@ -210,18 +201,7 @@ proof fn cycles_are_halved(before: [Row], rows: [Row], gap: Int, at: Int, peak: 
     }
   } by {
     one_cycle_is_halved(r, k, gap, peak.first_mark(limit), peak.marks(limit))
-    spec partner = if r & gap == 0 { r + gap } else { r - gap }
-    mark_is_in_cycle(before, gap, peak, r, k, limit)
-    mark_is_in_cycle(before, gap, peak, partner, k, limit)
-    prove r >= rows.size or is_ordered_up_to(before, rows, gap, at, r)
   }
-}
-
-proof fn mark_is_in_cycle(rows: [Row], gap: Int, peak: Peak, r: Int, k: Int, limit: Key) {
-  require has_cycles(rows, gap, peak), 0 <= r < max_rows, 0 <= k < width, limit > padding
-  claim is_gap(gap) and peak.fits()
-  claim is_marked(rows, r, k, limit)
-    == is_in_cycle(r * width + k, 2 * gap * width, peak.first_mark(limit), peak.marks(limit))
 }
 
 // Whether two rows have `count` marks side by side, which go round from place `first`.
@@ -290,12 +270,6 @@ proof fn zipping_keeps_order(even: Row, odd: Row, limit: Key, count: Int) {
   claim leads_pair(pair.0, pair.1, limit, count, is_last: false)
 }
 
-proof fn pair_has_its_share(r: Int, k: Int, first: Int, count: Int) {
-  require 0 <= r < max_rows, r % 2 == 0, 0 <= k < 2 * width, 0 <= first <= 2048, 0 <= count <= 2048
-  claim is_in_cycle(r * width + k, 2 * width, first, count)
-    == ((k + 32 - first % 32) % 32 < min(max(count - r * width, 0), 32)) by bits
-}
-
 proof fn one_pair_is_merged(
   cycles: [Row],
   a: Row,
@@ -320,17 +294,7 @@ proof fn one_pair_is_merged(
   spec count = min(max(peak.marks(limit) - r * width, 0), 32)
   claim leads_pair(first, second, limit, count, is_last)
 
-  prove peak.fits()
   spec start = peak.first_mark(limit)
-  prove every k in 0..width {
-    (a[k] >= limit) == ((k + 32 - start % 32) % 32 < count)
-      and (b[k] >= limit) == ((k + 48 - start % 32) % 32 < count)
-  } by {
-    mark_is_in_cycle(cycles, 1, peak, r, k, limit)
-    mark_is_in_cycle(cycles, 1, peak, r + 1, k, limit)
-    pair_has_its_share(r, k, start, peak.marks(limit))
-    pair_has_its_share(r, k + width, start, peak.marks(limit))
-  }
 
   prove is_cycle(a, b, limit, start % 32, count)
 }
@@ -338,8 +302,6 @@ proof fn one_pair_is_merged(
 proof fn padding_is_placed(key: Key, readings: [F32], place: Int) {
   require place >= readings.size
   claim is_at_place(key, readings, place) == (key == padding)
-
-  prove tally(readings, key) <= readings.size
 }
 
 proof fn pairs_are_merged(
@@ -364,7 +326,6 @@ proof fn pairs_are_merged(
   claim is_merged(rows, top, peak.readings(), is_last)
 
   spec middle = top + peak.height
-  prove peak.readings().size <= (bottom - top) * width
   prove every r in bottom..rows.size {
     every k in 0..width { cycles[r][k] == padding }
   } by {
@@ -377,9 +338,7 @@ proof fn pairs_are_merged(
     }
   } by {
     spec even = r - (r - top) % 2
-    if even >= bottom {
-      padding_is_placed(rows[r][k], peak.readings(), place_of(r - top, k, is_last))
-    } else {
+    if even < bottom {
       prove every limit: Key {
         if limit > padding {
           (rows[r][k] >= limit) == (place_of(r - top, k, is_last) < tally(peak.readings(), limit))
@@ -396,7 +355,6 @@ proof fn pairs_are_merged(
           is_last,
           limit,
         )
-        prove tally(peak.readings(), limit) == peak.marks(limit)
       }
     }
   }
@@ -426,20 +384,6 @@ proof fn stack_grows<n>(before: Pieces<n>, after: Pieces<n>, source: [F32]) {
   }
 
   claim after.is_stacked() and identical(after.readings(), before.readings() + source)
-
-  prove every piece in 0..after.count {
-    is_rising(after.rows, after.top_of(piece), after.top_of(piece + 1), after.sources[piece])
-  } by {
-    if piece < before.count {
-      prove is_rising(
-        before.rows,
-        before.top_of(piece),
-        before.top_of(piece + 1),
-        before.sources[piece],
-      )
-      prove before.top_of(piece + 1) <= before.height
-    }
-  }
 }
 
 proof fn run_is_rising(
@@ -478,8 +422,6 @@ proof fn run_is_rising(
       } by {
         runs.run_has_tally(readings, start, end, limit)
       }
-    } else {
-      padding_is_placed(rows[r][k], readings[start..end], place)
     }
   }
 }
@@ -522,22 +464,6 @@ spec fn Pieces.is_merged_from<n>(
     and every r in 0..top { rows[r] == @rows[r] }
 }
 
-proof fn last_piece_is_merged<n>(stack: Pieces<n>, rows: [Row; n], readings: [F32]) {
-  require stack.is_stacked(), stack.height <= n
-  require is_put(stack.rows[stack.height..], rows[stack.height..], readings, in_reverse: false)
-  claim is_merged(rows, stack.height, readings, is_last: false)
-
-  prove every r in stack.height..n {
-    every k in 0..width {
-      is_at_place(rows[r][k], readings, (r - stack.height) * width + k)
-    }
-  } by {
-    spec place = (r - stack.height) * width + k
-    prove rows[stack.height..][r - stack.height][k] == rows[r][k]
-    if place >= readings.size { padding_is_placed(rows[r][k], readings, place) }
-  }
-}
-
 proof fn one_more_is_merged<n>(
   stack: Pieces<n>,
   piece: Int,
@@ -561,7 +487,6 @@ proof fn one_more_is_merged<n>(
   claim stack.is_merged_from(piece, rows, bottom, stack.sources[piece] + merged)
 
   spec middle = stack.top_of(piece + 1)
-  prove is_rising(stack.rows, top, middle, stack.sources[piece])
   prove has_peak(before, top, bottom, Peak {
     rising: stack.sources[piece],
     height: middle - top,

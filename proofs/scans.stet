@@ -40,7 +40,6 @@ proof fn range_has_both_zeros(low: Key, high: Key) {
 
   zeros_have_two_keys(low)
   zeros_have_two_keys(high)
-  unfold range_of(low, high)
 }
 
 proof fn zeros_have_two_keys(key: Key) {
@@ -136,7 +135,6 @@ proof fn level_is_scanned(
     == sketch.weight_before(start, range.ceiling) + below * pow2(level) + within * pow2(level)
 
   slots_are_weighed(sketch, level, start, end, range.floor)
-  slots_are_weighed(sketch, level, start, end, range.ceiling)
 }
 
 // The hits.
@@ -227,11 +225,6 @@ proof fn hit_is_noted(
   prove every limit: Key {
     sketch.weight_of_hits(hits, kept, limit) == sketch.weight_within(end, range, limit)
   } by {
-    prove every i in 0..=count {
-      sketch.weight_of_hits(hits, i, limit) == sketch.weight_of_hits(before, i, limit)
-    }
-
-    prove sketch.weight_of_hits(before, count, limit) == sketch.weight_within(start, range, limit)
     hit_is_weighed(sketch, hits[count], start, end, range, width, limit)
     if hits[count].lanes == 0 {
       no_lanes_count(load(sketch.readings, hits[count].at), width, limit)
@@ -258,8 +251,6 @@ proof fn hits_are_candidates(sketch: Sketch, scan: Scan, range: KeyRange, found:
   claim sketch.are_candidates(found, range)
   claim found.weight_up_to(padding) == 0
     and found.weight_up_to(Key.max_value()) == scan.weight_within
-
-  prove sketch.are_candidates(found, range)
 }
 
 proof fn candidate_is_at_weight(
@@ -274,8 +265,4 @@ proof fn candidate_is_at_weight(
   require 1 <= weight <= scan.weight_within,
     found.weight_up_to(key - 1) < weight <= found.weight_up_to(key)
   claim sketch.is_at_weight(key, scan.weight_below + weight)
-
-  prove found.weight_up_to(key - 1) == sketch.weight_within(sketch.stored(), range, key - 1)
-  prove found.weight_up_to(key) == sketch.weight_within(sketch.stored(), range, key)
-  prove range.has(key)
 }

@@ -33,10 +33,7 @@ proof fn slot_is_found(sketch: Sketch, level: Level, at: Int, from: Level) {
   decreases level - from
   claim sketch.level_of_slot(at, from) == level
 
-  if from < level {
-    prove sketch.sizes[..from + 1].sum() <= sketch.sizes[..level].sum()
-    slot_is_found(sketch, level, at, from + 1)
-  }
+  if from < level { slot_is_found(sketch, level, at, from + 1) }
 }
 
 proof fn slots_are_weighed(sketch: Sketch, level: Level, start: Int, end: Int, limit: Int) {
@@ -62,7 +59,6 @@ proof fn levels_are_weighed(sketch: Sketch, level: Level) {
   spec start = sketch.start_of(level)
   if level + 1 < max_levels { levels_are_weighed(sketch, level + 1) }
   slots_are_weighed(sketch, level, start, end, Key.max_value())
-  prove count_up_to(sketch.readings[start..end], Key.max_value()) == sketch.size_of(level)
 }
 
 proof fn weights_add_up(sketch: Sketch) {
@@ -146,7 +142,6 @@ proof fn row_is_counted(
     == count_up_to(readings[first..start], limit) + lanes.count_ones()
 
   lanes_are_counted(readings, at, lanes, start, end, limit, width)
-  lanes_before_step(lanes, 0)
 }
 
 proof fn lanes_are_counted(
@@ -177,11 +172,6 @@ proof fn weight_never_falls(sketch: Sketch, lower: Int, higher: Int) {
   claim sketch.weight_up_to(lower) <= sketch.weight_up_to(higher) <= sketch.count
 
   weights_add_up(sketch)
-  prove every end in 0..=sketch.stored() {
-    sketch.weight_before(end, lower)
-      <= sketch.weight_before(end, higher)
-      <= sketch.weight_before(end, Key.max_value())
-  }
 }
 
 proof fn share_never_falls(lower: Int, higher: Int, count: Int) {
@@ -200,7 +190,6 @@ proof fn rank_is_a_share(sketch: Sketch, reading: F32) {
   floats_compare_as_keys(sketch, reading)
   entries_have_weight(sketch, last_key_of(reading), stored => stored <= reading)
   weight_never_falls(sketch, last_key_of(reading), last_key_of(reading))
-  share_never_falls(weight, weight, sketch.count)
 }
 
 proof fn something_arrived(sketch: Sketch) {
@@ -209,13 +198,6 @@ proof fn something_arrived(sketch: Sketch) {
 
   weights_add_up(sketch)
   slot_arrived(sketch, 0)
-}
-
-proof fn weight_rises_at_a_key(sketch: Sketch, end: Int, key: Key) {
-  require 0 <= end <= slots, sketch.weight_before(end, key - 1) < sketch.weight_before(end, key)
-  claim any at in 0..end { key_of(sketch.readings[at]) == key }
-
-  if key_of(sketch.readings[end - 1]) != key { weight_rises_at_a_key(sketch, end - 1, key) }
 }
 
 proof fn bits_are_in_key_order(found: F32) {
@@ -246,7 +228,6 @@ proof fn key_is_the_quantile(sketch: Sketch, key: Key, weight: Int, fraction: F6
   require share(weight - 1, sketch.count) < fraction <= share(weight, sketch.count)
   claim sketch.is_quantile(reading_of(key), fraction) and is_among(reading_of(key), sketch.arrived)
 
-  weight_rises_at_a_key(sketch, sketch.stored(), key)
   spec at =
     sketch.readings[..sketch.stored()].find_where(stored => key_of(stored) == key) else never
   slot_arrived(sketch, at)
