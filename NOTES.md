@@ -13,7 +13,7 @@
 
 ## Other rules
 - Negative and infinite readings are accepted, since they have a rank. Whether a sensor is faulty is for the caller to judge.
-- 0.0 and -0.0 have the same rank, and each is stored as it came.
+- 0.0 and -0.0 have the same rank, and each is stored as it came. For the extremes and the quantiles, -0.0 is the lower.
 - A quantile is never interpolated. It's the smallest stored reading whose rank reaches the fraction, so the median of 1 to 100 is 50.
 - Merging the same sketch twice counts its readings twice.
 - The demo calls a blade suspect if its 95th percentile is over 1.5 times the farm's.

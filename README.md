@@ -35,7 +35,7 @@ It prints `95% of 200000 readings are at most 9.0`.
 
 An empty sketch answers none. A call fails with `Refused` if it's given a NaN reading, or would take the count past 2^63 - 1. The times are from bench/main.stet, on a server's core with AVX-512. A quantile among many equal readings takes up to 2 µs.
 
-bench/monitor.stet times a whole monitor: twenty million readings over 360 blades, with a roll-up and a report twelve times along the way. One run takes about 0.11 s, or 0.15 s with only AVX2. The answers are the same on every processor.
+bench/monitor.stet times a whole monitor: twenty million readings over 360 blades, with a roll-up and a report twelve times along the way. One run takes about 0.11 s, or 0.15 s with only AVX2. The answers are meant to be the same on every processor, and "What's only tested" says which are compared.
 
 ## How close it is
 Up to 1,024 readings, every answer is exact. After that, a sketch's worst rank error over the 99 percentiles is typically 0.35%. In the twenty million readings of test/full_size.stet, no blade, turbine or farm is off by 0.7%. So the 95th percentile is really somewhere from the 94th to the 96th, and the 99.9th can't be told from the largest reading. The error is in rank, so where readings are sparse, the value may be further off.
@@ -57,16 +57,24 @@ It simulates 360 blades and twenty million readings, in under a fifth of a secon
     …
 
 ## What's proved
-- The stored weights add up to the number of readings, through any compaction or merge. That's about how many items each level has, and not about which ones they are.
-- `add` and `merge` are refused only for NaN or too large a count, and a refusal changes nothing.
-- `add`, `merge`, `rank` and `quantile` never allocate, panic or loop forever. Nor does a new sketch allocate.
+These hold for every sketch, after any adds and merges. The claims are in bladesketch.stet and laws.stet, and most of their lemmas are in proofs/. They speak of `arrived`, a list of all the readings that only proofs can see.
+
+- **Weights.** `count` is the number of readings, and the stored weights add up to it. `each_stored` gives each stored reading and its weight once, unless the visit fails.
+- **Extremes.** `smallest()` and `largest()` return exactly the least and the greatest reading that arrived, as do the quantiles at 0 and 1.
+- **Real readings.** Every stored reading and every quantile is a reading that arrived, so it's never padding or a NaN.
+- **Ranks.** A rank is the stored weight at or below the reading, divided by the count. It's from 0 to 1, and never falls as the reading rises. It's 0 below the smallest reading, and 1 from the largest on.
+- **Quantiles.** Between 0 and 1, a quantile is the smallest stored reading whose rank reaches the fraction. A higher fraction never gives a lower reading.
+- **Sorting.** Halving a level keeps just the alternate readings that a full sort would, and changes no slot outside the level. That covers every size, and any runs that the level has.
+- **Refusals.** A call is refused only for NaN or too large a count, and a refusal changes nothing. Only an empty sketch answers none.
+- `add`, `merge`, `rank`, `quantile`, `smallest` and `largest` never allocate, panic or loop forever. Nor does a new sketch allocate.
+
+The proofs stop at what's stored: they say that the answers are right for those readings and weights, and not that those are a fair sample. They're about the source code, and rely on the claims of Stet's library. The claim on `each_stored` is about its calls of a one-line helper that calls the visit, and is proved for the visits in this project.
 
 ## What's only tested
-- The smallest and largest readings are kept exactly, through any `add` or `merge`. They're taken from the ends of each sorted level, so these two are `tested claim`s until the sorting is proved.
-- The stored readings and every answer are the same, to the bit, as those of the plain sketch in tests/plain.tests, on a turbine's readings, awkward streams and generated mixes of adds and merges.
 - Ranks and percentiles are within 1% of a full sort's, for seven shapes of stream, three ways of merging and the full-size farm. That's a matter of chance, and not a guarantee.
-- The stored items are readings that really arrived, and `each_stored` visits them all.
-- `quantile` agrees with sorting what's stored, and never falls as the fraction rises.
-- A compaction sorts its level and keeps the right readings, at every size that a level can have, and when parts of it are in order already.
+- Which level is compacted and when, that its toss is fresh, and which level each survivor or merged reading lands on. The stored readings and every answer are the same, to the bit, as those of the plain sketch in tests/plain.tests, on a turbine's readings, awkward streams and generated mixes of adds and merges.
+- Nothing is dropped until the 1,024 slots are full, and no reading is stored more often than it arrived.
+- A sketch takes 4,288 bytes.
+- Builds for AVX-512, for AVX2 and without vectors give the same answers, on streams that reach every size of network (test/processors.sh). Without AVX-512, that script compares the other two and reports a skip. No test runs the optimized code for older x86 processors, or for arm64.
 
 That a fraction is from 0 to 1 is checked at run time, in the caller, which panics if it isn't. Use `Fraction.of(x)` for a number from outside.
