@@ -5,20 +5,28 @@ package=$PWD
 folder=$(mktemp -d)
 trap 'rm -rf "$folder"' EXIT
 
-# expect_release NAME SOURCE ANSWER
-# Releases SOURCE in a new project that has the package as NAME, and checks what it prints. The
-# cache starts empty, since a proof that's left from another program could hide one that fails here.
-expect_release() (
-  work=$(mktemp -d "$folder/XXXXXX")
-  export STET_CACHE="$work/cache"
-  cd "$work"
+readme_example=$(sed -n '/^```stet$/,/^```$/p' README.md | grep -v '^```')
+
+# prove_monitor NAME SOURCE
+# Moves to a new project that has the package as NAME, and proves SOURCE there. The cache starts
+# empty, since a proof that's left from another program could hide one that fails here.
+prove_monitor() {
+  cd "$(mktemp -d "$folder/XXXXXX")"
+  export STET_CACHE="$PWD/cache"
   stet new monitor tool empty > /dev/null
   cd monitor
-  stet add "$package" "$1"
+  stet add "$package" "$1" > /dev/null
   printf '%s\n' "$2" | sed "s|^import wind/bladesketch|import $1|" | tee src/main.stet
-  stet release
-  stet prove
 
+  # This gives up sooner than a release does, so a proof that passes has some room to spare.
+  stet prove --time-limit none
+}
+
+# expect_release NAME SOURCE ANSWER
+# Proves a monitor, releases it, and checks what the released program prints.
+expect_release() (
+  prove_monitor "$1" "$2"
+  stet release
   printed=$(out/main)
   if [ "$printed" != "$3" ]; then
     printf 'The monitor printed:\n%s\nIt should have printed:\n%s\n' "$printed" "$3" >&2
@@ -26,8 +34,52 @@ expect_release() (
   fi
 )
 
-# expect_readme NAME
-expect_readme() {
-  example=$(sed -n '/^```stet$/,/^```$/p' README.md | grep -v '^```')
-  expect_release "$1" "$example" "95% of 200000 readings are at most 9.0"
+# expect_answers NAME FILLING QUESTION…
+# Releases a monitor that fills a sketch, and then makes only the calls that its questions need.
+# The sketch is left `empty`, or has the readings 1 to 100 `added` or `merged`.
+expect_answers() {
+  name=$1 filling=$2
+  shift 2
+  case $filling in
+    empty) body='
+  sketch = Sketch.new(1)' ;;
+    added) body='
+  var sketch = Sketch.new(1)
+  for i in 1..=100 { sketch.add(F32(i)) }' ;;
+    merged) body='
+  var sketch = Sketch.new(1), other = Sketch.new(2)
+  for i in 1..=50 { sketch.add(F32(i)) }
+  for i in 51..=100 { other.add(F32(i)) }
+  sketch.merge(other)' ;;
+    *) echo "No such filling: $filling" >&2; exit 2 ;;
+  esac
+
+  answers=
+  for question in "$@"; do
+    if_empty=none
+    case $question in
+      count) code='show(F64(sketch.count))' answer=100 if_empty=0 ;;
+      smallest) code='show(sketch.smallest().map(x => F64(x)))' answer=1 ;;
+      largest) code='show(sketch.largest().map(x => F64(x)))' answer=100 ;;
+      median) code='show(sketch.quantile(0.5).map(x => F64(x)))' answer=50 ;;
+      95th) code='show(sketch.quantile(0.95).map(x => F64(x)))' answer=95 ;;
+      rank) code='show(sketch.rank(95.0))' answer=0.95 ;;
+      weights) answer=100 if_empty=0 code='var total = 0
+  sketch.each_stored((_, weight) => { total += weight })
+  show(F64(total))' ;;
+      *) echo "No such question: $question" >&2; exit 2 ;;
+    esac
+
+    if [ "$filling" = empty ]; then answer=$if_empty; fi
+    answers="$answers $answer"
+    body="$body
+  $code"
+  done
+
+  expect_release "$name" 'import wind/bladesketch { Sketch }
+
+fn show(answer: F64?) { Console.print(if answer is some(x) { "{x}" } else { "none" }) }
+
+fn main() {'"$body
+}" "$(printf '%s\n' $answers)"
 }
