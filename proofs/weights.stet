@@ -49,6 +49,8 @@ proof fn slots_are_weighed(sketch: Sketch, level: Level, start: Int, end: Int, l
   }
 }
 
+// Every program that asks for a quantile proves this again. Without its commented steps the search
+// succeeds in this folder, and reaches its limit in theirs.
 proof fn levels_are_weighed(sketch: Sketch, level: Level) {
   spec end = sketch.start_of(level) + sketch.size_of(level)
 
@@ -57,8 +59,39 @@ proof fn levels_are_weighed(sketch: Sketch, level: Level) {
   claim sketch.weight_before(end, Key.max_value()) == sketch.count - sketch.weight_below(level)
 
   spec start = sketch.start_of(level)
-  if level + 1 < max_levels { levels_are_weighed(sketch, level + 1) }
+
+  // The slots before this level hold the levels above it, and the highest level has none.
+  prove sketch.weight_before(start, Key.max_value())
+      == sketch.count - sketch.weight_below(level + 1) by {
+    // A level starts where the one above it ends.
+    level_follows_the_one_above(sketch, level)
+    if level + 1 < max_levels { levels_are_weighed(sketch, level + 1) }
+  }
+
+  // No key is above the limit, so the whole level counts.
+  all_are_counted(sketch.readings[start..end])
   slots_are_weighed(sketch, level, start, end, Key.max_value())
+
+  // That's the weight which the level's size gives it.
+  level_adds_its_weight(sketch, level)
+}
+
+proof fn level_follows_the_one_above(sketch: Sketch, level: Level) {
+  claim sketch.start_of(level)
+    == if level + 1 < max_levels {
+      sketch.start_of(level + 1) + sketch.size_of(level + 1)
+    } else {
+      0
+    }
+}
+
+proof fn all_are_counted(readings: [F32]) {
+  claim count_up_to(readings, Key.max_value()) == readings.size
+}
+
+proof fn level_adds_its_weight(sketch: Sketch, level: Level) {
+  claim sketch.weight_below(level + 1)
+    == sketch.weight_below(level) + sketch.size_of(level) * pow2(level)
 }
 
 proof fn weights_add_up(sketch: Sketch) {
