@@ -86,6 +86,9 @@ fn Sketch.take_in(edit self, other: Sketch) {
   spec total = @count + other.count
   proof empty_levels_weigh_nothing(other.sizes, other.top + 1, max_levels)
   extremes = other.extremes()
+
+  // The other's extremes cover all of its readings, so those can arrive before any is stored.
+  proof sketch_arrives(self, extremes, other.arrived)
   @settled = @settled.including(extremes)
   @arrived = proof_only(@arrived + other.arrived)
   spec arrived = @arrived
@@ -93,7 +96,13 @@ fn Sketch.take_in(edit self, other: Sketch) {
   for level in reverse 0..other.top + 1 {
     invariant @top >= other.top and @count + other.weight_below(level) == total
 
+    // Nothing more arrives as the levels go in.
+    invariant identical(@arrived, arrived)
+
     var rest = other.level(level)
+
+    // What arrived in the other sketch has now arrived in this one.
+    proof part_of_join(rest, old @arrived, other.arrived)
     while not rest.is_empty() {
       decreases rest.size
       invariant @count + rest.size * pow2(level) + other.weight_below(level) == total
@@ -101,6 +110,9 @@ fn Sketch.take_in(edit self, other: Sketch) {
 
       if @stored() == slots { @make_room() }
       left = max(rest.size - (slots - @stored()), 0)
+
+      // Splitting the rest loses no weight, and both halves have arrived.
+      proof rest_is_split(rest, left, level, arrived)
       @insert(level, rest[left..])
       rest = rest[..left]
     }

@@ -94,6 +94,13 @@ inline fn halve_block<n, whole>(
     lanes.store_partial(edit readings, start, size, readings_of(survivors[0]), 0.0)
   }
 
+  // Either way, every survivor has been stored.
+  prove every pair in 0..size / 2 {
+    identical(readings[start + pair], reading_of(key_at(survivors, pair)))
+  } by {
+    cases pair / width
+  }
+
   smallest = sorted[(size - 1) % n][(size - 1) / n]
   readings[start + size / 2] = reading_of(smallest)
   prove every pair in 0..size / 2 { key_of(readings[start + pair]) == key_at(survivors, pair) } by {

@@ -309,6 +309,8 @@ inline fn Sketch.choose(self, scan: Scan, range: ProofOnly<KeyRange>, weight: In
       candidates.weight_up_to(limit) == @weight_of_hits(scan.hits, done, limit)
     }
 
+    // The shift below is the weight of the hit's level.
+    proof shift_is_weight(hit.level)
     if not candidates.append(load(@readings, hit.at), hit.lanes, try i32.of(1 << Int(hit.level))) {
       return none
     }

@@ -13,6 +13,16 @@ pub const min_long = 64
 inline fn breaks_at(readings: Readings, at: Size) -> u16 {
   require at + width < slots
   claim every k in 0..width { has_bit(result, k) or follows(readings, at + k + 1) }
+  claim if result == 0 { is_run(readings, at, at + width + 1) }
+
+  // The floats are compared once in a lemma, and not again for each lane.
+  prove every k in 0..width {
+    if readings[at + k] >= readings[at + k + 1] and not (readings[at + k + 1] == 0.0) {
+      follows(readings, at + k + 1)
+    }
+  } by {
+    keys_follow_floats(readings[at + k], readings[at + k + 1])
+  }
 
   masks.bitmask_x16(
     k => (not (readings[at + k] >= readings[at + k + 1])) | (readings[at + k + 1] == 0.0)
@@ -25,6 +35,9 @@ pub inline fn is_one(readings: Readings, start: Size, end: Size) -> Bool {
   claim if result { is_run(readings, start, end) }
 
   for at in start..end - 1 - width by width {
+    // The rows so far make one run, which reaches this row's first reading.
+    invariant is_run(readings, start, min(at + 1, end))
+
     if breaks_at(readings, at) != 0 { return false }
   }
 
@@ -76,6 +89,10 @@ pub proof fn run_has_tally(readings: Readings, start: Int, end: Int, limit: Key)
   }
 
   if start < end { run_has_tally(readings, start, end - 1, limit) }
+}
+
+proof fn keys_follow_floats(a: F32, b: F32) {
+  claim if a >= b and not (b == 0.0) { key_of(a) >= key_of(b) }
 }
 
 proof fn breaks_lie_between(breaks: u16) {

@@ -30,6 +30,20 @@ proof fn key_in_join(a: [F32], b: [F32]) {
   claim every key: Key { has_key(a + b, key) == (has_key(a, key) or has_key(b, key)) }
 }
 
+proof fn part_of_join(part: [F32], a: [F32], b: [F32]) {
+  require is_part_of(part, b)
+  claim is_part_of(part, a + b)
+
+  key_in_join(a, b)
+}
+
+proof fn rest_is_split(rest: [F32], left: Int, level: Level, arrived: [F32]) {
+  require 0 <= left <= rest.size, is_part_of(rest, arrived)
+  claim is_part_of(rest[..left], arrived) and is_part_of(rest[left..], arrived)
+  claim rest.size * pow2(level) == rest[..left].size * pow2(level) + rest[left..].size * pow2(level)
+  claim rest[..left].size * pow2(level) >= 0
+}
+
 proof fn reading_arrives(before: Sketch, readings: Readings, reading: F32) {
   spec stored = before.stored()
   spec arrived = before.arrived + [reading]
@@ -42,6 +56,17 @@ proof fn reading_arrives(before: Sketch, readings: Readings, reading: F32) {
 
   spec newest = before.readings[slots - before.sizes[0]..stored]
   key_in_join(newest, [reading])
+}
+
+proof fn sketch_arrives(sketch: Sketch, extremes: Extremes, more: [F32]) {
+  spec newest = sketch.readings[slots - sketch.sizes[0]..sketch.stored()]
+
+  require keeps_extremes(extremes, [], more)
+
+  claim is_part_of(sketch.readings[..sketch.stored()], sketch.arrived + more)
+  claim keeps_extremes(sketch.settled.including(extremes), newest, sketch.arrived + more)
+
+  key_in_join(sketch.arrived, more)
 }
 
 proof fn one_more_settles(settled: Extremes, newest: [F32], arrived: [F32]) {

@@ -28,6 +28,8 @@ proof fn slot_has_weight(sketch: Sketch, level: Level, at: Int) {
   slot_is_found(sketch, level, at, 0)
 }
 
+proof fn shift_is_weight(level: Level) { claim 1 << level == pow2(level) }
+
 proof fn slot_is_found(sketch: Sketch, level: Level, at: Int, from: Level) {
   require sketch.is_on_level(level, at, at + 1), from <= level
   decreases level - from
