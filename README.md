@@ -76,5 +76,6 @@ The proofs stop at what's stored: they say that the answers are right for those 
 - Nothing is dropped until the 1,024 slots are full, and no reading is stored more often than it arrived.
 - A sketch takes 4,288 bytes.
 - Builds for AVX-512, for AVX2 and without vectors give the same answers, on streams that reach every size of network (test/processors.sh). Without AVX-512, that script compares the other two and reports a skip. No test runs the optimized code for older x86 processors, or for arm64.
+- A program that imports the package passes its proofs and can be released. It has to prove some of the package's claims again, which takes about a minute the first time, and a search that succeeds in this folder can fail there. So scripts try new projects with empty caches. Those in test/ prove the example above, and release programs that make each query. slow/releases.sh releases the example under two package names, and programs that ask one thing or everything. Run it after you change or prune a proof.
 
 That a fraction is from 0 to 1 is checked at run time, in the caller, which panics if it isn't. Use `Fraction.of(x)` for a number from outside.
