@@ -262,6 +262,7 @@ inline fn interleave<n>(edit rows: [Row; n], parts: Int) {
     at = r % parts * width
     spec so_far = rows
     for part in 0..parts {
+      // The rows that are done stay as they are.
       invariant every j in 0..r { rows[j] == so_far[j] }
       invariant every k in 0..width {
         (at + k) % parts >= part or rows[r][k] == interleaved(before, parts, r * width + k)
@@ -271,6 +272,7 @@ inline fn interleave<n>(edit rows: [Row; n], parts: Int) {
       prove every k in 0..width {
         (at + k) % parts != part or moved[k] == interleaved(before, parts, r * width + k)
       } by {
+        // Each case divides by a constant.
         cases parts
       }
 

@@ -106,6 +106,8 @@ fn Sketch.take_in(edit self, other: Sketch) {
     while not rest.is_empty() {
       decreases rest.size
       invariant @count + rest.size * pow2(level) + other.weight_below(level) == total
+
+      // The readings that are still to go in have all arrived.
       invariant identical(@arrived, arrived) and is_part_of(rest, arrived)
 
       if @stored() == slots { @make_room() }

@@ -98,6 +98,7 @@ inline fn halve_block<n, whole>(
   prove every pair in 0..size / 2 {
     identical(readings[start + pair], reading_of(key_at(survivors, pair)))
   } by {
+    // Each row was stored by itself.
     cases pair / width
   }
 

@@ -317,8 +317,12 @@ inline fn Sketch.choose(self, scan: Scan, range: ProofOnly<KeyRange>, weight: In
   }
 
   spec found = candidates
+
+  // The candidates weigh just what the stored readings in the range do.
   proof hits_are_candidates(self, scan, range, found)
   key = candidates.key_at_weight(i32(weight))
+
+  // Adding the weight below the range gives the key's place in the whole sketch.
   proof candidate_is_at_weight(self, scan, range, found, key, weight)
   key
 }

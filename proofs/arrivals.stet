@@ -34,6 +34,7 @@ proof fn part_of_join(part: [F32], a: [F32], b: [F32]) {
   require is_part_of(part, b)
   claim is_part_of(part, a + b)
 
+  // A join has the keys of both its halves.
   key_in_join(a, b)
 }
 
@@ -66,6 +67,7 @@ proof fn sketch_arrives(sketch: Sketch, extremes: Extremes, more: [F32]) {
   claim is_part_of(sketch.readings[..sketch.stored()], sketch.arrived + more)
   claim keeps_extremes(sketch.settled.including(extremes), newest, sketch.arrived + more)
 
+  // Both sketches' extremes are among the joined readings.
   key_in_join(sketch.arrived, more)
 }
 
