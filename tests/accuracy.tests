@@ -83,3 +83,17 @@ test "ranks are within a percent, however the sketches are merged" {
   expect_close_to_full_sort(large_takes_small, readings)
   expect_close_to_full_sort(small_takes_large, readings)
 }
+
+test "ranks are within a percent when a blade's history is merged into each new sketch of it" {
+  readings = readings_of(:noise, 100_000)
+  blade_seed = each(1, 2, 3)
+  var history = Sketch.new(blade_seed)
+  for batch in readings.chunks(20) {
+    var latest = Sketch.new(blade_seed)
+    for reading in batch { latest.add(reading) }
+    latest.merge(history)
+    history = latest
+  }
+
+  expect_close_to_full_sort(history, readings)
+}
