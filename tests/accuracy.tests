@@ -97,3 +97,47 @@ test "ranks are within a percent when a blade's history is merged into each new 
 
   expect_close_to_full_sort(history, readings)
 }
+
+// The ways in which a monitor can bring a batch of readings into its history.
+type Update = add_to_history | merge_batch_in | merge_into_batch | merge_both_into_new | carry_over
+type Routine = List<Update> where 1 <= it.size <= 3
+type BatchSize = Int where 10 <= it <= 2000
+
+// Every new sketch starts as a copy of `blank`.
+fn updated(history: Sketch, update: Update, batch: [F32], blank: Sketch) -> Sketch {
+  match update {
+    :add_to_history => added(history, batch)
+    :merge_batch_in => joined(history, added(blank, batch))
+    :merge_into_batch => joined(added(blank, batch), history)
+    :merge_both_into_new => joined(joined(blank, history), added(blank, batch))
+    :carry_over => added(joined(blank, history), batch)
+  }
+}
+
+fn added(take sketch: Sketch, readings: [F32]) -> Sketch {
+  for reading in readings { sketch.add(reading) }
+  sketch
+}
+
+fn joined(take sketch: Sketch, other: Sketch) -> Sketch {
+  sketch.merge(other)
+  sketch
+}
+
+// A routine that repeats is the hard case, since an error that repeats with it would build up.
+test "ranks are within a percent after any routine, even if every sketch has the same seed" (
+  routine: Routine,
+  batch_size: BatchSize,
+  shape: Shape,
+  seed: Int,
+) {
+  set_time_limit(120s)
+  readings = readings_of(shape, 30_000)
+  blank = Sketch.new(seed)
+  var history = blank
+  for number, batch in readings.chunks(batch_size) {
+    history = updated(history, routine[number % routine.size], batch, blank)
+  }
+
+  expect_close_to_full_sort(history, readings)
+}
