@@ -40,7 +40,7 @@ bench/monitor.stet times a whole monitor: twenty million readings over 360 blade
 ## How close it is
 Up to 1,024 readings, every answer is exact. After that, a sketch's worst rank error over the 99 percentiles is typically 0.35%. In the twenty million readings of test/full_size.stet, no blade, turbine or farm is off by 0.7%. So the 95th percentile is really somewhere from the 94th to the 96th, and the 99.9th can't be told from the largest reading. The error is in rank, so where readings are sparse, the value may be further off.
 
-It's a KLL sketch, whose levels share one array of 1,024 slots. When that's full, the lowest full level is sorted, and a coin toss moves its odd or its even items up a level at double weight. compactors.stet has the details, network.stet does the sorting, and ranks.stet answers the queries.
+It's a KLL sketch, whose levels share one array of 1,024 slots. When that's full, the lowest full level is sorted, and a coin toss moves its odd or its even items up a level at double weight. A merge mixes the two sketches' coins, so errors don't build up if a blade's new sketches keep using its seed. compactors.stet has the details, network.stet does the sorting, and ranks.stet answers the queries.
 
 ## The demo
 It simulates 360 blades and twenty million readings, in under a fifth of a second, and finds the cracked blades by their 95th percentiles. `--help` lists its options.
@@ -50,7 +50,7 @@ It simulates 360 blades and twenty million readings, in under a fifth of a secon
 
     m/s²                       min  median    95th     max
     farm                      0.01    0.74    1.42   13.82
-    turbine 35                0.09    0.71    1.52   12.00
+    turbine 35                0.09    0.71    1.54   12.00
       blade 1                 0.09    0.70    1.34    8.20
       blade 2                 0.10    0.67    1.29    7.65
       blade 3, suspect        0.11    0.76    3.34   12.00
@@ -71,7 +71,7 @@ These hold for every sketch, after any adds and merges. The claims are in blades
 The proofs stop at what's stored: they say that the answers are right for those readings and weights, and not that those are a fair sample. They're about the source code, and rely on the claims of Stet's library. The claim on `each_stored` is about its calls of a one-line helper that calls the visit, and is proved for the visits in this project.
 
 ## What's only tested
-- Ranks and percentiles are within 1% of a full sort's, for seven shapes of stream, three ways of merging and the full-size farm. That's a matter of chance, and not a guarantee.
+- Ranks and percentiles are within 1% of a full sort's, for seven shapes of stream, three ways of merging, the full-size farm, and generated routines of adds and merges in which every sketch has the same seed. That's a matter of chance, and not a guarantee.
 - Which level is compacted and when, that its toss is fresh, and which level each survivor or merged reading lands on. The stored readings and every answer are the same, to the bit, as those of the plain sketch in tests/plain.tests, on a turbine's readings, awkward streams and generated mixes of adds and merges.
 - Nothing is dropped until the 1,024 slots are full, and no reading is stored more often than it arrived.
 - A sketch takes 4,288 bytes.

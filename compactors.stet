@@ -83,6 +83,7 @@ fn Sketch.take_in(edit self, other: Sketch) {
   proved require @count + other.count <= Int.max_value()
   claim @count == old @count + other.count and identical(@arrived, old @arrived + other.arrived)
 
+  mix_coins(edit @coins, other.coins)
   spec total = @count + other.count
   proof empty_levels_weigh_nothing(other.sizes, other.top + 1, max_levels)
   extremes = other.extremes()
@@ -119,6 +120,14 @@ fn Sketch.take_in(edit self, other: Sketch) {
       rest = rest[..left]
     }
   }
+}
+
+// Makes a merged sketch's tosses depend on both of its parts. Otherwise, readings that were handed
+// from one new sketch to the next with the same seed would meet the same tosses each time, and
+// their errors would add up.
+fn mix_coins(edit coins: Rng, other: Rng) {
+  var other_coins = copy other
+  coins = random.stream(coins.next(), Int.wrap(other_coins.next()))
 }
 
 // Puts readings at the end of a level, and slides the levels below it into the free slots.

@@ -17,6 +17,8 @@ pub fn PlainSketch.add(edit self, reading: F32) {
 }
 
 pub fn PlainSketch.merge(edit self, other: PlainSketch) {
+  var other_coins = copy other.coins
+  @coins = random.stream(@coins.next(), Int.wrap(other_coins.next()))
   @count += other.count
   for reading in other.extremes { @note_extreme(reading) }
   @levels.grow_to(max(@levels.size, other.levels.size), [])
