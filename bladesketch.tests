@@ -61,6 +61,11 @@ test "NaN is refused, and changes nothing" {
   expect_summarises(sketch, [2.0, 1.0])
 }
 
+test "a refusal says why" {
+  expect "{Refused.not_a_number}" == "a reading is NaN, which has no rank"
+  expect "{Refused.too_many_readings}" == "a sketch can't count more than 2^63 - 1 readings"
+}
+
 test "the percentiles of 1 to 100 are those numbers" {
   sketch = sketch_of(List.filled_by(100, i => F32(100 - i)))
   for percent in 1..=100 {
