@@ -57,7 +57,7 @@ It simulates 360 blades and twenty million readings, in under a fifth of a secon
     …
 
 ## What's proved
-These hold for every sketch, after any adds and merges. The claims are in bladesketch.stet and laws.stet, and most of their lemmas are in proofs/. They speak of `arrived`, a list of all the readings that only proofs can see.
+These hold for every sketch, after any adds and merges. The claims are in bladesketch.stet, laws.stet and proved.stet, and most of their lemmas are in proofs/. They speak of `arrived`, a list of all the readings that only proofs can see.
 
 - **Weights.** `count` is the number of readings, and the stored weights add up to it. `each_stored` gives each stored reading and its weight once, unless the visit fails.
 - **Extremes.** `smallest()` and `largest()` return exactly the least and the greatest reading that arrived, as do the quantiles at 0 and 1.
@@ -66,7 +66,7 @@ These hold for every sketch, after any adds and merges. The claims are in blades
 - **Quantiles.** Between 0 and 1, a quantile is the smallest stored reading whose rank reaches the fraction. A higher fraction never gives a lower reading.
 - **Sorting.** Halving a level keeps just the alternate readings that a full sort would, and changes no slot outside the level. That covers every size, and any runs that the level has.
 - **Refusals.** A call is refused only for NaN or too large a count, and a refusal changes nothing. Only an empty sketch answers none.
-- `add`, `merge`, `rank`, `quantile`, `smallest` and `largest` never allocate, panic or loop forever. Nor does a new sketch allocate.
+- `add`, `merge`, `rank`, `quantile`, `smallest` and `largest` never allocate, panic or loop forever. Nor does `each_stored`, given a visit that does nothing, and a new sketch doesn't allocate.
 
 The proofs stop at what's stored: they say that the answers are right for those readings and weights, and not that those are a fair sample. They're about the source code, and rely on the claims of Stet's library. The claim on `each_stored` is about its calls of a one-line helper that calls the visit, and is proved for the visits in this project.
 
