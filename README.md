@@ -79,3 +79,5 @@ The proofs stop at what's stored: they say that the answers are right for those 
 - A program that imports the package passes its proofs and can be released. It has to prove some of the package's claims again, which takes about a minute the first time, and a search that succeeds in this folder can fail there. So scripts try new projects with empty caches. Those in test/ prove the example above, and release programs that make each query. slow/releases.sh releases the example under two package names, and programs that ask one thing or everything. Run it after you change or prune a proof.
 
 That a fraction is from 0 to 1 is checked at run time, in the caller, which panics if it isn't. Use `Fraction.of(x)` for a number from outside.
+
+To prove that your own program doesn't panic, begin its `main` with `claim never panics`, as slow/releases.sh does. A program with `must not panic` can't be released, since that line doesn't use this package's claims to rule out its guards.

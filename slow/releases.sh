@@ -9,6 +9,10 @@ for name in wind/bladesketch farm/bladesketch; do
   expect_release $name "$readme_example" "95% of 200000 readings are at most 9.0"
 done
 
+# README.md offers this claim in place of `must not panic`.
+safe_example=$(printf '%s\n' "$readme_example" | sed 's/^fn main() {$/&\n  claim never panics\n/')
+expect_release wind/bladesketch "$safe_example" "95% of 200000 readings are at most 9.0"
+
 for questions in median count "smallest largest" rank weights; do
   expect_answers wind/bladesketch added $questions
 done
