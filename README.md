@@ -38,7 +38,7 @@ An empty sketch answers none. A call fails with `Refused` if it's given a NaN re
 bench/monitor.stet times a whole monitor: twenty million readings over 360 blades, with a roll-up and a report twelve times along the way. One run takes about 0.11 s, or 0.15 s with only AVX2. The answers are meant to be the same on every processor, and "What's only tested" says which are compared.
 
 ## How close it is
-Up to 1,024 readings, every answer is exact. After that, a sketch's worst rank error over the 99 percentiles is typically 0.35%. In the twenty million readings of test/full_size.stet, no blade, turbine or farm is off by 0.7%. So the 95th percentile is really somewhere from the 94th to the 96th, and the 99.9th can't be told from the largest reading. The error is in rank, so where readings are sparse, the value may be further off.
+Up to 1,024 readings, every answer is exact. After that, a sketch's worst rank error over the 99 percentiles is typically 0.35%. In the twenty million readings of test/full_size.stet, no blade, turbine or farm is off by 0.7%. So the 95th percentile is really somewhere from the 94th to the 96th, and the 99.9th can't be told from the largest reading. A rank of 1 doesn't mean that no reading was higher, since a few spikes may all have been dropped, so ask `largest()` whether a limit was ever passed. The same goes for a rank of 0 and `smallest()`. The error is in rank, so where readings are sparse, the value may be further off.
 
 It's a KLL sketch, whose levels share one array of 1,024 slots. When that's full, the lowest full level is sorted, and a coin toss moves its odd or its even items up a level at double weight. A merge mixes the two sketches' coins, so errors don't build up if a blade's new sketches keep using its seed. compactors.stet has the details, network.stet does the sorting, and ranks.stet answers the queries.
 
@@ -68,11 +68,11 @@ These hold for every sketch, after any adds and merges. The claims are in blades
 - **Refusals.** A call is refused only for NaN or too large a count, and a refusal changes nothing. Only an empty sketch answers none.
 - `add`, `merge`, `rank`, `quantile`, `smallest` and `largest` never allocate, panic or loop forever. Nor does `each_stored`, given a visit that does nothing, and a new sketch doesn't allocate.
 
-The proofs stop at what's stored: they say that the answers are right for those readings and weights, and not that those are a fair sample. They're about the source code, and rely on the claims of Stet's library. The claim on `each_stored` is about its calls of a one-line helper that calls the visit, and is proved for the visits in this project.
+The proofs stop at what's stored: they say that the answers are right for those readings and weights, and not that those are a fair sample. They're about the source code, and rely on the claims of Stet's library. The claim on `each_stored` is about its calls of a one-line helper, and is proved for the visits in this project. That the helper passes each reading and weight on to the visit is only tested. That nothing allocates is checked in this project's build, and not again in yours or in JavaScript.
 
 ## What's only tested
 - Ranks and percentiles are within 1% of a full sort's, for seven shapes of stream, three ways of merging, the full-size farm, and generated routines of adds and merges in which every sketch has the same seed. That's a matter of chance, and not a guarantee.
-- Which level is compacted and when, that its toss is fresh, and which level each survivor or merged reading lands on. The stored readings and every answer are the same, to the bit, as those of the plain sketch in tests/plain.tests, on a turbine's readings, awkward streams and generated mixes of adds and merges.
+- That `add` and `merge` store the readings that they're given, and not others that arrived. Which level is compacted and when, that its toss is fresh, and which level each survivor or merged reading lands on. The stored readings and every answer are the same, to the bit, as those of the plain sketch in tests/plain.tests, on a turbine's readings, awkward streams and generated mixes of adds and merges.
 - Nothing is dropped until the 1,024 slots are full, and no reading is stored more often than it arrived.
 - A sketch takes 4,288 bytes.
 - Builds for AVX-512, for AVX2 and without vectors give the same answers, on streams that reach every size of network (test/processors.sh). Without AVX-512, that script compares the other two and reports a skip. No test runs the optimized code for older x86 processors, or for arm64.
