@@ -31,7 +31,7 @@ It prints `95% of 200000 readings are at most 9.0`.
 | `quantile(fraction)` | Returns the reading at a fraction from 0 to 1. At 0 and 1 it's exact. | 500 ns |
 | `rank(reading)` | Returns the share of the readings that are at most this one. | 110 ns |
 | `count`, `smallest()`, `largest()` | These are exact. The last two scan the newest readings. | |
-| `each_stored(visit)` | Visits each stored reading with its weight. | |
+| `each_stored(visit)` | Visits each stored reading with its weight. If a visit fails, so does the call. | |
 
 An empty sketch answers none. A call fails with `Refused` if it's given a NaN reading, or would take the count past 2^63 - 1. The times are from bench/main.stet, on a server's core with AVX-512. A quantile among many equal readings takes up to 2 µs.
 
@@ -68,7 +68,7 @@ These hold for every sketch, after any adds and merges. The claims are in blades
 - **Refusals.** A call is refused only for NaN or too large a count, and a refusal changes nothing. Only an empty sketch answers none.
 - `add`, `merge`, `rank`, `quantile`, `smallest` and `largest` never allocate, panic or loop forever. Nor does `each_stored`, given a visit that does nothing, and a new sketch doesn't allocate.
 
-The proofs stop at what's stored: they say that the answers are right for those readings and weights, and not that those are a fair sample. They're about the source code, and rely on the claims of Stet's library. The claim on `each_stored` is about its calls of a one-line helper, and is proved for the visits in this project. That the helper passes each reading and weight on to the visit is only tested. That nothing allocates is checked in this project's build, and not again in yours or in JavaScript.
+The proofs stop at what's stored: they say that the answers are right for those readings and weights, and not that those are a fair sample. They're about the source code, and rely on the claims of Stet's library. The claim on `each_stored` is about its calls of a one-line helper, and is proved for the visits in this project. That the helper passes each reading and weight on to the visit, and its failure back, is only tested. That nothing allocates is checked in this project's build, and not again in yours or in JavaScript.
 
 ## What's only tested
 - Ranks and percentiles are within 1% of a full sort's, for seven shapes of stream, three ways of merging, the full-size farm, and generated routines of adds and merges in which every sketch has the same seed. That's a matter of chance, and not a guarantee.

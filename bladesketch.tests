@@ -66,6 +66,20 @@ test "a refusal says why" {
   expect "{Refused.too_many_readings}" == "a sketch can't count more than 2^63 - 1 readings"
 }
 
+type Stopped { visits: Int }
+
+test "a visit that fails is the last one, and the caller gets its failure" {
+  sketch = sketch_of(noise(5000, 1))
+  last = each(1, 2, 300, stored_in(sketch).size)
+  var visits = 0
+  expect sketch.each_stored((_, _) => {
+    visits += 1
+    if visits >= last { fail Stopped { visits } }
+  }) fails Stopped { visits: last }
+
+  expect visits == last
+}
+
 test "the percentiles of 1 to 100 are those numbers" {
   sketch = sketch_of(List.filled_by(100, i => F32(100 - i)))
   for percent in 1..=100 {
