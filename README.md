@@ -65,7 +65,7 @@ These hold for every sketch, after any adds and merges. The claims are in blades
 - **Ranks.** A rank is the stored weight at or below the reading, divided by the count. It's from 0 to 1, and never falls as the reading rises. It's 0 below the smallest reading, and 1 from the largest on.
 - **Quantiles.** Between 0 and 1, a quantile is the smallest stored reading whose rank reaches the fraction. A higher fraction never gives a lower reading.
 - **Sorting.** Halving a level keeps just the alternate readings that a full sort would, and changes no slot outside the level. That covers every size, and any runs that the level has.
-- **Refusals.** A call is refused only for NaN or too large a count, and a refusal changes nothing. Only an empty sketch answers none.
+- **Refusals.** A call is refused only for NaN or too large a count. A refusal gives the right reason, and changes nothing. Only an empty sketch answers none.
 - `add`, `merge`, `rank`, `quantile`, `smallest` and `largest` never allocate, panic or loop forever. Nor does `each_stored`, given a visit that does nothing, and a new sketch doesn't allocate.
 
 The proofs stop at what's stored: they say that the answers are right for those readings and weights, and not that those are a fair sample. They're about the source code, and rely on the claims of Stet's library. The claim on `each_stored` is about its calls of a one-line helper, and is proved for the visits in this project. That the helper passes each reading and weight on to the visit, and its failure back, is only tested. That nothing allocates is checked in this project's build, and not again in yours or in JavaScript.

@@ -88,6 +88,7 @@ pub fn Sketch.add(edit self, reading: F32) fails Refused {
   claim never panics
   claim terminates
   claim fails == (reading.is_nan() or old @count == Int.max_value())
+  claim (fails :not_a_number) == reading.is_nan()
   claim if succeeds { @count == old @count + 1 } else { identical(self, old self) }
   claim if succeeds { identical(@arrived, old @arrived + [reading]) }
   claim if succeeds {
@@ -115,6 +116,7 @@ pub fn Sketch.add(edit self, reading: F32) fails Refused {
 fn Sketch.add_when_full(edit self, reading: F32) fails Refused {
   proved require @stored() == slots, not reading.is_nan()
   claim fails == (old @count == Int.max_value())
+  claim never fails :not_a_number
   claim if succeeds { @count == old @count + 1 } else { identical(self, old self) }
   claim if succeeds { identical(@arrived, old @arrived + [reading]) }
 
@@ -133,6 +135,7 @@ pub fn Sketch.merge(edit self, other: Sketch) fails Refused {
   claim never panics
   claim terminates
   claim fails == (old @count + other.count > Int.max_value())
+  claim never fails :not_a_number
   claim if succeeds { @count == old @count + other.count } else { identical(self, old self) }
   claim if succeeds { identical(@arrived, old @arrived + other.arrived) }
   claim if succeeds {
@@ -175,6 +178,7 @@ pub fn Sketch.rank(self, reading: F32) -> F64? fails Refused {
   claim never panics
   claim terminates
   claim fails == reading.is_nan()
+  claim never fails :too_many_readings
   claim if succeeds { (result is none) == (@count == 0) }
   claim if succeeds and result is some(rank) {
     0.0 <= rank <= 1.0 and rank == @share_where(stored => stored <= reading)
