@@ -1,8 +1,9 @@
 # Notes
 
 ## Open questions
-- Should a rank be 1 only if no reading was higher, and 0 only if none was as low? As built, it's the share of the stored weight. So with 40 spikes of 100 among 55,556 small readings, the rank of 50 can be exactly 1 while the largest reading is 100. The spec leaves such rare extremes unresolved, and README.md warns of it. The alternative is to keep a rank between the extremes at least one reading away from 0 and 1.
+- Should a rank be 1 only if no reading was higher, and 0 only if none was as low? As built, it's the share of the stored weight. So with 40 spikes of 100 among 55,556 small readings, the rank of 50 is exactly 1 about half of the time, while the largest reading is 100. The spec leaves such rare extremes unresolved, and README.md warns of it. The alternative is to keep a rank between the extremes at least one reading away from 0 and 1.
 - Does a monitor need `must not panic`? As built, it can't be released with that line, but it can with `claim never panics` on its `main`. The alternative is to rework the sketch until its thirty or so guards are proved without its claims, which may cost speed.
+- Does a sketch have to be saved, or sent to another machine? As built, it can't be, so blades roll up only within one program, and a restart loses their history. The spec doesn't ask for it. The alternative is a format, whose reader would have to check all that the proofs assume of a sketch.
 
 ## Rules that must always hold
 1. No reading goes uncounted or is counted twice: the stored weights add up to the number of readings, through any compaction or merge.

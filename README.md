@@ -33,12 +33,12 @@ It prints `95% of 200000 readings are at most 9.0`.
 | `count`, `smallest()`, `largest()` | These are exact. The last two scan the newest readings. | |
 | `each_stored(visit)` | Visits each stored reading with its weight. If a visit fails, so does the call. | |
 
-An empty sketch answers none. A call fails with `Refused` if it's given a NaN reading, or would take the count past 2^63 - 1. The times are from bench/main.stet, on a server's core with AVX-512. A quantile among many equal readings takes up to 2 µs.
+An empty sketch answers none. A call fails with `Refused` if it's given a NaN reading, or would take the count past 2^63 - 1. The times are from bench/main.stet, on a server's core with AVX-512. A quantile takes up to about 6 µs among many equal readings, or if they repeat in step with the sketch's sample. Past some billions of readings, it can take tens of µs. No test checks these times.
 
 bench/monitor.stet times a whole monitor: twenty million readings over 360 blades, with a roll-up and a report twelve times along the way. One run takes about 0.11 s, or 0.15 s with only AVX2. The answers are meant to be the same on every processor, and "What's only tested" says which are compared.
 
 ## How close it is
-Up to 1,024 readings, every answer is exact. After that, a sketch's worst rank error over the 99 percentiles is typically 0.35%. In the twenty million readings of test/full_size.stet, no blade, turbine or farm is off by 0.7%. So the 95th percentile is really somewhere from the 94th to the 96th, and the 99.9th can't be told from the largest reading. A rank of 1 doesn't mean that no reading was higher, since a few spikes may all have been dropped, so ask `largest()` whether a limit was ever passed. The same goes for a rank of 0 and `smallest()`. The error is in rank, so where readings are sparse, the value may be further off.
+Up to 1,024 readings, every answer is exact. After that, a sketch's worst rank error over the 99 percentiles is typically 0.35%. In the twenty million readings of test/full_size.stet, no blade, turbine or farm is off by 0.7%. So the 95th percentile is almost always somewhere from the 94th to the 96th, and the 99.9th can't be told from the largest reading. A rank of 1 doesn't mean that no reading was higher, since a few spikes may all have been dropped, so ask `largest()` whether a limit was ever passed. The same goes for a rank of 0 and `smallest()`. Errors also grow if two sketches keep taking each other in, which counts their readings again each time: after thirty rounds of that, 1% is typical. The error is in rank, so where readings are sparse, the value may be further off.
 
 It's a KLL sketch, whose levels share one array of 1,024 slots. When that's full, the lowest full level is sorted, and a coin toss moves its odd or its even items up a level at double weight. A merge mixes the two sketches' coins, so errors don't build up if a blade's new sketches keep using its seed. compactors.stet has the details, network.stet does the sorting, and ranks.stet answers the queries.
 
