@@ -28,7 +28,7 @@ It prints `95% of 200000 readings are at most 9.0`.
 | `Sketch.new(seed)` | Returns an empty sketch. The same seed and calls give the same answers. | |
 | `add(reading)` | Records an F32. | 4.5 ns |
 | `merge(other)` | Takes in another sketch's readings. | 8 µs |
-| `quantile(fraction)` | Returns the reading at a fraction from 0 to 1. At 0 and 1 it's exact. | 500 ns |
+| `quantile(fraction)` | Returns the reading at a fraction from 0 to 1. Within one reading's share of either end, it's the exact extreme. | 500 ns |
 | `rank(reading)` | Returns the share of the readings that are at most this one. | 110 ns |
 | `count`, `smallest()`, `largest()` | These are exact. The last two scan the newest readings. | |
 | `each_stored(visit)` | Visits each stored reading with its weight. If a visit fails, so does the call. | |
@@ -38,7 +38,9 @@ An empty sketch answers none. A call fails with `Refused` if it's given a NaN re
 bench/monitor.stet times a whole monitor: twenty million readings over 360 blades, with a roll-up and a report twelve times along the way. One run takes about 0.11 s, or 0.15 s with only AVX2. The answers are meant to be the same on every processor, and "What's only tested" says which are compared.
 
 ## How close it is
-Up to 1,024 readings, every answer is exact. After that, a sketch's worst rank error over the 99 percentiles is typically 0.35%. In the twenty million readings of test/full_size.stet, no blade, turbine or farm is off by 0.7%. So the 95th percentile is almost always somewhere from the 94th to the 96th, and the 99.9th can't be told from the largest reading. A rank of 1 doesn't mean that no reading was higher, since a few spikes may all have been dropped, so ask `largest()` whether a limit was ever passed. The same goes for a rank of 0 and `smallest()`. Errors also grow if two sketches keep taking each other in, which counts their readings again each time: after thirty rounds of that, 1% is typical. The error is in rank, so where readings are sparse, the value may be further off.
+Up to 1,024 readings, every answer is exact. After that, a sketch's worst rank error over the 99 percentiles is typically 0.35%. In the twenty million readings of test/full_size.stet, no blade, turbine or farm is off by 0.7%. So the 95th percentile is almost always somewhere from the 94th to the 96th, and the 99.9th can't be told from the largest reading. Errors grow if two sketches keep taking each other in, which counts their readings again each time: after thirty rounds of that, 1% is typical. The error is in rank, so where readings are sparse, the value may be further off.
+
+A rank is 1 only if no reading was higher, and 0 only if none was as low. But a few spikes may all have been dropped, and then a limit below them ranks as if just one reading had passed it. So a rank just short of 1 shows that a limit was passed, but not how often. The same goes for a rank just over 0.
 
 It's a KLL sketch, whose levels share one array of 1,024 slots. When that's full, the lowest full level is sorted, and a coin toss moves its odd or its even items up a level at double weight. A merge mixes the two sketches' coins, so errors don't build up if a blade's new sketches keep using its seed. compactors.stet has the details, network.stet does the sorting, and ranks.stet answers the queries.
 

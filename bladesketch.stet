@@ -22,6 +22,9 @@ pub type Fraction = F64 where 0.0 <= it <= 1.0
 // A number of readings.
 pub type Count = Int where it >= 0
 
+// The greatest 64-bit float below 1.
+const almost_one = 1.0 - F64.epsilon() / 2.0
+
 // Why a call was refused. It has then changed nothing.
 pub type Refused = not_a_number | too_many_readings
 
@@ -171,8 +174,8 @@ pub fn Sketch.largest(self) -> F32? {
   if extremes.is_empty() { none } else { reading_of(extremes.largest) }
 }
 
-// Estimates the share of the readings that are at most this one, from 0 to 1. It returns none if
-// the sketch is empty.
+// Estimates the share of the readings that are at most this one, from 0 to 1. It's 1 only if no
+// reading was higher, and 0 only if none was as low. It returns none if the sketch is empty.
 pub fn Sketch.rank(self, reading: F32) -> F64? fails Refused {
   claim never allocates
   claim never panics
@@ -181,31 +184,55 @@ pub fn Sketch.rank(self, reading: F32) -> F64? fails Refused {
   claim never fails :too_many_readings
   claim if succeeds { (result is none) == (@count == 0) }
   claim if succeeds and result is some(rank) {
-    0.0 <= rank <= 1.0 and rank == @share_where(stored => stored <= reading)
+    0.0 <= rank <= 1.0
+      and (rank == 0.0) == is_below_all(reading, @arrived)
+      and (rank == 1.0) == is_below_none(reading, @arrived)
+  }
+
+  claim if succeeds and result is some(rank) and 0.0 < rank < 1.0 {
+    rank == inner_share(@weight_passing(stored => stored <= reading), @count)
   }
 
   if reading.is_nan() { fail :not_a_number }
   if @count == 0 { return none }
   proof rank_is_a_share(self, reading)
-  @share_of(@weight_at_most(reading))
+  weight = @weight_at_most(reading)
+
+  // A reading that was dropped lies within the settled extremes, so this needs no second scan.
+  if weight == 0 and not @settled.has_any_at_most(reading) { return 0.0 }
+  if weight == @count and not @settled.has_any_above(reading) { return 1.0 }
+
+  // There's a reading on each side, even if none is stored there or its share is lost in rounding.
+  min(@share_of(max(min(weight, @count - 1), 1)), almost_one)
 }
 
 // Returns the smallest stored reading whose rank reaches the fraction, or none if the sketch is
-// empty. At 0 and 1 it returns the exact extremes, even if a compaction has dropped them.
+// empty. Within one reading's share of 0 or 1 it returns the exact extreme, even if a compaction
+// has dropped it.
 pub fn Sketch.quantile(self, fraction: Fraction) -> F32? {
   claim never allocates
   claim never panics
   claim terminates
   claim (result is none) == (@count == 0)
   claim if result is some(found) { is_among(found, @arrived) }
-  claim if @count > 0 and fraction == 0.0 { is_least(result, @arrived) }
   claim if @count > 0 and fraction == 1.0 { is_greatest(result, @arrived) }
-  claim if 0.0 < fraction < 1.0 and result is some(found) { @is_quantile(found, fraction) }
+  claim if fraction < 1.0 and result is some(found) {
+    if fraction <= share(1, @count) {
+      is_least(result, @arrived)
+    } else if fraction > share(@count - 1, @count) {
+      is_greatest(result, @arrived)
+    } else {
+      @is_quantile(found, fraction)
+    }
+  }
 
   if @count == 0 { return none }
   proof something_arrived(self)
-  if fraction == 0.0 { return @smallest() }
+
+  // Past 2^53 readings, the share of all but one of them can round to 1, so 1 has its own test.
   if fraction == 1.0 { return @largest() }
+  if fraction <= @share_of(1) { return @smallest() }
+  if fraction > @share_of(@count - 1) { return @largest() }
 
   // The product is nearly the weight that's needed, but the quotient decides, as it does for a
   // rank. In floats 7 / 100 is 0.07, while 0.07 * 100 is over 7.
@@ -267,9 +294,14 @@ pub spec fn Sketch.entries(self) -> [Entry] {
   range_list(0, @stored()).map(at => Entry { reading: @readings[at], weight: @weight_of_slot(at) })
 }
 
-// The share of the count that's taken by the entries which pass a test.
+// The total weight of the entries which pass a test.
+pub spec fn Sketch.weight_passing(self, passes: fn(F32) -> Bool) -> Int {
+  @entries().sum(entry => if passes(entry.reading) { entry.weight } else { 0 })
+}
+
+// The share of the count that's taken by those entries.
 pub spec fn Sketch.share_where(self, passes: fn(F32) -> Bool) -> F64 {
-  share(@entries().sum(entry => if passes(entry.reading) { entry.weight } else { 0 }), @count)
+  share(@weight_passing(passes), @count)
 }
 
 // Whether `found` is the first stored reading that takes the share up to the fraction.
@@ -282,6 +314,20 @@ pub spec fn Sketch.is_quantile(self, found: F32, fraction: F64) -> Bool {
 
 spec fn share(weight: Int, count: Int) -> F64 {
   if 0 <= weight <= count <= Int.max_value() { F64(weight) / F64(count) } else { F64.nan() }
+}
+
+// A weight's share, once it leaves at least one reading on each side. It's never rounded up to 1.
+spec fn inner_share(weight: Int, count: Int) -> F64 {
+  rounded = share(max(min(weight, count - 1), 1), count)
+  if rounded == 1.0 { 0.9999999999999999 } else { rounded }
+}
+
+spec fn is_below_all(reading: F32, readings: [F32]) -> Bool {
+  every other in readings { reading < other }
+}
+
+spec fn is_below_none(reading: F32, readings: [F32]) -> Bool {
+  every other in readings { reading >= other }
 }
 
 // Whether `found` is exactly the least of some readings, or is none if there aren't any. The order

@@ -15,6 +15,15 @@ pub data Extremes { smallest: Key = i32.max_value(), largest: Key = i32.min_valu
 
 pub fn Extremes.is_empty(self) -> Bool { @smallest > @largest }
 
+// These two compare readings and not keys, so that 0.0 and -0.0 are equal.
+pub fn Extremes.has_any_at_most(self, limit: F32) -> Bool {
+  not @is_empty() and reading_of(@smallest) <= limit
+}
+
+pub fn Extremes.has_any_above(self, limit: F32) -> Bool {
+  not @is_empty() and reading_of(@largest) > limit
+}
+
 pub fn Extremes.including(self, other: Extremes) -> Extremes {
   Extremes { smallest: min(@smallest, other.smallest), largest: max(@largest, other.largest) }
 }

@@ -76,14 +76,27 @@ fn PlainSketch.stored(self) -> List<(F32, Int)> {
 }
 
 fn PlainSketch.rank(self, limit: F32) -> F64? {
-  if @count == 0 { return none }
-  F64(@stored().sum(((reading, weight)) => if reading <= limit { weight } else { 0 })) / F64(@count)
+  [smallest, largest] = @extremes else return none
+  if limit < smallest { return 0.0 }
+  if limit >= largest { return 1.0 }
+
+  var at_most = @stored().sum(((reading, weight)) => if reading <= limit { weight } else { 0 })
+  if at_most == 0 { at_most = 1 }
+  if at_most == @count { at_most = @count - 1 }
+  @quotient(at_most)
+}
+
+// Divides a weight by the count, where only the whole count may come to 1.
+fn PlainSketch.quotient(self, weight: Int) -> F64 {
+  rounded = F64(weight) / F64(@count)
+  if rounded == 1.0 and weight < @count { rounded.nextafter(0.0) } else { rounded }
 }
 
 // Takes what's stored in sorted order, so that it's sorted once for many fractions.
 fn PlainSketch.quantile(self, in_order: [(F32, Int)], fraction: Fraction) -> F32? {
-  if fraction == 0.0 { return @extremes.first() }
-  if fraction == 1.0 { return @extremes.last() }
+  [smallest, largest] = @extremes else return none
+  if fraction <= @quotient(1) { return smallest }
+  if fraction > @quotient(@count - 1) { return largest }
 
   var weight_so_far = 0
   for (reading, weight) in in_order {
@@ -92,6 +105,13 @@ fn PlainSketch.quantile(self, in_order: [(F32, Int)], fraction: Fraction) -> F32
   }
 
   none
+}
+
+// Returns the fractions on either side of where a quantile becomes an exact extreme.
+fn PlainSketch.edge_fractions(self) -> List<Fraction> {
+  if @count == 0 { return [] }
+  (low, high) = (@quotient(1), @quotient(@count - 1))
+  [Fraction(low), Fraction(low.nextafter(1.0)), Fraction(high), Fraction(high.nextafter(1.0))]
 }
 
 // Expects the same readings in the same places, and the same answers, down to the sign of a zero.
@@ -105,10 +125,15 @@ pub fn expect_same(sketch: Sketch, plain: PlainSketch, more_fractions: [Fraction
 
   in_order = plain.stored().sorted_by(entry => entry.0.ordered_bits())
   usual: List<Fraction> = [0.0, 1e-300, 0.01, 0.25, 0.5, 0.95, 0.99, 1.0 - 1e-16, 1.0]
-  for fraction in usual + more_fractions {
+  for fraction in usual + plain.edge_fractions() + more_fractions {
     found = sketch.quantile(fraction)
     expect bits_of(found) == bits_of(plain.quantile(in_order, fraction))
     expect sketch.rank(found else 0.0) == plain.rank(found else 0.0)
+  }
+
+  for extreme in plain.extremes {
+    just_below = extreme.nextafter(-F32.infinity())
+    expect sketch.rank(just_below) == plain.rank(just_below)
   }
 }
 
