@@ -62,10 +62,10 @@ It simulates 360 blades and twenty million readings, in under a fifth of a secon
 These hold for every sketch, after any adds and merges. The claims are in bladesketch.stet, laws.stet and proved.stet, and most of their lemmas are in proofs/. They speak of `arrived`, a list of all the readings that only proofs can see.
 
 - **Weights.** `count` is the number of readings, and the stored weights add up to it. `each_stored` gives each stored reading and its weight once, unless the visit fails.
-- **Extremes.** `smallest()` and `largest()` return exactly the least and the greatest reading that arrived, as do the quantiles at 0 and 1.
+- **Extremes.** `smallest()` and `largest()` return exactly the least and the greatest reading that arrived, as do the quantiles at 0 and 1. Among n readings, a fraction of at most 1/n gives the least, and one above (n - 1)/n gives the greatest.
 - **Real readings.** Every stored reading and every quantile is a reading that arrived, so it's never padding or a NaN.
-- **Ranks.** A rank is the stored weight at or below the reading, divided by the count. It's from 0 to 1, and never falls as the reading rises. It's 0 below the smallest reading, and 1 from the largest on.
-- **Quantiles.** Between 0 and 1, a quantile is the smallest stored reading whose rank reaches the fraction. A higher fraction never gives a lower reading.
+- **Ranks.** A rank is 0 below the smallest reading, 1 from the largest on, and strictly between 0 and 1 everywhere else, at any count. There it's the stored weight at or below the reading, kept from 1 to n - 1 and divided by n, or the greatest float below 1 if that rounds to 1. It never falls as the reading rises.
+- **Quantiles.** A quantile's own rank reaches its fraction, and for a fraction above 0, no lower reading's does. It's a stored reading, unless the fraction is one that gives an extreme. A higher fraction never gives a lower reading.
 - **Sorting.** Halving a level keeps just the alternate readings that a full sort would, and changes no slot outside the level. That covers every size, and any runs that the level has.
 - **Refusals.** A call is refused only for NaN or too large a count. A refusal gives the right reason, and changes nothing. Only an empty sketch answers none.
 - `add`, `merge`, `rank`, `quantile`, `smallest` and `largest` never allocate, panic or loop forever. Nor does `each_stored`, given a visit that does nothing, and a new sketch doesn't allocate.

@@ -2,7 +2,7 @@
 
 pub module
 
-part compactors, ranks, laws, proofs/arrivals, proofs/weights, proofs/scans
+part compactors, ranks, laws, proofs/arrivals, proofs/weights, proofs/scans, proofs/ends
 
 import masks
 import random { Rng }
@@ -195,7 +195,8 @@ pub fn Sketch.rank(self, reading: F32) -> F64? fails Refused {
 
   if reading.is_nan() { fail :not_a_number }
   if @count == 0 { return none }
-  proof rank_is_a_share(self, reading)
+  proof rank_has_weight(self, reading)
+  proof rank_knows_the_ends(self, reading)
   weight = @weight_at_most(reading)
 
   // A reading that was dropped lies within the settled extremes, so this needs no second scan.
@@ -203,6 +204,7 @@ pub fn Sketch.rank(self, reading: F32) -> F64? fails Refused {
   if weight == @count and not @settled.has_any_above(reading) { return 1.0 }
 
   // There's a reading on each side, even if none is stored there or its share is lost in rounding.
+  proof inner_share_is_inside(weight, @count)
   min(@share_of(max(min(weight, @count - 1), 1)), almost_one)
 }
 

@@ -21,21 +21,20 @@ pub proof fn rank_never_falls(sketch: Sketch, lower: F32, higher: F32) {
   claim sketch.rank(lower) is some(a) and sketch.rank(higher) is some(b) and a <= b
 
   weight_never_falls(sketch, last_key_of(lower), last_key_of(higher))
-  share_never_falls(
+  rank_has_weight(sketch, lower)
+  rank_has_weight(sketch, higher)
+  inner_share_never_falls(
     sketch.weight_up_to(last_key_of(lower)),
     sketch.weight_up_to(last_key_of(higher)),
     sketch.count,
   )
 }
 
-// A reading below all that arrived has a rank of 0, and one that's below none of them has 1.
+// A rank is 0 just if the reading is below all that arrived, and 1 just if it's below none of them.
 pub proof fn rank_spans_0_to_1(sketch: Sketch, reading: F32) {
   require sketch.count > 0, not reading.is_nan()
-  claim if every other in sketch.arrived { reading < other } { sketch.rank(reading) == 0.0 }
-  claim if every other in sketch.arrived { reading >= other } { sketch.rank(reading) == 1.0 }
-
-  entries_stand_for_the_readings(sketch)
-  share_never_falls(0, sketch.count, sketch.count)
+  claim (sketch.rank(reading) == 0.0) == every other in sketch.arrived { reading < other }
+  claim (sketch.rank(reading) == 1.0) == every other in sketch.arrived { reading >= other }
 }
 
 // A higher percentile is never a lower reading.
@@ -44,7 +43,9 @@ pub proof fn quantile_never_falls(sketch: Sketch, lower: Fraction, higher: Fract
   claim sketch.quantile(lower) is some(a) and sketch.quantile(higher) is some(b) and a <= b
 
   if sketch.quantile(lower) is some(a) and sketch.quantile(higher) is some(b) {
-    if 0.0 < lower and higher < 1.0 {
+    if share(1, sketch.count) < lower
+        and higher < 1.0
+        and higher <= share(sketch.count - 1, sketch.count) {
       quantiles_are_in_order(sketch, a, b, lower, higher)
       keys_keep_order(a, b)
     }
@@ -59,7 +60,7 @@ pub proof fn quantile_has_its_rank(sketch: Sketch, fraction: Fraction) {
     and rank >= fraction
 
   if sketch.quantile(fraction) is some(found) {
-    rank_spans_0_to_1(sketch, found)
+    rank_has_weight(sketch, found)
     quantile_has_weights(sketch, found)
     weight_never_falls(sketch, key_of(found), last_key_of(found))
     share_never_falls(
@@ -67,5 +68,30 @@ pub proof fn quantile_has_its_rank(sketch: Sketch, fraction: Fraction) {
       sketch.weight_up_to(last_key_of(found)),
       sketch.count,
     )
+    if not is_below_none(found, sketch.arrived) {
+      inner_share_reaches(sketch.weight_up_to(last_key_of(found)), sketch.count, fraction)
+    }
+  }
+}
+
+// No reading below a percentile has a rank that reaches its fraction.
+pub proof fn quantile_is_the_lowest(sketch: Sketch, fraction: Fraction, lower: F32) {
+  require fraction > 0.0, sketch.quantile(fraction) is some(found) and lower < found
+  claim sketch.rank(lower) is some(rank) and rank < fraction
+
+  if sketch.quantile(fraction) is some(found)
+      and fraction < 1.0
+      and fraction > share(1, sketch.count) {
+    spec weight = sketch.weight_up_to(last_key_of(lower))
+    rank_has_weight(sketch, lower)
+    if fraction <= share(sketch.count - 1, sketch.count) {
+      quantile_has_weights(sketch, found)
+      float_compares_as_key(found, lower)
+      weight_never_falls(sketch, last_key_of(lower), key_of(found) - 1)
+      weight_never_falls(sketch, key_of(found) - 1, key_of(found))
+      share_never_falls(weight, sketch.weight_up_to(key_of(found) - 1), sketch.count)
+    }
+
+    inner_share_falls_short(weight, sketch.count, fraction)
   }
 }

@@ -215,12 +215,11 @@ proof fn share_never_falls(lower: Int, higher: Int, count: Int) {
   claim share(0, count) == 0.0 and share(count, count) == 1.0
 }
 
-proof fn rank_is_a_share(sketch: Sketch, reading: F32) {
+proof fn rank_has_weight(sketch: Sketch, reading: F32) {
   require sketch.count > 0, not reading.is_nan()
 
   spec weight = sketch.weight_up_to(last_key_of(reading))
-  claim weight <= sketch.count and 0.0 <= share(weight, sketch.count) <= 1.0
-  claim sketch.share_where(stored => stored <= reading) == share(weight, sketch.count)
+  claim sketch.weight_passing(stored => stored <= reading) == weight <= sketch.count
 
   floats_compare_as_keys(sketch, reading)
   entries_have_weight(sketch, last_key_of(reading), stored => stored <= reading)
