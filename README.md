@@ -77,6 +77,7 @@ The proofs stop at what's stored: they say that the answers are right for those 
 - That `add` and `merge` store the readings that they're given, and not others that arrived. Which level is compacted and when, that its toss is fresh, and which level each survivor or merged reading lands on. The stored readings and every answer are the same, to the bit, as those of the plain sketch in tests/plain.tests, on a turbine's readings, awkward streams and generated mixes of adds and merges.
 - Nothing is dropped until the 1,024 slots are full, and no reading is stored more often than it arrived.
 - A sketch takes 4,288 bytes.
+- The 95th percentile of a blade's readings is usually found in a scan or two. ranks.tests counts the scans for twelve simulated blades of 55,556 readings each.
 - Builds for AVX-512, for AVX2 and without vectors give the same answers, on streams that reach every size of network (test/processors.sh). Without AVX-512, that script compares the other two and reports a skip. No test runs the optimized code for older x86 processors, or for arm64.
 - A program that imports the package passes its proofs and can be released. It has to prove some of the package's claims again, which takes about a minute the first time, and a search that succeeds in this folder can fail there. So scripts try new projects with empty caches. Those in test/ prove the example above, and release programs that make each query. slow/releases.sh releases the example under two package names, and programs that ask one thing or everything. Run it after you change or prune a proof.
 
