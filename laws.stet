@@ -21,8 +21,6 @@ pub proof fn rank_never_falls(sketch: Sketch, lower: F32, higher: F32) {
   claim sketch.rank(lower) is some(a) and sketch.rank(higher) is some(b) and a <= b
 
   weight_never_falls(sketch, last_key_of(lower), last_key_of(higher))
-  rank_has_weight(sketch, lower)
-  rank_has_weight(sketch, higher)
   inner_share_never_falls(
     sketch.weight_up_to(last_key_of(lower)),
     sketch.weight_up_to(last_key_of(higher)),

@@ -305,6 +305,7 @@ inline fn Sketch.choose(self, scan: Scan, range: ProofOnly<KeyRange>, weight: In
   if scan.weight_within > i32.max_value() { return none }
   var candidates = Candidates.new()
   for done, hit in scan.hits[..scan.hit_count] {
+    // The candidates weigh just what the hits so far do.
     invariant every limit: Key {
       candidates.weight_up_to(limit) == @weight_of_hits(scan.hits, done, limit)
     }

@@ -41,7 +41,6 @@ proof fn arrivals_compare_as_keys(sketch: Sketch, reading: F32) {
   claim settled.has_any_at_most(reading) == (not settled.is_empty() and settled.smallest <= limit)
   claim settled.has_any_above(reading) == (not settled.is_empty() and settled.largest > limit)
 
-  prove every other in sketch.arrived { not other.is_nan() }
   prove every other in sketch.arrived { compares_as_key(other, reading) } by {
     float_compares_as_key(other, reading)
   }
@@ -49,8 +48,6 @@ proof fn arrivals_compare_as_keys(sketch: Sketch, reading: F32) {
   if not settled.is_empty() {
     key_arrived(settled.smallest, sketch.arrived)
     key_arrived(settled.largest, sketch.arrived)
-    float_compares_as_key(reading_of(settled.smallest), reading)
-    float_compares_as_key(reading_of(settled.largest), reading)
   }
 }
 
@@ -77,7 +74,6 @@ proof fn inner_share_is_inside(weight: Int, count: Int) {
   claim inner_share(weight, count) == min(share(kept, count), almost_one)
 
   share_never_falls(1, kept, count)
-  prove share(1, count) > 0.0
 }
 
 proof fn inner_share_never_falls(lower: Int, higher: Int, count: Int) {
@@ -94,10 +90,6 @@ proof fn inner_share_reaches(weight: Int, count: Int, fraction: F64) {
   require fraction <= share(1, count)
     or (fraction <= share(weight, count) and fraction <= share(count - 1, count))
   claim fraction <= inner_share(weight, count)
-
-  spec kept = max(min(weight, count - 1), 1)
-  share_never_falls(1, kept, count)
-  share_never_falls(0, 1, count)
 }
 
 proof fn inner_share_falls_short(weight: Int, count: Int, fraction: F64) {
@@ -105,6 +97,5 @@ proof fn inner_share_falls_short(weight: Int, count: Int, fraction: F64) {
   require share(weight, count) < fraction or share(count - 1, count) < fraction
   claim inner_share(weight, count) < fraction
 
-  share_never_falls(min(weight, count - 1), weight, count)
   share_never_falls(min(weight, count - 1), count - 1, count)
 }
