@@ -35,6 +35,8 @@ It prints `95% of 200000 readings are at most 9.0`.
 
 An empty sketch answers none. A call fails with `Refused` if it's given a NaN reading, or would take the count past 2^63 - 1. The times are from bench/main.stet, on a server's core with AVX-512. A quantile takes up to about 6 µs among many equal readings, or if they repeat in step with the sketch's sample. Past some billions of readings, it can take tens of µs. No test checks these times.
 
+A sketch can't be saved or sent to another machine today. So blades roll up only within one program, and a restart loses their history.
+
 bench/monitor.stet times a whole monitor: twenty million readings over 360 blades, with a roll-up and a report twelve times along the way. One run takes about 0.11 s, or 0.15 s with only AVX2. The answers are meant to be the same on every processor, and "What's only tested" says which are compared.
 
 ## How close it is
