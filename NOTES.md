@@ -8,10 +8,14 @@ None.
 2. The smallest and largest readings come back exactly. A reading is a 32-bit float, and "exactly" means the very value that was added.
 3. A rank is usually within a percent or two of what a full sort gives, in whatever order the readings arrive and however the sketches are merged, even if they share a seed.
 4. A percentile is always a reading that really arrived. A higher reading never has a lower rank, a higher percentile is never a lower reading, and a percentile's own rank reaches its fraction.
-5. A sketch stays at a few kilobytes, and never allocates as readings arrive.
-6. A reading or a merge that's refused leaves the sketch as it was.
+5. A sketch stays at a few kilobytes, and never allocates as readings arrive, or when it's saved or loaded.
+6. A reading or a merge that's refused leaves the sketch as it was. A save that's refused leaves the buffer as it was.
 7. A program that uses the package as README.md shows passes its proofs and can be released, whether it makes one of the calls or all of them. It needs nothing left from an earlier proof on that machine.
 8. A rank is 1 only if no reading was higher, and 0 only if none was as low, at any count.
+9. A sketch that's saved and loaded can't be told from the original, to the bit, at once or after any further adds and merges.
+10. No bytes make loading panic or hang, or give a sketch whose weights, extremes, ranks and percentiles disagree. Whether its readings were really measured is taken on the saver's word.
+11. A change to any one byte of a saved sketch is refused, and any proper beginning of one is refused as cut short.
+12. The same seed and calls save as the same bytes on every processor, and every later release loads them.
 
 ## Other rules
 - Negative and infinite readings are accepted, since they have a rank. Whether a sensor is faulty is for the caller to judge.
@@ -21,4 +25,7 @@ None.
 - A quantile is never interpolated. For any other fraction, it's the smallest stored reading whose rank reaches the fraction, so the median of 1 to 100 is 50.
 - A percentile of ordinary vibration readings is usually found in a scan or two of the stored readings.
 - Merging the same sketch twice counts its readings twice.
+- A saved sketch takes at most 200 bytes, plus 4 for each stored reading. Saving a sketch that was just loaded gives the bytes that it came from.
+- Bytes whose header tells of more than 1,024 stored readings are damaged, and not cut short, even if those readings haven't all come. No wait could mend them. Any other damage is only looked for once all the bytes are there.
+- Bytes whose coins are all zero are damaged, since no seed leads there, and every toss would fall the same way.
 - The demo calls a blade suspect if its 95th percentile is over 1.5 times the farm's.
