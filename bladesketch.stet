@@ -2,8 +2,9 @@
 
 pub module
 
-part compactors, ranks, laws, proofs/arrivals, proofs/weights, proofs/scans, proofs/ends
+part compactors, ranks, saving, laws, proofs/arrivals, proofs/weights, proofs/scans, proofs/ends
 
+import crc
 import masks
 import random { Rng }
 import cpu/simd512
@@ -36,6 +37,18 @@ Refused is Shown {
     }
   }
 }
+
+// Why a sketch wasn't saved. The buffer is then as it was.
+pub data BufferTooShort { needed: Size }
+
+BufferTooShort is Shown {
+  fn text(self) -> Text {
+    "the buffer is too short for a sketch that needs {@needed} bytes"
+  }
+}
+
+// The most bytes that any sketch needs when it's saved.
+pub const max_saved_size = header_size + 4 * slots + checksum_size
 
 // This fills 67 cache lines, and a nested record would pad it to 68. With an even number, the
 // counts of the sketches in a list would compete for a few of the cache's sets, and `add` would be
@@ -284,6 +297,34 @@ pub fn Sketch.each_stored<E>(self, visit: fn(F32, Int) fails E) fails E {
 // A claim can't name the calls of a closure, so it names the calls of this.
 inline fn visit_one<E>(reading: F32, weight: Int, visit: fn(F32, Int) fails E) fails E {
   visit(reading, weight)
+}
+
+// Returns the number of bytes that `save` would write now.
+pub fn Sketch.saved_size(self) -> Size {
+  claim never allocates
+  claim never panics
+  claim terminates
+  claim result <= 200 + 4 * @entries().size and result <= max_saved_size
+
+  size_with(SlotCount(@stored()))
+}
+
+// Writes the sketch at the start of a buffer, as FORMAT.md describes, and returns the number of
+// bytes that it wrote.
+pub fn Sketch.save(self, edit buffer: [u8]) -> Size fails BufferTooShort {
+  claim never allocates
+  claim never panics
+  claim terminates
+  claim fails == (buffer.size < @saved_size())
+  claim if fails { buffer == old buffer }
+  claim if succeeds {
+    result == @saved_size() and buffer[result..] == (old buffer)[result..]
+  }
+
+  size = @saved_size()
+  if buffer.size < size { fail BufferTooShort { needed: size } }
+  @write(edit buffer[..size])
+  size
 }
 
 // The rest of this file is for the claims above, and is never compiled.

@@ -1,7 +1,7 @@
 // Prints digests of a sketch's answers, on streams that reach every part of the vector code.
 // test/processors.sh compares what its builds print.
 
-import bladesketch { Sketch }
+import bladesketch { Sketch, max_saved_size }
 import random { Rng }
 
 type Shape = noise | any_bits | rising | falling | sawtooth | few_values | ends
@@ -38,6 +38,10 @@ fn Digest.note_answers(edit self, sketch: Sketch) {
     @note(found.bits())
     @note(rank.bits())
   }
+
+  var saved = [u8(0); max_saved_size]
+  size = sketch.save(edit saved)
+  for byte in saved[..size] { @note(byte) }
 }
 
 fn main() {

@@ -3,6 +3,7 @@
 
 import bladesketch { Fraction, Sketch }
 import random { Rng }
+import ./format { Form }
 
 pub type PlainSketch { levels: List<List<F32>>, coins: Rng, count: Int, extremes: List<F32> }
 
@@ -114,7 +115,18 @@ fn PlainSketch.edge_fractions(self) -> List<Fraction> {
   [Fraction(low), Fraction(low.nextafter(1.0)), Fraction(high), Fraction(high.nextafter(1.0))]
 }
 
-// Expects the same readings in the same places, and the same answers, down to the sign of a zero.
+fn PlainSketch.form(self) -> Form {
+  Form {
+    count: u64(@count),
+    smallest: @extremes.first() else F32.infinity(),
+    largest: @extremes.last() else -F32.infinity(),
+    coins: @coins.stand_in(),
+    levels: @levels.map(readings => readings.reversed()),
+  }
+}
+
+// Expects the same readings in the same places, the same saved bytes, and the same answers, down to
+// the sign of a zero.
 pub fn expect_same(sketch: Sketch, plain: PlainSketch, more_fractions: [Fraction] = []) {
   var stored = List<(u32, Int)>()
   sketch.each_stored((reading, weight) => stored.push((reading.bits(), weight)))
@@ -122,6 +134,9 @@ pub fn expect_same(sketch: Sketch, plain: PlainSketch, more_fractions: [Fraction
   expect sketch.count == plain.count
   expect bits_of(sketch.smallest()) == bits_of(plain.extremes.first())
   expect bits_of(sketch.largest()) == bits_of(plain.extremes.last())
+
+  var saved = List.filled(sketch.saved_size(), u8(0xaa))
+  expect sketch.save(edit saved) == saved.size and saved == plain.form().bytes()
 
   in_order = plain.stored().sorted_by(entry => entry.0.ordered_bits())
   usual: List<Fraction> = [0.0, 1e-300, 0.01, 0.25, 0.5, 0.95, 0.99, 1.0 - 1e-16, 1.0]
