@@ -14,3 +14,23 @@ A sketch with n stored readings takes 183 + 4n bytes, where n is at most 1,024. 
 | 179 + 4n | 4 | The CRC-32 of all the bytes before it, as zlib, gzip and PNG compute it |
 
 A reading on level h has a weight of 2^h, which is the number of readings that it stands for. A level's readings needn't be sorted. Keep their order, since it decides what later merges do. A reader that only answers queries has no use for the coins.
+
+## Reading
+Make these checks in order, and refuse the bytes at the first that fails.
+
+| Check | Refusal |
+|-|-|
+| The first four bytes, as far as they go, are `BVQS`. | Not a saved sketch |
+| The fifth byte, if there is one, is 1. | Unknown version |
+| There are at least 179 bytes. | Cut short |
+| The levels' sizes add up to at most 1,024. | Damaged |
+| There are at least 183 + 4n bytes. Any more aren't part of this sketch. | Cut short |
+| The checksum is right. | Damaged |
+| The count is at most 2^63 - 1, and is the sum of the stored readings' weights. That sum can pass 2^64, and mustn't wrap. | Damaged |
+| No stored reading or extreme is a NaN. | Damaged |
+| If the count is 0, the smallest is infinity and the largest is minus infinity. | Damaged |
+| Every stored reading is from the smallest to the largest, with -0.0 below 0.0. | Damaged |
+| If the count is from 1 to 1,024, every reading is on level 0, and both extremes are among them, to the bit. | Damaged |
+| The coins aren't all zero. | Damaged |
+
+These catch every change to one byte. A change to a level's size changes the sum of the weights. Any other leaves the checksum where it was, and a CRC-32 shows every change to one byte.

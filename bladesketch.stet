@@ -47,6 +47,22 @@ BufferTooShort is Shown {
   }
 }
 
+// Why bytes weren't loaded: the first of these that applies. After `cut_short`, more bytes may
+// help.
+pub type Unloadable = not_a_sketch | unknown_version | cut_short | damaged
+
+Unloadable is Shown {
+  fn text(self) -> Text {
+    match self {
+      :not_a_sketch => "the bytes aren't a saved sketch, which begins with BVQS"
+      :unknown_version =>
+        "the saved sketch has an unknown version, and only version 1 can be loaded"
+      :cut_short => "the saved sketch is cut short"
+      :damaged => "the saved sketch is damaged"
+    }
+  }
+}
+
 // The most bytes that any sketch needs when it's saved.
 pub const max_saved_size = header_size + 4 * slots + checksum_size
 
@@ -325,6 +341,25 @@ pub fn Sketch.save(self, edit buffer: [u8]) -> Size fails BufferTooShort {
   if buffer.size < size { fail BufferTooShort { needed: size } }
   @write(edit buffer[..size])
   size
+}
+
+// Reads a saved sketch from the start of some bytes, and returns it with the number of bytes that
+// it used. It ignores any that follow.
+pub fn Sketch.load(bytes: [u8]) -> (Sketch, Size) fails Unloadable {
+  claim never allocates
+  claim never panics
+  claim terminates
+
+  if not signature.bytes.starts_with(bytes.first_items(version_at)) { fail :not_a_sketch }
+  if bytes.size > version_at and bytes[version_at] != version { fail :unknown_version }
+  if bytes.size < header_size { fail :cut_short }
+
+  // No wait for more bytes could mend a header that tells of too many readings.
+  stored = SlotCount.of(stored_by_header(bytes)) else fail :damaged
+  size = size_with(stored)
+  if bytes.size < size { fail :cut_short }
+  sketch = read_sketch(bytes[..size], stored) else fail :damaged
+  (sketch, size)
 }
 
 // The rest of this file is for the claims above, and is never compiled.

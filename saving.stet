@@ -42,3 +42,115 @@ fn Sketch.write(self, edit bytes: [u8]) {
   end = bytes.size - checksum_size
   bytes.store_le32(end, crc.crc32(0, bytes[..end]))
 }
+
+fn level_size_in(bytes: [u8], level: Level) -> u16 {
+  require bytes.size >= header_size
+
+  bytes.load_le16(sizes_at + 2 * level)
+}
+
+// Returns the number of readings that a header says will follow it.
+fn stored_by_header(bytes: [u8]) -> Int {
+  require bytes.size >= header_size
+
+  var stored = 0
+  for level in 0..max_levels { stored += level_size_in(bytes, level) }
+  stored
+}
+
+// Returns the sketch in bytes of just the size that their header gives, or none if they're damaged.
+fn read_sketch(bytes: [u8], stored: SlotCount) -> Sketch? {
+  proved require bytes.size == size_with(stored), stored == stored_by_header(bytes)
+
+  end = bytes.size - checksum_size
+  if bytes.load_le32(end) != crc.crc32(0, bytes[..end]) { return none }
+
+  count = try Count.of(bytes.load_le64(count_at))
+  (sizes, top) = try read_levels(bytes, stored, count)
+
+  // Nothing is dropped until the slots are full.
+  if count <= slots and count != stored { return none }
+
+  var readings: Readings = [0.0; slots]
+  for at in 0..Int(stored) {
+    readings[at] = F32.from_bits(bytes.load_le32(header_size + 4 * at))
+  }
+
+  settled = try read_extremes(bytes, readings[..stored], count)
+  coins = try Rng.from_stand_in(
+    (
+      bytes.load_le64(coins_at),
+      bytes.load_le64(coins_at + 8),
+      bytes.load_le64(coins_at + 16),
+      bytes.load_le64(coins_at + 24),
+    )
+  )
+
+  // Of the readings that arrived, the bytes only tell of the stored ones and the extremes.
+  spec known = readings[..stored] + readings_at(settled)
+  Sketch {
+    readings,
+    count,
+    dropped: count - stored,
+    coins,
+    top,
+    settled,
+    sizes,
+    arrived: proof_only(known),
+  }
+}
+
+// Returns the levels' sizes as a sketch keeps them, and the top level, which is the highest that
+// has readings. It returns none unless their weights add up to the count. That also catches a
+// changed size, which would move the checksum to where it might happen to be right.
+fn read_levels(bytes: [u8], stored: SlotCount, count: Count) -> ([SlotCount; max_levels], Level)? {
+  proved require bytes.size >= header_size, stored == stored_by_header(bytes)
+
+  var sizes: [SlotCount; max_levels] = [0; max_levels], top: Level = 0, weight: i128 = 0
+  for level in 0..max_levels {
+    sizes[level] = level_size_in(bytes, level)
+    weight += i128(sizes[level]) << level
+    if sizes[level] > 0 { top = level }
+  }
+
+  if weight != count { return none }
+  sizes[0] += slots - stored
+  (sizes, top)
+}
+
+// Returns the extremes, or none if there's a NaN, or they disagree with the stored readings.
+fn read_extremes(bytes: [u8], stored: [F32], count: Count) -> Extremes? {
+  require bytes.size >= header_size
+
+  smallest = F32.from_bits(bytes.load_le32(smallest_at))
+  largest = F32.from_bits(bytes.load_le32(largest_at))
+  if smallest.is_nan() or largest.is_nan() { return none }
+  if stored.is_empty() {
+    return if smallest == F32.infinity() and largest == -F32.infinity() {
+      Extremes {}
+    } else {
+      none
+    }
+  }
+
+  var found = Extremes {}
+  for reading in stored {
+    found = found.including(Extremes { smallest: key_of(reading), largest: key_of(reading) })
+  }
+
+  // A NaN's key lies beyond the infinities', so this refuses a stored NaN too.
+  extremes = Extremes { smallest: key_of(smallest), largest: key_of(largest) }
+  if extremes.including(found) != extremes { return none }
+  if count <= slots and extremes != found { return none }
+  extremes
+}
+
+// The rest of this file is for claims, and is never compiled.
+
+spec fn readings_at(extremes: Extremes) -> [F32] {
+  if extremes.is_empty() {
+    []
+  } else {
+    [reading_of(extremes.smallest), reading_of(extremes.largest)]
+  }
+}

@@ -1,20 +1,33 @@
-// Saves sketches, as a controller would.
+// Saves sketches and loads them again.
 
 import bladesketch { BufferTooShort, Sketch, max_saved_size }
 import codec
 
-fn sketch_of(readings: [F32], seed: Int) -> Sketch {
+pub fn sketch_of(readings: [F32], seed: Int) -> Sketch {
   var sketch = Sketch.new(seed)
   for reading in readings { sketch.add(reading) }
   sketch
 }
 
-fn one_to(last: Size) -> List<F32> { List.filled_by(last, i => F32(i + 1)) }
+pub fn one_to(last: Size) -> List<F32> { List.filled_by(last, i => F32(i + 1)) }
 
-fn saved(sketch: Sketch) -> List<u8> {
+pub fn saved(sketch: Sketch) -> List<u8> {
   var bytes = List.filled(sketch.saved_size(), u8(0))
   expect sketch.save(edit bytes) == bytes.size
   bytes
+}
+
+fn reloaded(sketch: Sketch) -> Sketch {
+  bytes = saved(sketch)
+  (loaded, used) = Sketch.load(bytes)
+  expect used == bytes.size and saved(loaded) == bytes
+  loaded
+}
+
+fn stored_in(sketch: Sketch) -> List<F32> {
+  var stored = List<F32>()
+  sketch.each_stored((reading, _) => stored.push(reading))
+  stored
 }
 
 test "a sketch saves in as many bytes as it said, and leaves the rest of the buffer alone" {
@@ -40,4 +53,87 @@ test "a buffer that's too short is refused, and left as it was" {
   expect buffer.all(byte => byte == 0xaa)
   expect "{BufferTooShort { needed }}"
     == "the buffer is too short for a sketch that needs 583 bytes"
+}
+
+test "a loaded sketch gives the original's answers" {
+  sketch = reloaded(sketch_of(one_to(100), 1))
+  expect sketch.count == 100 and sketch.smallest() == 1.0 and sketch.largest() == 100.0
+  expect sketch.quantile(0.5) == 50.0 and sketch.rank(25.0) == 0.25
+}
+
+test "an empty sketch loads, and has no answers" {
+  sketch = reloaded(Sketch.new(2))
+  expect sketch.count == 0 and sketch.smallest() is none and sketch.largest() is none
+  expect sketch.quantile(0.5) is none and sketch.rank(1.0) is none
+}
+
+// The last reading forces a compaction, which drops 1 with seed 1, and 1,024 with seed 2.
+fn compacted_between_loads(seed: Int) -> Sketch {
+  var sketch = reloaded(Sketch.new(seed))
+  for reading in one_to(1024) + [500.0] { sketch.add(reading) }
+  reloaded(sketch)
+}
+
+test "a largest reading that was dropped is still loaded" {
+  sketch = compacted_between_loads(2)
+  expect stored_in(sketch).size == 513 and not stored_in(sketch).has(1024.0)
+  expect sketch.largest() == 1024.0 and sketch.rank(1023.0) == 1024.0 / 1025.0
+  expect sketch.quantile(0.5) == 511.0
+}
+
+test "a smallest reading that was dropped is still loaded" {
+  sketch = compacted_between_loads(1)
+  expect stored_in(sketch).size == 513 and not stored_in(sketch).has(1.0)
+  expect sketch.smallest() == 1.0 and sketch.quantile(0.5) == 512.0
+}
+
+test "a sketch that's restarted every thousand readings ends as one that never was" {
+  readings = List.filled_by(100_000, i => F32(7919 * i % 100_003))
+  var sketch = Sketch.new(1)
+  for thousand in readings.chunks(1000) {
+    for reading in thousand { sketch.add(reading) }
+    sketch = reloaded(sketch)
+  }
+
+  expect stored_in(sketch).size == 1012
+  expect sketch.quantile(0.5) == 49_981.0 and sketch.quantile(0.95) == 94_843.0
+  expect saved(sketch) == saved(sketch_of(readings, 1))
+}
+
+test "sketches that lie end to end are loaded one after another" {
+  blades = [1, 2, 3].map(b => sketch_of(one_to(10_000).map(reading => reading * F32(b)), b))
+  message = blades.flat_map(blade => saved(blade)) + List.filled(7, u8(0))
+  var turbine = Sketch.new(4), never_saved = Sketch.new(4), at = 0
+  for blade in blades {
+    (loaded, used) = Sketch.load(message[at..])
+    turbine.merge(loaded)
+    never_saved.merge(blade)
+    at += used
+  }
+
+  expect turbine.count == 30_000 and turbine.smallest() == 1.0 and turbine.largest() == 30_000.0
+  expect turbine.quantile(0.95) == 25_482.0 and saved(turbine) == saved(never_saved)
+  expect message.size - at == 7
+  expect Sketch.load(message[at..]) fails :not_a_sketch
+}
+
+test "infinities, both zeros and the least float above them are loaded to the bit" {
+  readings: List<F32> = [-F32.infinity(), -0.0, 0.0, F32.from_bits(1), F32.infinity()]
+  sketch = reloaded(sketch_of(readings, 1))
+  for at, fraction in [0.2, 0.4, 0.6, 0.8, 1.0] {
+    expect sketch.quantile(fraction).map(found => found.bits()) == readings[at].bits()
+  }
+}
+
+test "the tallest and fullest sketch is loaded, and still refuses more" {
+  var tallest = Sketch.new(1)
+  for step in 0..63 {
+    tallest.merge(tallest)
+    tallest.add(F32(step))
+  }
+
+  expect stored_in(tallest).size == 1024 and saved(tallest).size <= 4296
+  var sketch = reloaded(tallest)
+  expect sketch.count == Int.max_value() and sketch.smallest() == 0.0 and sketch.largest() == 62.0
+  expect sketch.add(1.0) fails :too_many_readings
 }
