@@ -125,6 +125,31 @@ fn PlainSketch.form(self) -> Form {
   }
 }
 
+// Returns the sketch that a saved form stands for, or none if it's damaged.
+pub fn PlainSketch.from_form(form: Form) -> PlainSketch? {
+  var plain = PlainSketch {
+    levels: form.levels.map(readings => readings.reversed()),
+    coins: try Rng.from_stand_in(form.coins),
+    count: try Int.of(form.count),
+    extremes: [form.smallest, form.largest],
+  }
+
+  if form.smallest == F32.infinity() and form.largest == -F32.infinity() { plain.extremes = [] }
+  while plain.levels.last() is some(highest) and highest.is_empty() { _ = plain.levels.pop() }
+  if plain.levels.is_empty() { plain.levels.push([]) }
+  if plain.is_damaged() { none } else { plain }
+}
+
+fn PlainSketch.is_damaged(self) -> Bool {
+  stored = @stored().map(entry => entry.0)
+  if @stored().sum(entry => i128(entry.1)) != @count or stored.size > 1024 { return true }
+  if (stored + @extremes).any(reading => reading.is_nan()) { return true }
+  [smallest, largest] = @extremes.map(extreme => extreme.ordered_bits()) else return @count > 0
+  places = stored.map(reading => reading.ordered_bits())
+  if @count == 0 or places.any(place => place < smallest or place > largest) { return true }
+  @count <= 1024 and not (stored.size == @count and places.has(smallest) and places.has(largest))
+}
+
 // Expects the same readings in the same places, the same saved bytes, and the same answers, down to
 // the sign of a zero.
 pub fn expect_same(sketch: Sketch, plain: PlainSketch, more_fractions: [Fraction] = []) {

@@ -4,6 +4,7 @@ import bladesketch { Fraction, Sketch }
 import random { Rng }
 import ../demo/farm { Turbine }
 import ./plain { PlainSketch, expect_same }
+import ./saving { reloaded }
 
 // A sketch and a plain one, which are given the same calls.
 type Twins { sketch: Sketch, plain: PlainSketch }
@@ -21,6 +22,9 @@ fn Twins.merge(edit self, other: Twins) {
   @sketch.merge(other.sketch)
   @plain.merge(other.plain)
 }
+
+// The plain sketch is never saved, so it shows what the original would have gone on to do.
+fn Twins.restart(edit self) { @sketch = reloaded(@sketch) }
 
 fn Twins.expect_alike(self, fractions: [Fraction] = []) { expect_same(@sketch, @plain, fractions) }
 
@@ -77,10 +81,11 @@ test "every shape of stream matches the plain sketch" {
 // A tall stack has many small levels, and weights too large for a float to hold exactly.
 test "stacks of every height match the plain sketch" {
   set_time_limit(120s)
-  shape = each(Shape.noise, :ends, :rising)
+  (shape, restarts) = (each(Shape.noise, :ends, :rising), each(false, true))
   var twins = Twins.new(1)
   for step in 0..54 {
     twins.add_stream(shape, 150, step)
+    if restarts { twins.restart() }
     twins.expect_alike()
     twins.merge(twins)
   }
@@ -90,16 +95,38 @@ type Blade = first | second | third
 type Step = add(Blade, Shape, u8) | merge(Blade, Blade)
 type Steps = List<Step> where it.size <= 12
 
+fn take_step(edit blades: [Twins], step: Step, seed: Int) {
+  match step {
+    :add(blade, shape, size) => blades[Int(blade)].add_stream(shape, 7 * Int(size), seed)
+    :merge(into, from) => blades[Int(into)].merge(blades[Int(from)])
+  }
+}
+
 test "any mix of adds and merges matches the plain sketch" (steps: Steps, fraction: Fraction) {
   var blades = List.filled_by(3, seed => Twins.new(seed))
+  for seed, step in steps { take_step(edit blades, step, seed) }
+  for blade in blades { blade.expect_alike([fraction]) }
+}
+
+test "a restart after every add or merge changes nothing" (steps: Steps, fraction: Fraction) {
+  var blades = List.filled_by(3, seed => Twins.new(seed))
   for seed, step in steps {
-    match step {
-      :add(blade, shape, size) => blades[Int(blade)].add_stream(shape, 7 * Int(size), seed)
-      :merge(into, from) => blades[Int(into)].merge(blades[Int(from)])
-    }
+    take_step(edit blades, step, seed)
+    for edit blade in blades { blade.restart() }
   }
 
   for blade in blades { blade.expect_alike([fraction]) }
+}
+
+// Loading is strictest up to a count of 1,024, so this tries merges on either side of that.
+test "a merge that just fills the slots, or just overflows them, survives a restart" {
+  (ours, total, shape) = (each(0, 1, 512, 1023), each(1023, 1024, 1025), each(Shape.all))
+  var twins = Twins.new(1), other = Twins.new(2)
+  twins.add_stream(shape, ours, 1)
+  other.add_stream(shape, total - ours, 2)
+  twins.merge(other)
+  twins.restart()
+  twins.expect_alike()
 }
 
 // Nearly all of the weight ends up on the top level, so a sum of weights is close to overflowing.

@@ -17,7 +17,7 @@ pub fn saved(sketch: Sketch) -> List<u8> {
   bytes
 }
 
-fn reloaded(sketch: Sketch) -> Sketch {
+pub fn reloaded(sketch: Sketch) -> Sketch {
   bytes = saved(sketch)
   (loaded, used) = Sketch.load(bytes)
   expect used == bytes.size and saved(loaded) == bytes
