@@ -3,6 +3,7 @@
 pub module
 
 part compactors, ranks, saving, laws, proofs/arrivals, proofs/weights, proofs/scans, proofs/ends
+part proofs/loading
 
 import crc
 import masks
@@ -349,6 +350,10 @@ pub fn Sketch.load(bytes: [u8]) -> (Sketch, Size) fails Unloadable {
   claim never allocates
   claim never panics
   claim terminates
+  claim (fails :not_a_sketch) == any at in 0..min(bytes.size, 4) { bytes[at] != "BVQS"[at] }
+  claim (fails :unknown_version) == (bytes.starts_with("BVQS") and bytes.size > 4 and bytes[4] != 1)
+  claim if bytes.size >= max_saved_size { never (fails :cut_short) }
+  claim if succeeds { result.1 == result.0.saved_size() and result.1 <= bytes.size }
 
   if not signature.bytes.starts_with(bytes.first_items(version_at)) { fail :not_a_sketch }
   if bytes.size > version_at and bytes[version_at] != version { fail :unknown_version }
@@ -358,6 +363,7 @@ pub fn Sketch.load(bytes: [u8]) -> (Sketch, Size) fails Unloadable {
   stored = SlotCount.of(stored_by_header(bytes)) else fail :damaged
   size = size_with(stored)
   if bytes.size < size { fail :cut_short }
+  proof same_header_stores_the_same(bytes, bytes[..size], max_levels)
   sketch = read_sketch(bytes[..size], stored) else fail :damaged
   (sketch, size)
 }

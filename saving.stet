@@ -52,15 +52,22 @@ fn level_size_in(bytes: [u8], level: Level) -> u16 {
 // Returns the number of readings that a header says will follow it.
 fn stored_by_header(bytes: [u8]) -> Int {
   require bytes.size >= header_size
+  claim result == stored_below(bytes, max_levels)
 
   var stored = 0
-  for level in 0..max_levels { stored += level_size_in(bytes, level) }
+  for level in 0..max_levels {
+    invariant stored == stored_below(bytes, level)
+
+    stored += level_size_in(bytes, level)
+  }
+
   stored
 }
 
 // Returns the sketch in bytes of just the size that their header gives, or none if they're damaged.
 fn read_sketch(bytes: [u8], stored: SlotCount) -> Sketch? {
-  proved require bytes.size == size_with(stored), stored == stored_by_header(bytes)
+  proved require bytes.size == size_with(stored), stored == stored_below(bytes, max_levels)
+  claim if result is some(sketch) { sketch.stored() == stored }
 
   end = bytes.size - checksum_size
   if bytes.load_le32(end) != crc.crc32(0, bytes[..end]) { return none }
@@ -77,17 +84,11 @@ fn read_sketch(bytes: [u8], stored: SlotCount) -> Sketch? {
   }
 
   settled = try read_extremes(bytes, readings[..stored], count)
-  coins = try Rng.from_stand_in(
-    (
-      bytes.load_le64(coins_at),
-      bytes.load_le64(coins_at + 8),
-      bytes.load_le64(coins_at + 16),
-      bytes.load_le64(coins_at + 24),
-    )
-  )
+  coins = try Rng.from_stand_in(coins_in(bytes))
 
   // Of the readings that arrived, the bytes only tell of the stored ones and the extremes.
   spec known = readings[..stored] + readings_at(settled)
+  proof loaded_readings_arrive(readings[..stored], settled, readings[slots - sizes[0]..stored])
   Sketch {
     readings,
     count,
@@ -100,41 +101,69 @@ fn read_sketch(bytes: [u8], stored: SlotCount) -> Sketch? {
   }
 }
 
+fn coins_in(bytes: [u8]) -> (u64, u64, u64, u64) {
+  require bytes.size >= header_size
+
+  (
+    bytes.load_le64(coins_at),
+    bytes.load_le64(coins_at + 8),
+    bytes.load_le64(coins_at + 16),
+    bytes.load_le64(coins_at + 24),
+  )
+}
+
 // Returns the levels' sizes as a sketch keeps them, and the top level, which is the highest that
 // has readings. It returns none unless their weights add up to the count. That also catches a
 // changed size, which would move the checksum to where it might happen to be right.
 fn read_levels(bytes: [u8], stored: SlotCount, count: Count) -> ([SlotCount; max_levels], Level)? {
-  proved require bytes.size >= header_size, stored == stored_by_header(bytes)
+  proved require bytes.size >= header_size, stored == stored_below(bytes, max_levels)
+  claim if result is some((sizes, top)) {
+    sizes.sum() == slots
+      and slots - sizes[0] <= stored <= count
+      and weight_below(sizes, max_levels) == count + slots - stored
+      and every level in top + 1..max_levels { sizes[level] == 0 }
+  }
 
   var sizes: [SlotCount; max_levels] = [0; max_levels], top: Level = 0, weight: i128 = 0
   for level in 0..max_levels {
+    invariant weight == weight_below(sizes, max_levels)
+      and sizes.sum() == stored_below(bytes, level)
+    invariant sizes.sum() <= weight <= level * (slots << 62)
+    invariant every above in min(top + 1, level)..max_levels { sizes[above] == 0 }
+
+    proof more_levels_store_more(bytes, level + 1, max_levels)
+    spec before = sizes
     sizes[level] = level_size_in(bytes, level)
+    proof resizing_one_level(before, sizes, level, max_levels)
+    proof level_weight_fits(sizes[level], level)
     weight += i128(sizes[level]) << level
     if sizes[level] > 0 { top = level }
   }
 
   if weight != count { return none }
+  spec without_free = sizes
   sizes[0] += slots - stored
+  proof resizing_one_level(without_free, sizes, 0, max_levels)
   (sizes, top)
 }
 
 // Returns the extremes, or none if there's a NaN, or they disagree with the stored readings.
 fn read_extremes(bytes: [u8], stored: [F32], count: Count) -> Extremes? {
   require bytes.size >= header_size
+  claim if result is some(extremes) { are_extremes_for(extremes, stored) }
 
   smallest = F32.from_bits(bytes.load_le32(smallest_at))
   largest = F32.from_bits(bytes.load_le32(largest_at))
   if smallest.is_nan() or largest.is_nan() { return none }
   if stored.is_empty() {
-    return if smallest == F32.infinity() and largest == -F32.infinity() {
-      Extremes {}
-    } else {
-      none
-    }
+    if smallest != F32.infinity() or largest != -F32.infinity() { return none }
+    return Extremes {}
   }
 
   var found = Extremes {}
-  for reading in stored {
+  for at, reading in stored {
+    invariant every earlier in stored[..at] { covers(found, key_of(earlier)) }
+
     found = found.including(Extremes { smallest: key_of(reading), largest: key_of(reading) })
   }
 
@@ -142,10 +171,20 @@ fn read_extremes(bytes: [u8], stored: [F32], count: Count) -> Extremes? {
   extremes = Extremes { smallest: key_of(smallest), largest: key_of(largest) }
   if extremes.including(found) != extremes { return none }
   if count <= slots and extremes != found { return none }
+  proof key_is_number(smallest)
+  proof key_is_number(largest)
   extremes
 }
 
 // The rest of this file is for claims, and is never compiled.
+
+// The number of readings that a header puts on the levels below `end`.
+spec fn stored_below(bytes: [u8], end: Int) -> Int {
+  claim result >= 0
+
+  if end <= 0 or end > max_levels or bytes.size < header_size { return 0 }
+  stored_below(bytes, end - 1) + bytes.load_le16(sizes_at + 2 * (end - 1))
+}
 
 spec fn readings_at(extremes: Extremes) -> [F32] {
   if extremes.is_empty() {
@@ -153,4 +192,12 @@ spec fn readings_at(extremes: Extremes) -> [F32] {
   } else {
     [reading_of(extremes.smallest), reading_of(extremes.largest)]
   }
+}
+
+// Whether extremes could be those of a sketch that stores these readings.
+spec fn are_extremes_for(extremes: Extremes, stored: [F32]) -> Bool {
+  if stored.is_empty() { return extremes == Extremes {} }
+  is_number(extremes.smallest)
+    and is_number(extremes.largest)
+    and every reading in stored { covers(extremes, key_of(reading)) }
 }

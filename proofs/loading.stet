@@ -1,0 +1,48 @@
+// The proof that whatever is loaded keeps the rules of a sketch.
+
+part of bladesketch
+
+proof fn more_levels_store_more(bytes: [u8], start: Int, end: Int) {
+  require 0 <= start <= end <= max_levels
+  claim stored_below(bytes, start) <= stored_below(bytes, end)
+
+  if start < end { more_levels_store_more(bytes, start, end - 1) }
+}
+
+proof fn same_header_stores_the_same(a: [u8], b: [u8], end: Int) {
+  require a.size >= header_size, b.size >= header_size, a[..header_size] == b[..header_size]
+  claim stored_below(a, end) == stored_below(b, end)
+
+  if end > 0 { same_header_stores_the_same(a, b, end - 1) }
+}
+
+proof fn level_weight_fits(size: SlotCount, level: Level) {
+  claim i128(size) << level == size * pow2(level)
+  claim size <= size * pow2(level) <= slots << 62
+}
+
+proof fn key_is_number(reading: F32) { claim is_number(key_of(reading)) == not reading.is_nan() }
+
+proof fn number_has_its_key(key: Key) {
+  require is_number(key)
+  claim key_of(reading_of(key)) == key
+}
+
+proof fn loaded_readings_arrive(stored: [F32], extremes: Extremes, newest: [F32]) {
+  spec arrived = stored + readings_at(extremes)
+
+  require are_extremes_for(extremes, stored)
+
+  claim is_part_of(stored, arrived)
+  claim keeps_extremes(extremes, newest, arrived)
+
+  if not stored.is_empty() {
+    prove covers(extremes, key_of(stored[0]))
+    number_has_its_key(extremes.smallest)
+    number_has_its_key(extremes.largest)
+    prove key_of(arrived[stored.size]) == extremes.smallest
+    prove key_of(arrived[stored.size + 1]) == extremes.largest
+    prove every reading in arrived { covers(extremes, key_of(reading)) }
+    prove every reading in arrived { not reading.is_nan() } by { key_is_number(reading) }
+  }
+}
