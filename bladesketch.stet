@@ -338,6 +338,8 @@ pub fn Sketch.save(self, edit buffer: [u8]) -> Size fails BufferTooShort {
     result == @saved_size() and buffer[result..] == (old buffer)[result..]
   }
 
+  claim if succeeds { @is_saved_in(buffer[..result]) }
+
   size = @saved_size()
   if buffer.size < size { fail BufferTooShort { needed: size } }
   @write(edit buffer[..size])
@@ -353,7 +355,9 @@ pub fn Sketch.load(bytes: [u8]) -> (Sketch, Size) fails Unloadable {
   claim (fails :not_a_sketch) == any at in 0..min(bytes.size, 4) { bytes[at] != "BVQS"[at] }
   claim (fails :unknown_version) == (bytes.starts_with("BVQS") and bytes.size > 4 and bytes[4] != 1)
   claim if bytes.size >= max_saved_size { never (fails :cut_short) }
-  claim if succeeds { result.1 == result.0.saved_size() and result.1 <= bytes.size }
+  claim if succeeds {
+    result.1 <= bytes.size and result.0.is_saved_in(bytes[..result.1])
+  }
 
   if not signature.bytes.starts_with(bytes.first_items(version_at)) { fail :not_a_sketch }
   if bytes.size > version_at and bytes[version_at] != version { fail :unknown_version }
@@ -394,6 +398,15 @@ pub spec fn Sketch.is_quantile(self, found: F32, fraction: F64) -> Bool {
   (any entry in @entries() { identical(entry.reading, found) })
     and @share_where(stored => stored.ordered_bits() < place) < fraction
     and @share_where(stored => stored.ordered_bits() <= place) >= fraction
+}
+
+// Whether some bytes are just this sketch's saved form, as FORMAT.md lays it out.
+pub spec fn Sketch.is_saved_in(self, bytes: [u8]) -> Bool {
+  bytes.size == 183 + 4 * @stored()
+    and @has_summary_in(bytes)
+    and @has_sizes_in(bytes)
+    and @has_readings_in(bytes)
+    and ends_with_checksum(bytes)
 }
 
 spec fn share(weight: Int, count: Int) -> F64 {

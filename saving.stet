@@ -22,6 +22,40 @@ fn size_with(stored: SlotCount) -> Size { header_size + 4 * Int(stored) + checks
 // Fills bytes of just the right size with the saved form.
 fn Sketch.write(self, edit bytes: [u8]) {
   proved require bytes.size == @saved_size()
+  claim @is_saved_in(bytes)
+
+  @write_summary(edit bytes)
+  spec summary = bytes
+  for level in 0..max_levels {
+    invariant bytes[..sizes_at] == summary[..sizes_at]
+    invariant every done in 0..level { size_in(bytes, done) == @size_of(done) }
+
+    // In memory, level 0's size includes the free slots.
+    free = if level == 0 { slots - @stored() } else { 0 }
+    bytes.store_le16(sizes_at + 2 * level, u16(@sizes[level] - free))
+  }
+
+  spec header = bytes
+  for at in 0..@stored() {
+    invariant bytes[..header_size] == header[..header_size]
+    invariant every done in 0..at { bits_in(bytes, done) == @readings[done].bits() }
+
+    bytes.store_le32(header_size + 4 * at, @readings[at].bits())
+  }
+
+  end = bytes.size - checksum_size
+  spec body = bytes
+  bytes.store_le32(end, crc.crc32(0, bytes[..end]))
+  prove bytes[..end] == body[..end]
+  proof summary_is_kept(self, summary, bytes)
+  proof sizes_are_kept(self, header, bytes)
+  proof readings_are_kept(self, body, bytes)
+}
+
+// Writes the fields that come before the levels' sizes.
+fn Sketch.write_summary(self, edit bytes: [u8]) {
+  require bytes.size >= header_size
+  claim @has_summary_in(bytes)
 
   bytes[..version_at].copy_from(signature)
   bytes[version_at] = version
@@ -31,16 +65,11 @@ fn Sketch.write(self, edit bytes: [u8]) {
   bytes.store_le32(smallest_at, (@smallest() else F32.infinity()).bits())
   bytes.store_le32(largest_at, (@largest() else -F32.infinity()).bits())
 
-  (a, b, c, d) = @coins.stand_in()
-  for at, word in [a, b, c, d] { bytes.store_le64(coins_at + 8 * at, word) }
-
-  // In memory, level 0's size includes the free slots.
-  bytes.store_le16(sizes_at, @sizes[0] - u16(slots - @stored()))
-  for level in 1..max_levels { bytes.store_le16(sizes_at + 2 * level, @sizes[level]) }
-
-  for at in 0..@stored() { bytes.store_le32(header_size + 4 * at, @readings[at].bits()) }
-  end = bytes.size - checksum_size
-  bytes.store_le32(end, crc.crc32(0, bytes[..end]))
+  coins = @coins.stand_in()
+  bytes.store_le64(coins_at, coins.0)
+  bytes.store_le64(coins_at + 8, coins.1)
+  bytes.store_le64(coins_at + 16, coins.2)
+  bytes.store_le64(coins_at + 24, coins.3)
 }
 
 fn level_size_in(bytes: [u8], level: Level) -> u16 {
@@ -67,7 +96,8 @@ fn stored_by_header(bytes: [u8]) -> Int {
 // Returns the sketch in bytes of just the size that their header gives, or none if they're damaged.
 fn read_sketch(bytes: [u8], stored: SlotCount) -> Sketch? {
   proved require bytes.size == size_with(stored), stored == stored_below(bytes, max_levels)
-  claim if result is some(sketch) { sketch.stored() == stored }
+  proved require bytes.starts_with(signature), bytes[version_at] == version
+  claim if result is some(sketch) { sketch.is_saved_in(bytes) }
 
   end = bytes.size - checksum_size
   if bytes.load_le32(end) != crc.crc32(0, bytes[..end]) { return none }
@@ -80,6 +110,10 @@ fn read_sketch(bytes: [u8], stored: SlotCount) -> Sketch? {
 
   var readings: Readings = [0.0; slots]
   for at in 0..Int(stored) {
+    invariant every done in 0..at {
+      identical(readings[done], F32.from_bits(bits_in(bytes, done)))
+    }
+
     readings[at] = F32.from_bits(bytes.load_le32(header_size + 4 * at))
   }
 
@@ -89,7 +123,7 @@ fn read_sketch(bytes: [u8], stored: SlotCount) -> Sketch? {
   // Of the readings that arrived, the bytes only tell of the stored ones and the extremes.
   spec known = readings[..stored] + readings_at(settled)
   proof loaded_readings_arrive(readings[..stored], settled, readings[slots - sizes[0]..stored])
-  Sketch {
+  sketch = Sketch {
     readings,
     count,
     dropped: count - stored,
@@ -99,6 +133,10 @@ fn read_sketch(bytes: [u8], stored: SlotCount) -> Sketch? {
     sizes,
     arrived: proof_only(known),
   }
+
+  proof loaded_extremes_are_exact(sketch, readings[..stored])
+  proof loaded_readings_have_their_bits(sketch, bytes)
+  sketch
 }
 
 fn coins_in(bytes: [u8]) -> (u64, u64, u64, u64) {
@@ -124,10 +162,17 @@ fn read_levels(bytes: [u8], stored: SlotCount, count: Count) -> ([SlotCount; max
       and every level in top + 1..max_levels { sizes[level] == 0 }
   }
 
+  claim if result is some((sizes, _)) {
+    every level in 0..max_levels {
+      sizes[level] == size_in(bytes, level) + if level == 0 { slots - stored } else { 0 }
+    }
+  }
+
   var sizes: [SlotCount; max_levels] = [0; max_levels], top: Level = 0, weight: i128 = 0
   for level in 0..max_levels {
     invariant weight == weight_below(sizes, max_levels)
       and sizes.sum() == stored_below(bytes, level)
+    invariant every done in 0..level { sizes[done] == size_in(bytes, done) }
     invariant sizes.sum() <= weight <= level * (slots << 62)
     invariant every above in min(top + 1, level)..max_levels { sizes[above] == 0 }
 
@@ -151,6 +196,12 @@ fn read_levels(bytes: [u8], stored: SlotCount, count: Count) -> ([SlotCount; max
 fn read_extremes(bytes: [u8], stored: [F32], count: Count) -> Extremes? {
   require bytes.size >= header_size
   claim if result is some(extremes) { are_extremes_for(extremes, stored) }
+  claim if result is some(extremes) {
+    bytes.load_le32(smallest_at)
+        == (if stored.is_empty() { F32.infinity() } else { reading_of(extremes.smallest) }).bits()
+      and bytes.load_le32(largest_at)
+        == (if stored.is_empty() { -F32.infinity() } else { reading_of(extremes.largest) }).bits()
+  }
 
   smallest = F32.from_bits(bytes.load_le32(smallest_at))
   largest = F32.from_bits(bytes.load_le32(largest_at))
@@ -178,12 +229,50 @@ fn read_extremes(bytes: [u8], stored: [F32], count: Count) -> Extremes? {
 
 // The rest of this file is for claims, and is never compiled.
 
+spec fn Sketch.has_summary_in(self, bytes: [u8]) -> Bool {
+  bytes.size >= header_size
+    and bytes[0] == 'B'
+    and bytes[1] == 'V'
+    and bytes[2] == 'Q'
+    and bytes[3] == 'S'
+    and bytes[4] == 1
+    and bytes.load_le64(5) == @count
+    and bytes.load_le32(13) == (@smallest() else F32.infinity()).bits()
+    and bytes.load_le32(17) == (@largest() else -F32.infinity()).bits()
+    and @coins.stand_in()
+      == (bytes.load_le64(21), bytes.load_le64(29), bytes.load_le64(37), bytes.load_le64(45))
+}
+
+spec fn Sketch.has_sizes_in(self, bytes: [u8]) -> Bool {
+  every level in 0..max_levels { size_in(bytes, level) == @size_of(level) }
+}
+
+spec fn Sketch.has_readings_in(self, bytes: [u8]) -> Bool {
+  every at in 0..@stored() { bits_in(bytes, at) == @readings[at].bits() }
+}
+
+spec fn size_in(bytes: [u8], level: Int) -> Int {
+  if 0 <= level < max_levels and bytes.size >= header_size {
+    bytes.load_le16(53 + 2 * level)
+  } else {
+    0
+  }
+}
+
+spec fn bits_in(bytes: [u8], at: Int) -> u32 {
+  if 0 <= at and 183 + 4 * at <= bytes.size { bytes.load_le32(179 + 4 * at) } else { 0 }
+}
+
+spec fn ends_with_checksum(bytes: [u8]) -> Bool {
+  end = bytes.size - 4
+  end >= 0 and bytes.load_le32(end) == crc.crc32_of(0, bytes[..end])
+}
+
 // The number of readings that a header puts on the levels below `end`.
 spec fn stored_below(bytes: [u8], end: Int) -> Int {
   claim result >= 0
 
-  if end <= 0 or end > max_levels or bytes.size < header_size { return 0 }
-  stored_below(bytes, end - 1) + bytes.load_le16(sizes_at + 2 * (end - 1))
+  if end <= 0 { 0 } else { stored_below(bytes, end - 1) + size_in(bytes, end - 1) }
 }
 
 spec fn readings_at(extremes: Extremes) -> [F32] {

@@ -46,3 +46,53 @@ proof fn loaded_readings_arrive(stored: [F32], extremes: Extremes, newest: [F32]
     prove every reading in arrived { not reading.is_nan() } by { key_is_number(reading) }
   }
 }
+
+proof fn summary_is_kept(sketch: Sketch, a: [u8], b: [u8]) {
+  require sketch.has_summary_in(a), b.size >= header_size, a[..sizes_at] == b[..sizes_at]
+  claim sketch.has_summary_in(b)
+}
+
+proof fn sizes_are_kept(sketch: Sketch, a: [u8], b: [u8]) {
+  require a.size >= header_size, b.size >= header_size, a[..header_size] == b[..header_size]
+  require sketch.has_sizes_in(a)
+  claim sketch.has_sizes_in(b)
+}
+
+proof fn readings_are_kept(sketch: Sketch, a: [u8], b: [u8]) {
+  spec end = header_size + 4 * sketch.stored()
+
+  require a.size >= end, b.size >= end, a[..end] == b[..end], sketch.has_readings_in(a)
+
+  claim sketch.has_readings_in(b)
+}
+
+proof fn loaded_extremes_are_exact(sketch: Sketch, stored: [F32]) {
+  spec extremes = sketch.settled
+
+  require are_extremes_for(extremes, stored),
+    identical(sketch.arrived, stored + readings_at(extremes))
+
+  claim identical(
+    sketch.smallest(),
+    if stored.is_empty() { none } else { some(reading_of(extremes.smallest)) },
+  )
+  claim identical(
+    sketch.largest(),
+    if stored.is_empty() { none } else { some(reading_of(extremes.largest)) },
+  )
+
+  loaded_readings_arrive(stored, extremes, [])
+  extremes_are_exact(extremes, sketch.arrived)
+}
+
+proof fn loaded_readings_have_their_bits(sketch: Sketch, bytes: [u8]) {
+  require every at in 0..sketch.stored() {
+    identical(sketch.readings[at], F32.from_bits(bits_in(bytes, at)))
+  }
+
+  claim sketch.has_readings_in(bytes)
+
+  prove every at in 0..sketch.stored() { bits_in(bytes, at) == sketch.readings[at].bits() } by {
+    slot_arrived(sketch, at)
+  }
+}
