@@ -93,3 +93,81 @@ pub proof fn quantile_is_the_lowest(sketch: Sketch, fraction: Fraction, lower: F
     inner_share_falls_short(weight, sketch.count, fraction)
   }
 }
+
+// If a sketch's saved bytes load, they give back its count, entries, extremes and coins, whatever
+// follows them.
+pub proof fn loading_undoes_saving(sketch: Sketch, bytes: [u8]) {
+  spec size = sketch.saved_size()
+
+  require bytes.size >= size, sketch.is_saved_in(bytes[..size])
+
+  claim if Sketch.load(bytes) returns (loaded, used) {
+    used == size
+      and loaded.count == sketch.count
+      and identical(loaded.entries(), sketch.entries())
+      and identical(loaded.smallest(), sketch.smallest())
+      and identical(loaded.largest(), sketch.largest())
+      and identical(loaded.coins, sketch.coins)
+  }
+
+  if Sketch.load(bytes) returns (loaded, _) {
+    header_tells_the_size(sketch, bytes)
+    header_tells_the_size(loaded, bytes)
+    form_has_one_sketch(loaded, sketch, bytes[..size])
+  }
+}
+
+// A sketch has only one saved form, so saving a loaded one gives the bytes that it came from.
+pub proof fn sketch_has_one_form(sketch: Sketch, a: [u8], b: [u8]) {
+  require sketch.is_saved_in(a), sketch.is_saved_in(b)
+  claim a == b
+
+  same_summary_has_same_bytes(sketch, a, b)
+  prove every at in sizes_at..header_size { a[at] == b[at] } by {
+    prove size_in(a, (at - sizes_at) / 2) == size_in(b, (at - sizes_at) / 2)
+    same_u16_has_same_bytes(a, b, sizes_at + 2 * ((at - sizes_at) / 2))
+  }
+
+  spec end = a.size - checksum_size
+  prove every at in header_size..end { a[at] == b[at] } by {
+    prove bits_in(a, (at - header_size) / 4) == bits_in(b, (at - header_size) / 4)
+    same_u32_has_same_bytes(a, b, header_size + 4 * ((at - header_size) / 4))
+  }
+
+  prove a[..end] == b[..end]
+  same_u32_has_same_bytes(a, b, end)
+}
+
+// A receiver that has any proper beginning of a saved sketch is told to wait for more.
+pub proof fn beginning_is_cut_short(sketch: Sketch, bytes: [u8], size: Size) {
+  require sketch.is_saved_in(bytes), size < bytes.size
+  claim Sketch.load(bytes[..size]) fails :cut_short
+
+  header_tells_the_size(sketch, bytes)
+  if size >= header_size {
+    same_header_stores_the_same(bytes, bytes[..size], max_levels)
+  }
+}
+
+// A change to any one byte of a saved sketch is refused, whatever follows it.
+pub proof fn changed_byte_is_refused(sketch: Sketch, bytes: [u8], at: Size, byte: u8) {
+  spec size = sketch.saved_size()
+
+  require at < size <= bytes.size, sketch.is_saved_in(bytes[..size]), byte != bytes[at]
+
+  claim not (Sketch.load(bytes.with_item_at(at, byte)) returns _)
+
+  spec changed = bytes.with_item_at(at, byte)
+  if Sketch.load(changed) returns (loaded, used) {
+    header_tells_the_size(sketch, bytes)
+    header_tells_the_size(loaded, changed)
+    if sizes_at <= at < header_size {
+      changed_size_changes_the_count(sketch, loaded, bytes, at, byte)
+    } else {
+      same_sizes_store_the_same(bytes, changed, max_levels)
+      prove used == size
+      prove changed[..size] == bytes[..size].with_item_at(at, byte)
+      checksum_shows_change(bytes[..size], at, byte)
+    }
+  }
+}
