@@ -1,6 +1,6 @@
 // Times each of a sketch's calls, on twenty million readings that are made beforehand.
 
-import bladesketch { Sketch }
+import bladesketch { Sketch, max_saved_size }
 import random
 
 const reading_count = 20_000_000
@@ -42,4 +42,16 @@ fn main() {
     blade_count,
     () => blades.filter_map(blade => blade.rank(0.95)).max().map(r => F32(r)),
   )
+
+  var saved = List.filled(blade_count, [u8(0); max_saved_size])
+  time("save", blade_count, () => {
+    var size = 0
+    for at, blade in blades { size += blade.save(edit saved[at]) }
+    F32(size)
+  })
+
+  time("load", blade_count, () => {
+    for at, bytes in saved { blades[at] = Sketch.load(bytes).0 }
+    blades[0].quantile(0.95)
+  })
 }

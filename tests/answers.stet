@@ -42,6 +42,10 @@ fn Digest.note_answers(edit self, sketch: Sketch) {
   var saved = [u8(0); max_saved_size]
   size = sketch.save(edit saved)
   for byte in saved[..size] { @note(byte) }
+
+  var again = [u8(0); max_saved_size]
+  _ = Sketch.load(saved).0.save(edit again)
+  if again != saved { panic("a loaded sketch saved as other bytes") }
 }
 
 fn main() {
