@@ -1,5 +1,5 @@
 # bladesketch
-Estimates the percentiles of a stream of readings, such as a turbine blade's vibration, without keeping them. A sketch takes 4.3 KB however many readings it has seen, and never allocates. Sketches merge, so blades roll up into turbines and a whole farm.
+Estimates the percentiles of a stream of readings, such as a turbine blade's vibration, without keeping them. A sketch takes 4.3 KB however many readings it has seen, and never allocates. Sketches merge, so blades roll up into turbines and a whole farm. They can be saved as bytes, and loaded anywhere.
 
 Add it to a program with `stet add PATH/TO/THIS/FOLDER wind/bladesketch`, and then:
 
@@ -32,12 +32,68 @@ It prints `95% of 200000 readings are at most 9.0`.
 | `rank(reading)` | Returns the share of the readings that are at most this one. | 110 ns |
 | `count`, `smallest()`, `largest()` | These are exact. The last two scan the newest readings. | |
 | `each_stored(visit)` | Visits each stored reading with its weight. If a visit fails, so does the call. | |
+| `save(edit buffer)` | Writes the sketch at the start of a buffer, and returns the number of bytes. | 550 ns |
+| `saved_size()`, `max_saved_size` | The bytes that this sketch needs, and the most that any does, which is 4,279. | |
+| `Sketch.load(bytes)` | Returns the sketch at the start of some bytes, and the number that it used. | 750 ns |
 
 An empty sketch answers none. A call fails with `Refused` if it's given a NaN reading, or would take the count past 2^63 - 1. The times are from bench/main.stet, on a server's core with AVX-512. A quantile takes up to about 6 µs among many equal readings, or if they repeat in step with the sketch's sample. Past some billions of readings, it can take tens of µs. No test checks these times.
 
-A sketch can't be saved or sent to another machine today. So blades roll up only within one program, and a restart loses their history.
-
 bench/monitor.stet times a whole monitor: twenty million readings over 360 blades, with a roll-up and a report twelve times along the way. One run takes about 0.11 s, or 0.15 s with only AVX2. The answers are meant to be the same on every processor, and "What's only tested" says which are compared.
+
+## Saving and loading
+A saved sketch takes 183 bytes, plus 4 for each stored reading. Several can lie end to end in one message. Moving the bytes is your job, so here a controller and a monitor share one program:
+
+```stet
+import wind/bladesketch { Sketch, max_saved_size }
+
+// The controller saves its blades end to end, and returns the size of the message.
+fn write_message(blades: [Sketch], edit message: [u8]) -> Size {
+  var size = 0
+  for blade in blades { size += blade.save(edit message[size..]) }
+  size
+}
+
+// The monitor loads them one after another, and rolls them up.
+fn roll_up(message: [u8]) -> Sketch {
+  var turbine = Sketch.new(4), at = 0
+  while at < message.size {
+    (blade, used) = Sketch.load(message[at..])
+    turbine.merge(blade)
+    at += used
+  }
+
+  turbine
+}
+
+fn main() {
+  var blades = [Sketch.new(1), Sketch.new(2), Sketch.new(3)]
+  for i in 1..=10_000 {
+    for b in 1..=3 { blades[b - 1].add(F32(b * i)) }
+  }
+
+  var message = [u8(0); 3 * max_saved_size]
+  size = write_message(blades, edit message)
+
+  turbine = roll_up(message[..size])
+  high = turbine.quantile(0.95) else return
+  Console.print("95% of {turbine.count} readings are at most {high}")
+}
+```
+
+It prints `95% of 30000 readings are at most 25482`. A message that's cut just between two sketches looks whole, so if your link might cut one, check the number of blades too.
+
+A loaded sketch needs no seed, and goes on just as the original would have. Saving it at once gives the bytes that it came from. The bytes are the same on every processor, and later releases will still load them. [FORMAT.md](FORMAT.md) has the layout.
+
+`save` fails with `BufferTooShort`, and leaves the buffer as it was. `load` fails with the first `Unloadable` that applies. Each prints as words for an operator's log.
+
+| Refusal | When |
+|-|-|
+| `:not_a_sketch` | The first four bytes, as far as they go, aren't `BVQS`. |
+| `:unknown_version` | There's a fifth byte, and it isn't 1. |
+| `:cut_short` | The bytes end too soon, even if there are none, so wait for more. A damaged size can look like this, but never in `max_saved_size` bytes or more. |
+| `:damaged` | The checksum is wrong, or the contents make no sense. FORMAT.md lists the checks. |
+
+A change to one byte is always refused, and other accidental damage passes the CRC-32 about once in four billion times. That's no defense against forgery: well-formed readings load, whether or not they were measured.
 
 ## How close it is
 Up to 1,024 readings, every answer is exact. After that, a sketch's worst rank error over the 99 percentiles is typically 0.35%. In the twenty million readings of test/full_size.stet, no blade, turbine or farm is off by 0.7%. So the 95th percentile is almost always somewhere from the 94th to the 96th, and the 99.9th can't be told from the largest reading. Errors grow if two sketches keep taking each other in, which counts their readings again each time: after thirty rounds of that, 1% is typical. The error is in rank, so where readings are sparse, the value may be further off.

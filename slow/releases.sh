@@ -1,7 +1,7 @@
 #!/bin/sh
 # Checks that a monitor can be released whether it uses one of the package's calls or all of them.
-# Each mix of calls has its own search for the package's proofs. This takes about a quarter of an
-# hour. Run it from the package's folder.
+# Each mix of calls has its own search for the package's proofs. This takes about twenty
+# minutes. Run it from the package's folder.
 set -eu
 . tests/monitors.sh
 
@@ -12,6 +12,51 @@ done
 # README.md offers this claim in place of `must not panic`.
 safe_example=$(printf '%s\n' "$readme_example" | sed 's/^fn main() {$/&\n  claim never panics\n/')
 expect_release wind/bladesketch "$safe_example" "95% of 200000 readings are at most 9.0"
+
+expect_release wind/bladesketch "$readme_saving_example" "95% of 30000 readings are at most 25482"
+
+# One program only saves, and another only loads what it wrote.
+expect_release wind/bladesketch 'import io
+import wind/bladesketch { Sketch }
+
+fn main() {
+  var message = List<u8>()
+  for b in 1..=3 {
+    var blade = Sketch.new(b)
+    for i in 1..=10_000 { blade.add(F32(b * i)) }
+    start = message.size
+    message.grow_by(blade.saved_size(), 0)
+    _ = blade.save(edit message[start..])
+  }
+
+  message.grow_by(7, 0)
+  io.save("'"$folder"'/message", message)
+}' ""
+
+expect_release farm/bladesketch 'import io
+import wind/bladesketch { Sketch }
+
+fn main() {
+  message = io.read("'"$folder"'/message")
+  var turbine = Sketch.new(4), at = 0
+  loop {
+    (blade, used) = Sketch.load(message[at..]) catch reason {
+      Console.print("{reason}")
+      break
+    }
+
+    turbine.merge(blade)
+    at += used
+  }
+
+  for fraction in [0.0, 0.95, 1.0] {
+    found = turbine.quantile(fraction) else return
+    Console.print("{found} of {turbine.count}")
+  }
+}' "the bytes aren't a saved sketch, which begins with BVQS
+1 of 30000
+25482 of 30000
+30000 of 30000"
 
 for questions in median count "smallest largest" rank weights; do
   expect_answers wind/bladesketch added $questions

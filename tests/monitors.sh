@@ -5,18 +5,31 @@ package=$PWD
 folder=$(mktemp -d)
 trap 'rm -rf "$folder"' EXIT
 
-readme_example=$(sed -n '/^```stet$/,/^```$/p' README.md | grep -v '^```')
+# readme_block N
+# Prints README.md's Nth example.
+readme_block() {
+  awk -v n="$1" '/^```/ { inside = /stet/ && ++seen == n; next } inside' README.md
+}
 
-# prove_monitor NAME SOURCE
-# Moves to a new project that has the package as NAME, and proves SOURCE there. The cache starts
+readme_example=$(readme_block 1)
+readme_saving_example=$(readme_block 2)
+
+# write_monitor NAME SOURCE
+# Moves to a new project that has the package as NAME, and SOURCE as its program. The cache starts
 # empty, since a proof that's left from another program could hide one that fails here.
-prove_monitor() {
+write_monitor() {
   cd "$(mktemp -d "$folder/XXXXXX")"
   export STET_CACHE="$PWD/cache"
   stet new monitor tool empty > /dev/null
   cd monitor
   stet add "$package" "$1" > /dev/null
   printf '%s\n' "$2" | sed "s|^import wind/bladesketch|import $1|" | tee src/main.stet
+}
+
+# prove_monitor NAME SOURCE
+# Proves SOURCE in a new project.
+prove_monitor() {
+  write_monitor "$1" "$2"
 
   # This gives up sooner than a release does, so a proof that passes has some room to spare.
   stet prove --time-limit none
