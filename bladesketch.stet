@@ -367,6 +367,8 @@ pub fn Sketch.load(bytes: [u8]) -> (Sketch, Size) fails Unloadable {
   stored = SlotCount.of(stored_by_header(bytes)) else fail :damaged
   size = size_with(stored)
   if bytes.size < size { fail :cut_short }
+
+  // Leaving off what follows doesn't change the header.
   proof same_header_stores_the_same(bytes, bytes[..size], max_levels)
   sketch = read_sketch(bytes[..size], stored) else fail :damaged
   (sketch, size)

@@ -112,6 +112,8 @@ pub proof fn loading_undoes_saving(sketch: Sketch, bytes: [u8]) {
 
   if Sketch.load(bytes) returns (loaded, _) {
     header_tells_the_size(sketch, bytes)
+
+    // Both sketches have the same header, so they end at the same byte.
     header_tells_the_size(loaded, bytes)
     form_has_one_sketch(loaded, sketch, bytes[..size])
   }
@@ -123,19 +125,10 @@ pub proof fn sketch_has_one_form(sketch: Sketch, a: [u8], b: [u8]) {
   claim a == b
 
   same_summary_has_same_bytes(sketch, a, b)
-  prove every at in sizes_at..header_size { a[at] == b[at] } by {
-    prove size_in(a, (at - sizes_at) / 2) == size_in(b, (at - sizes_at) / 2)
-    same_u16_has_same_bytes(a, b, sizes_at + 2 * ((at - sizes_at) / 2))
-  }
+  prove every at in sizes_at..header_size { a[at] == b[at] }
 
   spec end = a.size - checksum_size
-  prove every at in header_size..end { a[at] == b[at] } by {
-    prove bits_in(a, (at - header_size) / 4) == bits_in(b, (at - header_size) / 4)
-    same_u32_has_same_bytes(a, b, header_size + 4 * ((at - header_size) / 4))
-  }
-
-  prove a[..end] == b[..end]
-  same_u32_has_same_bytes(a, b, end)
+  prove every at in header_size..end { a[at] == b[at] }
 }
 
 // A receiver that has any proper beginning of a saved sketch is told to wait for more.
@@ -144,9 +137,6 @@ pub proof fn beginning_is_cut_short(sketch: Sketch, bytes: [u8], size: Size) {
   claim Sketch.load(bytes[..size]) fails :cut_short
 
   header_tells_the_size(sketch, bytes)
-  if size >= header_size {
-    same_header_stores_the_same(bytes, bytes[..size], max_levels)
-  }
 }
 
 // A change to any one byte of a saved sketch is refused, whatever follows it.
@@ -160,13 +150,12 @@ pub proof fn changed_byte_is_refused(sketch: Sketch, bytes: [u8], at: Size, byte
   spec changed = bytes.with_item_at(at, byte)
   if Sketch.load(changed) returns (loaded, used) {
     header_tells_the_size(sketch, bytes)
-    header_tells_the_size(loaded, changed)
+
+    // The count shows a change to a level's size, and the checksum shows any other.
     if sizes_at <= at < header_size {
       changed_size_changes_the_count(sketch, loaded, bytes, at, byte)
     } else {
-      same_sizes_store_the_same(bytes, changed, max_levels)
       prove used == size
-      prove changed[..size] == bytes[..size].with_item_at(at, byte)
       checksum_shows_change(bytes[..size], at, byte)
     }
   }

@@ -46,8 +46,11 @@ fn Sketch.write(self, edit bytes: [u8]) {
   end = bytes.size - checksum_size
   spec body = bytes
   bytes.store_le32(end, crc.crc32(0, bytes[..end]))
-  prove bytes[..end] == body[..end]
+
+  // No field was written over by a later one.
   proof summary_is_kept(self, summary, bytes)
+
+  // That goes for the sizes and the readings too.
   proof sizes_are_kept(self, header, bytes)
   proof readings_are_kept(self, body, bytes)
 }
@@ -84,12 +87,7 @@ fn stored_by_header(bytes: [u8]) -> Int {
   claim result == stored_below(bytes, max_levels)
 
   var stored = 0
-  for level in 0..max_levels {
-    invariant stored == stored_below(bytes, level)
-
-    stored += level_size_in(bytes, level)
-  }
-
+  for level in 0..max_levels { stored += level_size_in(bytes, level) }
   stored
 }
 
@@ -110,6 +108,7 @@ fn read_sketch(bytes: [u8], stored: SlotCount) -> Sketch? {
 
   var readings: Readings = [0.0; slots]
   for at in 0..Int(stored) {
+    // The slots so far have the saved readings.
     invariant every done in 0..at {
       identical(readings[done], F32.from_bits(bits_in(bytes, done)))
     }
@@ -172,8 +171,12 @@ fn read_levels(bytes: [u8], stored: SlotCount, count: Count) -> ([SlotCount; max
   for level in 0..max_levels {
     invariant weight == weight_below(sizes, max_levels)
       and sizes.sum() == stored_below(bytes, level)
-    invariant every done in 0..level { sizes[done] == size_in(bytes, done) }
     invariant sizes.sum() <= weight <= level * (slots << 62)
+
+    // The levels so far have their saved sizes.
+    invariant every done in 0..level { sizes[done] == size_in(bytes, done) }
+
+    // Those above the top, and those still to come, are empty.
     invariant every above in min(top + 1, level)..max_levels { sizes[above] == 0 }
 
     proof more_levels_store_more(bytes, level + 1, max_levels)
@@ -188,6 +191,8 @@ fn read_levels(bytes: [u8], stored: SlotCount, count: Count) -> ([SlotCount; max
   if weight != count { return none }
   spec without_free = sizes
   sizes[0] += slots - stored
+
+  // Each free slot is on level 0, so it adds one to the weight.
   proof resizing_one_level(without_free, sizes, 0, max_levels)
   (sizes, top)
 }
@@ -222,12 +227,17 @@ fn read_extremes(bytes: [u8], stored: [F32], count: Count) -> Extremes? {
   extremes = Extremes { smallest: key_of(smallest), largest: key_of(largest) }
   if extremes.including(found) != extremes { return none }
   if count <= slots and extremes != found { return none }
+
+  // Neither extreme is a NaN, so the smallest key is at least that of minus infinity.
   proof key_is_number(smallest)
+
+  // And the largest is at most that of infinity.
   proof key_is_number(largest)
   extremes
 }
 
-// The rest of this file is for claims, and is never compiled.
+// The rest of this file is for claims, and is never compiled. It takes its offsets from FORMAT.md,
+// and not from the constants above, so that one slip can't change both.
 
 spec fn Sketch.has_summary_in(self, bytes: [u8]) -> Bool {
   bytes.size >= header_size

@@ -37,11 +37,14 @@ proof fn loaded_readings_arrive(stored: [F32], extremes: Extremes, newest: [F32]
   claim keeps_extremes(extremes, newest, arrived)
 
   if not stored.is_empty() {
-    prove covers(extremes, key_of(stored[0]))
-    number_has_its_key(extremes.smallest)
-    number_has_its_key(extremes.largest)
+    // The extremes are the last two readings that arrived.
     prove key_of(arrived[stored.size]) == extremes.smallest
-    prove key_of(arrived[stored.size + 1]) == extremes.largest
+        and key_of(arrived[stored.size + 1]) == extremes.largest by {
+      number_has_its_key(extremes.smallest)
+      number_has_its_key(extremes.largest)
+    }
+
+    // Everything lies between those two numbers, so nothing is a NaN.
     prove every reading in arrived { covers(extremes, key_of(reading)) }
     prove every reading in arrived { not reading.is_nan() } by { key_is_number(reading) }
   }
