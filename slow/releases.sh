@@ -15,9 +15,8 @@ expect_release wind/bladesketch "$safe_example" "95% of 200000 readings are at m
 
 expect_release wind/bladesketch "$readme_saving_example" "95% of 30000 readings are at most 25482"
 
-# One program only saves, and another only loads what it wrote.
-expect_release wind/bladesketch 'import io
-import wind/bladesketch { Sketch }
+# One program only saves, and the next two only load what it wrote.
+controller='import wind/bladesketch { Sketch }
 
 fn main() {
   var message = List<u8>()
@@ -30,14 +29,20 @@ fn main() {
   }
 
   message.grow_by(7, 0)
-  io.save("'"$folder"'/message", message)
-}' ""
+  Stdout.write(message)
+}'
+
+(
+  prove_monitor wind/bladesketch "$controller"
+  stet release
+  out/main > "$folder/message"
+)
 
 expect_release farm/bladesketch 'import io
 import wind/bladesketch { Sketch }
 
 fn main() {
-  message = io.read("'"$folder"'/message")
+  message = io.read_stdin()
   var turbine = Sketch.new(4), at = 0
   loop {
     (blade, used) = Sketch.load(message[at..]) catch reason {
@@ -56,7 +61,22 @@ fn main() {
 }' "the bytes aren't a saved sketch, which begins with BVQS
 1 of 30000
 25482 of 30000
-30000 of 30000"
+30000 of 30000" "$folder/message"
+
+# This one makes no sketch of its own, and proves that no bytes make it panic.
+expect_release wind/bladesketch 'import io
+import wind/bladesketch { Sketch }
+
+fn median_in(bytes: [u8]) -> F32? {
+  claim never panics
+
+  Sketch.load(bytes).0.quantile(0.5)
+}
+
+fn main() {
+  median = median_in(io.read_stdin()) else return
+  Console.print("{4900.0 < median < 5100.0}")
+}' true "$folder/message"
 
 for questions in median count "smallest largest" rank weights; do
   expect_answers wind/bladesketch added $questions

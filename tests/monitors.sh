@@ -35,12 +35,12 @@ prove_monitor() {
   stet prove --time-limit none
 }
 
-# expect_release NAME SOURCE ANSWER
+# expect_release NAME SOURCE ANSWER [INPUT_FILE]
 # Proves a monitor, releases it, and checks what the released program prints.
 expect_release() (
   prove_monitor "$1" "$2"
   stet release
-  printed=$(out/main)
+  printed=$(out/main < "${4:-/dev/null}")
   if [ "$printed" != "$3" ]; then
     printf 'The monitor printed:\n%s\nIt should have printed:\n%s\n' "$printed" "$3" >&2
     exit 1
