@@ -117,7 +117,7 @@ It simulates 360 blades and twenty million readings, in under a fifth of a secon
     …
 
 ## What's proved
-These hold for every sketch, after any adds and merges. The claims are in bladesketch.stet, laws.stet and proved.stet, and most of their lemmas are in proofs/. They speak of `arrived`, a list of all the readings that only proofs can see.
+These hold for every sketch, after any adds, merges and loads. The claims are in bladesketch.stet, laws.stet and proved.stet, and most of their lemmas are in proofs/. They speak of `arrived`, a list of all the readings that only proofs can see.
 
 - **Weights.** `count` is the number of readings, and the stored weights add up to it. `each_stored` gives each stored reading and its weight once, unless the visit fails.
 - **Extremes.** `smallest()` and `largest()` return exactly the least and the greatest reading that arrived, as do the quantiles at 0 and 1. Among n readings, a fraction of at most 1/n gives the least, and one above (n - 1)/n gives the greatest.
@@ -126,18 +126,26 @@ These hold for every sketch, after any adds and merges. The claims are in blades
 - **Quantiles.** A quantile's own rank reaches its fraction, and for a fraction above 0, no lower reading's does. It's a stored reading, unless the fraction is one that gives an extreme. A higher fraction never gives a lower reading.
 - **Sorting.** Halving a level keeps just the alternate readings that a full sort would, and changes no slot outside the level. That covers every size, and any runs that the level has.
 - **Refusals.** A call is refused only for NaN or too large a count. A refusal gives the right reason, and changes nothing. Only an empty sketch answers none.
-- `add`, `merge`, `rank`, `quantile`, `smallest` and `largest` never allocate, panic or loop forever. Nor does `each_stored`, given a visit that does nothing, and a new sketch doesn't allocate.
+- **Saving.** `save` writes the layout in FORMAT.md, in just the bytes that `saved_size()` tells, and changes no others. It's refused only for a shorter buffer, and then changes none.
+- **Loading.** If any bytes load, the ones that were used are that sketch's only saved form, so saving it gives them again. If a saved sketch loads, it has the original's count, extremes and coins, and the same stored readings and weights in the same order. That it does load is only tested.
+- **Bad bytes.** A change to one byte of a saved sketch is always refused, and any proper beginning of one is cut short. `max_saved_size` bytes or more never are. `:not_a_sketch` and `:unknown_version` are given just when the table above says.
+- `add`, `merge`, `rank`, `quantile`, `smallest`, `largest`, `saved_size`, `save` and `load` never allocate, panic or loop forever. Nor does `each_stored`, given a visit that does nothing, and a new sketch doesn't allocate.
+
+A program that loads a sketch never saw its readings, so there `arrived` starts as the stored readings and the two extremes in the bytes. Whatever those bytes were, the weights add up to the count, nothing is a NaN, and the extremes, ranks and quantiles agree as above. But that the count is right, that those readings were measured, and that none lay beyond the extremes all rest on the saver's word. They're true of the original readings if this package saved the bytes, and they came through unchanged.
 
 The proofs stop at what's stored: they say that the answers are right for those readings and weights, and not that those are a fair sample. They're about the source code, and rely on the claims of Stet's library. The claim on `each_stored` is about its calls of a one-line helper, and is proved for the visits in this project. That the helper passes each reading and weight on to the visit, and its failure back, is only tested. That nothing allocates is checked in this project's build, and not again in yours or in JavaScript.
 
 ## What's only tested
 - Ranks and percentiles are within 1% of a full sort's, for seven shapes of stream, three ways of merging, the full-size farm, and generated routines of adds and merges in which every sketch has the same seed. That's a matter of chance, and not a guarantee.
 - That `add` and `merge` store the readings that they're given, and not others that arrived. Which level is compacted and when, that its toss is fresh, and which level each survivor or merged reading lands on. The stored readings and every answer are the same, to the bit, as those of the plain sketch in tests/plain.tests, on a turbine's readings, awkward streams and generated mixes of adds and merges.
+- Every saved sketch loads, and then goes on as the original would have, to the bit. Sketches that are saved and loaded between generated adds and merges match a plain one that never was, and so do stacks of every height.
+- Just the nonsense that FORMAT.md lists is damaged. The plain sketch judges generated forms with a correct checksum, and predicts what those that load go on to do.
+- The bytes in tests/version_1.tests still load. They were made from FORMAT.md in another language.
 - Nothing is dropped until the 1,024 slots are full, and no reading is stored more often than it arrived.
 - A sketch takes 4,288 bytes.
 - The 95th percentile of a blade's readings is usually found in a scan or two. ranks.tests counts the scans for twelve simulated blades of 55,556 readings each.
-- Builds for AVX-512, for AVX2 and without vectors give the same answers, on streams that reach every size of network (test/processors.sh). Without AVX-512, that script compares the other two and reports a skip. No test runs the optimized code for older x86 processors, or for arm64.
-- A program that imports the package passes its proofs and can be released. It has to prove some of the package's claims again, which takes about a minute the first time, and a search that succeeds in this folder can fail there. So scripts try new projects with empty caches. Those in test/ prove the example above, and release programs that make each query. slow/releases.sh releases the example under two package names, and programs that ask one thing or everything. Run it after you change or prune a proof.
+- Builds for AVX-512, for AVX2 and without vectors give the same answers and saved bytes, on streams that reach every size of network (test/processors.sh). Without AVX-512, that script compares the other two and reports a skip. No test runs the optimized code for older x86 processors, or for arm64.
+- A program that imports the package passes its proofs and can be released. It has to prove some of the package's claims again, which takes about a minute the first time, and a search that succeeds in this folder can fail there. So scripts try new projects with empty caches. Those in test/ prove the first example, run the second, and release programs that make each query, or save and load. slow/releases.sh releases both examples, the first under two package names. It also releases programs that ask one thing or everything, one that only saves, and two that load what it wrote. Run it after you change or prune a proof.
 
 That a fraction is from 0 to 1 is checked at run time, in the caller, which panics if it isn't. Use `Fraction.of(x)` for a number from outside.
 

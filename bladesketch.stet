@@ -83,7 +83,8 @@ pub type Sketch {
   settled: Extremes,
   // The number of slots on each level. Level 0's include the free ones.
   sizes: [SlotCount; max_levels],
-  // Every reading so far. Only claims can see this, and it takes no room.
+  // Every reading so far. Only claims can see this, and it takes no room. In a loaded sketch, it
+  // starts as the stored readings and the extremes.
   pub readonly arrived: ProofOnly<List<F32>>,
 }
   // The stored weights always add up to the number of readings.
