@@ -16,6 +16,7 @@ None.
 10. No bytes make loading panic or hang, or give a sketch whose weights, extremes, ranks and percentiles disagree. Whether its readings were really measured is taken on the saver's word.
 11. A change to any one byte of a saved sketch is refused, and any proper beginning of one is refused as cut short.
 12. The same seed and calls save as the same bytes on every processor, and every later release loads them.
+13. A reading that's added n times in one call is counted exactly n times, and no n makes that call slow.
 
 ## Other rules
 - Negative and infinite readings are accepted, since they have a rank. Whether a sensor is faulty is for the caller to judge.
@@ -25,6 +26,9 @@ None.
 - A quantile is never interpolated. For any other fraction, it's the smallest stored reading whose rank reaches the fraction, so the median of 1 to 100 is 50.
 - A percentile of ordinary vibration readings is usually found in a scan or two of the stored readings.
 - Merging the same sketch twice counts its readings twice.
+- Adding a reading 1 time in one call is a single add, to the bit. Adding it 0 times changes nothing, and is accepted even by a sketch that can count no more.
+- A NaN is refused as not a number however many times it's added, even 0, or too many to count. Any other reading that would take the count past 2^63 - 1 is refused whole. A negative number of times panics in the caller.
+- While the count is at most 1,024, a reading that's added many times in one call is stored once for each. So the answers are still exact, and the saved form is still version 1's.
 - A saved sketch takes at most 200 bytes, plus 4 for each stored reading. Saving a sketch that was just loaded gives the bytes that it came from.
 - Bytes whose header tells of more than 1,024 stored readings are damaged, and not cut short, even if those readings haven't all come. No wait could mend them. Any other damage is only looked for once all the bytes are there.
 - Bytes whose coins are all zero are damaged, since no seed leads there, and every toss would fall the same way.
