@@ -77,8 +77,7 @@ simd fn Sketch.extremes(self) -> Extremes {
   Extremes { smallest, largest }
 }
 
-// Adds each of another sketch's readings to the same level of this one. They go in as room is made
-// for them, so no larger array is needed in between.
+// Adds each of another sketch's readings to the same level of this one.
 fn Sketch.take_in(edit self, other: Sketch) {
   proved require @count + other.count <= Int.max_value()
   claim @count == old @count + other.count and identical(@arrived, old @arrived + other.arrived)
@@ -100,25 +99,11 @@ fn Sketch.take_in(edit self, other: Sketch) {
     // Nothing more arrives as the levels go in.
     invariant identical(@arrived, arrived)
 
-    var rest = other.level(level)
+    readings = other.level(level)
 
     // What arrived in the other sketch has now arrived in this one.
-    proof part_of_join(rest, old @arrived, other.arrived)
-    while not rest.is_empty() {
-      decreases rest.size
-      invariant @count + rest.size * pow2(level) + other.weight_below(level) == total
-
-      // The readings that are still to go in have all arrived.
-      invariant identical(@arrived, arrived) and is_part_of(rest, arrived)
-
-      if @stored() == slots { @make_room() }
-      left = max(rest.size - (slots - @stored()), 0)
-
-      // Splitting the rest loses no weight, and both halves have arrived.
-      proof rest_is_split(rest, left, level, arrived)
-      @insert(level, rest[left..])
-      rest = rest[..left]
-    }
+    proof part_of_join(readings, old @arrived, other.arrived)
+    @insert_making_room(level, readings)
   }
 }
 
@@ -128,6 +113,33 @@ fn Sketch.take_in(edit self, other: Sketch) {
 fn mix_coins(edit coins: Rng, other: Rng) {
   var other_coins = copy other
   coins = random.stream(coins.next(), Int.wrap(other_coins.next()))
+}
+
+// Adds readings to a level. They go in as room is made for them, so no larger array is needed in
+// between.
+inline fn Sketch.insert_making_room(edit self, level: Level, readings: [F32]) {
+  proved require level <= @top, @count + readings.size * pow2(level) <= Int.max_value()
+  proved require is_part_of(readings, @arrived)
+  claim @count == old @count + readings.size * pow2(level) and @top >= old @top
+  claim identical(@arrived, old @arrived)
+
+  spec total = @count + readings.size * pow2(level)
+  var rest = readings
+  while not rest.is_empty() {
+    decreases rest.size
+    invariant @top >= old @top and @count + rest.size * pow2(level) == total
+
+    // The readings that are still to go in have all arrived.
+    invariant identical(@arrived, old @arrived) and is_part_of(rest, @arrived)
+
+    if @stored() == slots { @make_room() }
+    left = max(rest.size - (slots - @stored()), 0)
+
+    // Splitting the rest loses no weight, and both halves have arrived.
+    proof rest_is_split(rest, left, level, @arrived)
+    @insert(level, rest[left..])
+    rest = rest[..left]
+  }
 }
 
 // Puts readings at the end of a level, and slides the levels below it into the free slots.
