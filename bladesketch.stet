@@ -163,6 +163,15 @@ fn Sketch.add_when_full(edit self, reading: F32) fails Refused {
   proof reading_arrives(roomy, @readings, reading)
 }
 
+// Records a reading a number of times, as from a histogram. No number makes that slow. Ranks are as
+// close as after that many single adds, though they needn't be the same.
+pub fn Sketch.add_repeated(edit self, reading: F32, times: Count) fails Refused {
+  if reading.is_nan() { fail :not_a_number }
+  if times > Int.max_value() - @count { fail :too_many_readings }
+  if times == 1 { @add(reading) }
+  if times > 1 { @take_in_copies(reading, times) }
+}
+
 // Makes this a sketch of the other's readings as well as its own.
 pub fn Sketch.merge(edit self, other: Sketch) fails Refused {
   claim never allocates
@@ -441,6 +450,8 @@ spec fn is_greatest(found: F32?, readings: [F32]) -> Bool {
   x = found else return readings.is_empty()
   is_among(x, readings) and every y in readings { x >= y and x.ordered_bits() >= y.ordered_bits() }
 }
+
+spec fn repeated(reading: F32, times: Int) -> [F32] { range_list(0, times).map(_ => reading) }
 
 spec fn is_among(found: F32, readings: [F32]) -> Bool {
   any reading in readings { identical(reading, found) }

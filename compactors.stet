@@ -115,6 +115,25 @@ fn mix_coins(edit coins: Rng, other: Rng) {
   coins = random.stream(coins.next(), Int.wrap(other_coins.next()))
 }
 
+// Adds copies of a reading whose weights come to `times`. As many as can go on the top level, and
+// each level below takes one bit of what's left.
+fn Sketch.take_in_copies(edit self, reading: F32, times: Count) {
+  @settled = @settled.including(Extremes { smallest: key_of(reading), largest: key_of(reading) })
+  @arrived = proof_only(@arrived + repeated(reading, times))
+
+  // The stack only grows if the copies would overfill the array, as it does with single adds. One
+  // copy for each bit would make it far taller, and leave too little capacity where the weight is.
+  while times >> @top > slots { @top += 1 }
+
+  copies = [reading; slots]
+  var left = times
+  for level in reverse 0..@top + 1 {
+    size = left >> level
+    @insert_making_room(level, copies[..size])
+    left -= size << level
+  }
+}
+
 // Adds readings to a level. They go in as room is made for them, so no larger array is needed in
 // between.
 inline fn Sketch.insert_making_room(edit self, level: Level, readings: [F32]) {
