@@ -86,6 +86,22 @@ test "so is a form from any seed" (seed: Int) {
   _ = expect_plain_outcome(any_form(edit rng), edit rng)
 }
 
+// A loaded stack may be far taller than its count calls for.
+test "a form that loads takes a reading any number of times" (seed: Int) {
+  var rng = random.new(seed)
+  form = any_form(edit rng)
+  var plain = PlainSketch.from_form(form) else return
+  var sketch = Sketch.load(form.bytes()).0
+  for _ in 0..5 {
+    times = min(Int(rng.next() >> (1 + rng.below(63))), Int.max_value() - sketch.count)
+    reading = any_reading(edit rng)
+    sketch.add_repeated(reading, times)
+    plain.add_repeated(reading, times)
+  }
+
+  expect_same(reloaded(sketch), plain)
+}
+
 test "any bytes after a good start are refused" (rest: List<u8>) {
   expect Sketch.load(concat(["BVQS", [1], rest, List.filled(4296, u8(0))])) fails :damaged
 }

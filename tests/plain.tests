@@ -17,6 +17,23 @@ pub fn PlainSketch.add(edit self, reading: F32) {
   @insert(0, [reading])
 }
 
+// The copies pair off, a level at a time, until they've reached the top and would fit in the slots.
+pub fn PlainSketch.add_repeated(edit self, reading: F32, times: Int) {
+  if times == 0 { return }
+  @count += times
+  @note_extreme(reading)
+
+  var copies = List<Int>(), rising = times
+  while copies.size + 1 < @levels.size or rising > 1024 {
+    copies.push(rising % 2)
+    rising /= 2
+  }
+
+  copies.push(rising)
+  @levels.grow_to(copies.size, [])
+  for level, size in reverse copies { @insert(level, List.filled(size, reading)) }
+}
+
 pub fn PlainSketch.merge(edit self, other: PlainSketch) {
   var other_coins = copy other.coins
   @coins = random.stream(@coins.next(), Int.wrap(other_coins.next()))

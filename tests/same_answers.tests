@@ -18,6 +18,11 @@ fn Twins.add(edit self, reading: F32) {
   @plain.add(reading)
 }
 
+fn Twins.add_repeated(edit self, reading: F32, times: Int) {
+  @sketch.add_repeated(reading, times)
+  @plain.add_repeated(reading, times)
+}
+
 fn Twins.merge(edit self, other: Twins) {
   @sketch.merge(other.sketch)
   @plain.merge(other.plain)
@@ -51,6 +56,15 @@ fn Twins.add_stream(edit self, shape: Shape, count: Int, seed: Int) {
   for at in 0..count { @add(reading_of(shape, at, edit rng)) }
 }
 
+// Each bin's number has up to `most_bits` bits, and is often 0 or 1.
+fn Twins.add_histogram(edit self, shape: Shape, bins: Int, most_bits: Int, seed: Int) {
+  var rng = random.new(seed)
+  for at in 0..bins {
+    times = rng.below(1 << rng.below(most_bits + 1))
+    @add_repeated(reading_of(shape, at, edit rng), times)
+  }
+}
+
 test "a turbine's blades, and their roll-ups, match the plain sketch" {
   set_time_limit(120s)
   var simulated = Turbine.new(1, 0), blades = List.filled_by(3, seed => Twins.new(seed))
@@ -78,6 +92,23 @@ test "every shape of stream matches the plain sketch" {
   twins.expect_alike(List.filled_by(20, step => F64(step) / 20.0))
 }
 
+test "every shape of histogram matches the plain sketch, with a restart halfway" {
+  (shape, most_bits) = (each(Shape.all), each(2, 12, 55))
+  var twins = Twins.new(1)
+  for half in 0..2 {
+    twins.add_histogram(shape, 400, most_bits, half)
+    twins.restart()
+    twins.expect_alike()
+  }
+}
+
+test "a number that just makes the stack taller, or just doesn't, matches the plain sketch" {
+  var twins = Twins.new(1)
+  twins.add_stream(:noise, each(0, 1024, 1025), 1)
+  twins.add_repeated(0.5, (1025 << each(0, 1, 2, 52)) - each(0, 1))
+  twins.expect_alike()
+}
+
 // A tall stack has many small levels, and weights too large for a float to hold exactly.
 test "stacks of every height match the plain sketch" {
   set_time_limit(120s)
@@ -92,12 +123,15 @@ test "stacks of every height match the plain sketch" {
 }
 
 type Blade = first | second | third
-type Step = add(Blade, Shape, u8) | merge(Blade, Blade)
+type Bits = Int where 0 <= it <= 40
+type Step = add(Blade, Shape, u8) | add_histogram(Blade, Shape, u8, Bits) | merge(Blade, Blade)
 type Steps = List<Step> where it.size <= 12
 
 fn take_step(edit blades: [Twins], step: Step, seed: Int) {
   match step {
     :add(blade, shape, size) => blades[Int(blade)].add_stream(shape, 7 * Int(size), seed)
+    :add_histogram(blade, shape, bins, bits) =>
+      blades[Int(blade)].add_histogram(shape, bins, bits, seed)
     :merge(into, from) => blades[Int(into)].merge(blades[Int(from)])
   }
 }
