@@ -121,8 +121,8 @@ fn Sketch.take_in_copies(edit self, reading: F32, times: Count) {
   @settled = @settled.including(Extremes { smallest: key_of(reading), largest: key_of(reading) })
   @arrived = proof_only(@arrived + repeated(reading, times))
 
-  // The stack only grows if the copies would overfill the array, as it does with single adds. One
-  // copy for each bit would make it far taller, and leave too little capacity where the weight is.
+  // The stack only grows if the copies would overfill the array. One copy for each bit would make
+  // it some nine levels taller, and so cut the capacity that's left for later readings.
   while times >> @top > slots { @top += 1 }
 
   copies = [reading; slots]

@@ -3,6 +3,8 @@
 import bladesketch { Sketch }
 import random
 
+const tolerance = 0.01
+
 type Shape = noise | rising | falling | closing_in | sawtooth | few_values | rare_spikes
 
 fn readings_of(shape: Shape, count: Size) -> List<F32> {
@@ -21,7 +23,6 @@ fn readings_of(shape: Shape, count: Size) -> List<F32> {
 // Expects every percentile, and the rank of every hundredth of the sorted readings, to be within
 // one percent of the truth.
 fn expect_close_to_full_sort(sketch: Sketch, readings: [F32]) {
-  tolerance = 0.01
   in_order = readings.sorted()
   for percent in 1..100 {
     probe = in_order[percent * in_order.size / 100]
@@ -140,4 +141,81 @@ test "ranks are within a percent after any routine, even if every sketch has the
   }
 
   expect_close_to_full_sort(history, readings)
+}
+
+data Bin { reading: F32, times: Int }
+
+// How the bins' numbers vary, from the first to the last.
+type Heights = even | twos | scattered | growing | shrinking | one_huge_first
+
+fn histogram_of(shape: Shape, heights: Heights, size: Size) -> List<Bin> {
+  var rng = random.new(12)
+  readings = readings_of(shape, size)
+  List.filled_by(size, at => Bin {
+    reading: readings[at],
+    times: match heights {
+      :even => (1 << 30) - 1
+      :twos => 2
+      :scattered => rng.below(1 << rng.below(45))
+      :growing => 1 << (50 * at / size)
+      :shrinking => 1 << (50 - 50 * at / size)
+      :one_huge_first => if at == 0 { 1 << 20 } else { (1 << 22) / size }
+    },
+  })
+}
+
+// A histogram may stand for too many readings to list, so this weighs its bins.
+fn expect_close_to_histogram(sketch: Sketch, bins: [Bin]) {
+  in_order = bins.sorted_by(bin => bin.reading)
+  var before: List<Int> = [0]
+  for at, bin in in_order { before.push(before[at] + bin.times) }
+  total = before[in_order.size]
+  expect sketch.count == total
+
+  for percent in 1..100 {
+    fraction = F64(percent) / 100.0
+    found = sketch.quantile(fraction) else panic("the sketch has readings")
+    below = F64(before[in_order.partition_point(bin => bin.reading < found)]) / F64(total)
+    at_most = F64(before[in_order.partition_point(bin => bin.reading <= found)]) / F64(total)
+    expect below - tolerance <= fraction <= at_most + tolerance
+    expect sketch.rank(found) is some(rank) and (rank - at_most).abs() <= tolerance
+  }
+}
+
+test "a histogram's ranks are within a percent, whatever its order and its numbers" {
+  set_time_limit(120s)
+  bins = histogram_of(each(Shape.all), each(Heights.all), 5000)
+  var sketch = Sketch.new(1)
+  for bin in bins { sketch.add_repeated(bin.reading, bin.times) }
+  expect_close_to_histogram(sketch, bins)
+}
+
+test "ranks are within a percent when histograms with the same seed are merged" {
+  set_time_limit(120s)
+  bins = histogram_of(each(Shape.noise, :rising), each(Heights.all), 2000)
+  var history = Sketch.new(1)
+  for batch in bins.chunks(each(5, 300)) {
+    var latest = Sketch.new(1)
+    for bin in batch { latest.add_repeated(bin.reading, bin.times) }
+    history = joined(latest, history)
+  }
+
+  expect_close_to_histogram(history, bins)
+}
+
+test "ranks are within a percent when a blade was parked before its single readings" {
+  (readings, seed) = (readings_of(:noise, 100_000), each(1..=5))
+  var parked = Sketch.new(seed)
+  parked.add_repeated(0.0, 1 << 16)
+  expect_close_to_full_sort(added(parked, readings), readings + List.filled(1 << 16, F32(0)))
+}
+
+// A stack that's too tall for its count leaves too little capacity for the readings that follow.
+// Their errors only grow by about a third, which the tests above wouldn't show.
+test "no stored reading stands for more than 1 in 128 readings, as after single adds" {
+  var sketch = Sketch.new(1)
+  for bin in histogram_of(:noise, each(Heights.all), 300) {
+    sketch.add_repeated(bin.reading, bin.times)
+    sketch.each_stored((_, weight) => { expect weight == 1 or weight <= sketch.count / 128 })
+  }
 }
