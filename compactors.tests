@@ -54,3 +54,27 @@ test "each compaction has a toss of its own" {
 
   expect 170 <= odd_tosses <= 230
 }
+
+// Only a claim can count a function's calls, so the test below makes its calls through this.
+fn add_counting_compactions(edit sketch: Sketch, reading: F32, times: Count) {
+  tested claim Sketch.make_room.calls.size <= 2 * max_levels
+
+  sketch.add_repeated(reading, times)
+}
+
+// A number whose bits are all set puts a reading on every level. This counts compactions and not
+// time, so a slow or busy machine can't fail it.
+test "no number of times takes more than two compactions for each level" {
+  set_time_limit(120s)
+  var sketch = filled_sketch(1)
+  for step in 0..each(0, 1, 700) {
+    add_counting_compactions(edit sketch, F32(step), (1 << 53) - 1)
+  }
+
+  for bits in each([63], [10, 20, 30, 40, 50, 60, 63]) {
+    times = Int.max_value() >> (63 - bits)
+    add_counting_compactions(edit sketch, -1.0, min(times, Int.max_value() - sketch.count))
+  }
+
+  expect sketch.count == Int.max_value()
+}

@@ -5,6 +5,7 @@ import random
 
 const reading_count = 20_000_000
 const blade_count = 400
+const bin_count = 16_000
 
 fn time<E>(what: Str, calls: Int, work: fn() -> F32? fails E) fails E {
   start = Clock.monotonic()
@@ -13,6 +14,11 @@ fn time<E>(what: Str, calls: Int, work: fn() -> F32? fails E) fails E {
 
   // Printing the answer keeps the compiler from dropping the work.
   Console.print("{what.pad_end(28)}{nanoseconds.to_fixed(1).pad_start(8)} ns   ({answer})")
+}
+
+fn filled_up(take sketch: Sketch) -> Sketch {
+  sketch.add_repeated(2.0, Int.max_value() - sketch.count)
+  sketch
 }
 
 fn main() {
@@ -29,6 +35,18 @@ fn main() {
   time("add, to each blade in turn", reading_count, () => {
     for at, reading in readings { blades[at % blade_count].add(reading) }
     blades[0].quantile(0.95)
+  })
+
+  for bits in [4, 24, 49] {
+    var histogram = Sketch.new(-3)
+    time("add_repeated, to 2^{bits} times", bin_count, () => {
+      for reading in readings[..bin_count] { histogram.add_repeated(reading, rng.below(1 << bits)) }
+      histogram.quantile(0.95)
+    })
+  }
+
+  time("add_repeated, all that fits", blade_count, () => {
+    blades.filter_map(blade => filled_up(blade).largest()).max()
   })
 
   time("merge", blade_count, () => {
