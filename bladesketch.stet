@@ -166,10 +166,29 @@ fn Sketch.add_when_full(edit self, reading: F32) fails Refused {
 // Records a reading a number of times, as from a histogram. No number makes that slow. Ranks are as
 // close as after that many single adds, though they needn't be the same.
 pub fn Sketch.add_repeated(edit self, reading: F32, times: Count) fails Refused {
+  claim never allocates
+  claim never panics
+  claim terminates
+  claim fails == (reading.is_nan() or old @count + times > Int.max_value())
+  claim (fails :not_a_number) == reading.is_nan()
+  claim if fails or times == 0 { identical(self, old self) }
+  claim if succeeds { @count == old @count + times }
+  claim if succeeds { identical(@arrived, old @arrived + repeated(reading, times)) }
+  claim if succeeds and times > 0 {
+    is_lesser(@smallest(), (old self).smallest(), reading)
+      and is_greater(@largest(), (old self).largest(), reading)
+  }
+
+  // No number takes more compactions or insertions than one for each slot and each level.
+  claim Sketch.make_room.calls.size <= 1024 + 63 and Sketch.insert.calls.size <= 1024 + 63
+
   if reading.is_nan() { fail :not_a_number }
   if times > Int.max_value() - @count { fail :too_many_readings }
   if times == 1 { @add(reading) }
   if times > 1 { @take_in_copies(reading, times) }
+
+  // Without this, the claim on the extremes takes a long search in each program that has the call.
+  proof if times > 0 { copies_join_the_extremes(old self, self, reading, times) }
 }
 
 // Makes this a sketch of the other's readings as well as its own.
@@ -451,7 +470,14 @@ spec fn is_greatest(found: F32?, readings: [F32]) -> Bool {
   is_among(x, readings) and every y in readings { x >= y and x.ordered_bits() >= y.ordered_bits() }
 }
 
-spec fn repeated(reading: F32, times: Int) -> [F32] { range_list(0, times).map(_ => reading) }
+spec fn repeated(reading: F32, times: Int) -> [F32] {
+  opaque
+
+  claim result.size == max(times, 0)
+  claim every other in result { identical(other, reading) }
+
+  range_list(0, times).map(_ => reading)
+}
 
 spec fn is_among(found: F32, readings: [F32]) -> Bool {
   any reading in readings { identical(reading, found) }

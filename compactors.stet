@@ -118,16 +118,34 @@ fn mix_coins(edit coins: Rng, other: Rng) {
 // Adds copies of a reading whose weights come to `times`. As many as can go on the top level, and
 // each level below takes one bit of what's left.
 fn Sketch.take_in_copies(edit self, reading: F32, times: Count) {
-  @settled = @settled.including(Extremes { smallest: key_of(reading), largest: key_of(reading) })
+  proved require not reading.is_nan(), 0 < times <= Int.max_value() - @count
+  claim @count == old @count + times
+  claim identical(@arrived, old @arrived + repeated(reading, times))
+  claim Sketch.make_room.calls.size <= slots + max_levels
+  claim Sketch.insert.calls.size <= slots + max_levels
+
+  extremes = Extremes { smallest: key_of(reading), largest: key_of(reading) }
+  proof copies_arrive(@arrived, reading, times)
+  proof sketch_arrives(self, extremes, repeated(reading, times))
+  @settled = @settled.including(extremes)
   @arrived = proof_only(@arrived + repeated(reading, times))
+  spec arrived = @arrived
 
   // The stack only grows if the copies would overfill the array. One copy for each bit would make
   // it some nine levels taller, and so cut the capacity that's left for later readings.
-  while times >> @top > slots { @top += 1 }
+  var top = @top
+  while times >> top > slots { top += 1 }
+  @top = top
 
   copies = [reading; slots]
   var left = times
-  for level in reverse 0..@top + 1 {
+  for level in reverse 0..top + 1 {
+    invariant @top >= top and @count + left == old @count + times and identical(@arrived, arrived)
+    invariant 0 <= left and if level > top { left == times } else { left < pow2(level) }
+    invariant Sketch.make_room.calls.size <= if level > top { 0 } else { slots + top - level }
+    invariant Sketch.insert.calls.size <= if level > top { 0 } else { slots + top - level }
+
+    proof copies_take_their_share(left, level)
     size = left >> level
     @insert_making_room(level, copies[..size])
     left -= size << level
@@ -141,12 +159,15 @@ inline fn Sketch.insert_making_room(edit self, level: Level, readings: [F32]) {
   proved require is_part_of(readings, @arrived)
   claim @count == old @count + readings.size * pow2(level) and @top >= old @top
   claim identical(@arrived, old @arrived)
+  claim Sketch.make_room.calls.size <= readings.size and Sketch.insert.calls.size <= readings.size
 
   spec total = @count + readings.size * pow2(level)
   var rest = readings
   while not rest.is_empty() {
     decreases rest.size
     invariant @top >= old @top and @count + rest.size * pow2(level) == total
+    invariant Sketch.make_room.calls.size <= readings.size - rest.size
+    invariant Sketch.insert.calls.size <= readings.size - rest.size
 
     // The readings that are still to go in have all arrived.
     invariant identical(@arrived, old @arrived) and is_part_of(rest, @arrived)

@@ -10,3 +10,13 @@ pub fn visiting_is_safe(sketch: Sketch) {
 
   sketch.each_stored((_, _) => {})
 }
+
+// Adding a reading 1 time does just what a single add does, to every field of the sketch.
+pub fn once_is_a_single_add(sketch: Sketch, reading: F32) -> ProofOnly<Bool> {
+  claim if succeeds { result }
+
+  var once = copy sketch, single = copy sketch
+  once.add_repeated(reading, 1)
+  single.add(reading)
+  proof_only(identical(once, single))
+}

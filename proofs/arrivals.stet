@@ -71,6 +71,39 @@ proof fn sketch_arrives(sketch: Sketch, extremes: Extremes, more: [F32]) {
   key_in_join(sketch.arrived, more)
 }
 
+proof fn copies_arrive(before: [F32], reading: F32, times: Int) {
+  spec (key, copies) = (key_of(reading), repeated(reading, times))
+
+  require not reading.is_nan(), times > 0
+
+  claim keeps_extremes(Extremes { smallest: key, largest: key }, [], copies)
+  claim has_key(before + copies, key)
+
+  prove key_of(copies[0]) == key
+  key_in_join(before, copies)
+}
+
+proof fn copies_join_the_extremes(before: Sketch, after: Sketch, reading: F32, times: Int) {
+  require times > 0, identical(after.arrived, before.arrived + repeated(reading, times))
+  claim is_lesser(after.smallest(), before.smallest(), reading)
+  claim is_greater(after.largest(), before.largest(), reading)
+
+  // What has arrived now is just the reading, and what had arrived before.
+  prove identical(after.arrived[before.arrived.size], reading)
+  prove every other in before.arrived { is_among(other, after.arrived) }
+  prove every other in after.arrived {
+    identical(other, reading) or is_among(other, before.arrived)
+  }
+}
+
+proof fn copies_take_their_share(left: Count, level: Level) {
+  spec size = left >> level
+  claim size << level == size * pow2(level) and 0 <= left - size * pow2(level) < pow2(level)
+  claim size >= 0 and if left < pow2(level + 1) { size <= 1 }
+
+  shift_is_weight(level)
+}
+
 proof fn one_more_settles(settled: Extremes, newest: [F32], arrived: [F32]) {
   require newest.size > 0,
     keeps_extremes(settled, newest, arrived),
