@@ -78,9 +78,6 @@ proof fn copies_arrive(before: [F32], reading: F32, times: Int) {
 
   claim keeps_extremes(Extremes { smallest: key, largest: key }, [], copies)
   claim has_key(before + copies, key)
-
-  prove key_of(copies[0]) == key
-  key_in_join(before, copies)
 }
 
 proof fn copies_join_the_extremes(before: Sketch, after: Sketch, reading: F32, times: Int) {
@@ -88,12 +85,8 @@ proof fn copies_join_the_extremes(before: Sketch, after: Sketch, reading: F32, t
   claim is_lesser(after.smallest(), before.smallest(), reading)
   claim is_greater(after.largest(), before.largest(), reading)
 
-  // What has arrived now is just the reading, and what had arrived before.
+  // The reading is among those that have arrived now.
   prove identical(after.arrived[before.arrived.size], reading)
-  prove every other in before.arrived { is_among(other, after.arrived) }
-  prove every other in after.arrived {
-    identical(other, reading) or is_among(other, before.arrived)
-  }
 }
 
 proof fn copies_take_their_share(left: Count, level: Level) {

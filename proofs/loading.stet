@@ -41,6 +41,8 @@ proof fn loaded_readings_arrive(stored: [F32], extremes: Extremes, newest: [F32]
     prove key_of(arrived[stored.size]) == extremes.smallest
         and key_of(arrived[stored.size + 1]) == extremes.largest by {
       number_has_its_key(extremes.smallest)
+
+      // The largest keeps its key too.
       number_has_its_key(extremes.largest)
     }
 
