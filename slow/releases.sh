@@ -78,6 +78,40 @@ fn main() {
   Console.print("{4900.0 < median < 5100.0}")
 }' true "$folder/message"
 
+# One monitor only adds a reading many times. The next makes every call, and never panics.
+expect_release farm/bladesketch 'import farm/bladesketch { Sketch }
+
+fn main() {
+  var sketch = Sketch.new(1)
+  sketch.add_repeated(2.5, Int.max_value())
+  Console.print("{sketch.count}")
+}' 9223372036854775807
+
+expect_release wind/bladesketch 'import wind/bladesketch { Sketch, max_saved_size }
+
+fn main() {
+  claim never panics
+
+  var blade = Sketch.new(1), turbine = Sketch.new(2)
+  blade.add_repeated(1.0, 90_000_000_000)
+  blade.add_repeated(2.0, 9_999_999_999)
+  blade.add(3.0)
+  var bytes = [u8(0); max_saved_size]
+  _ = blade.save(edit bytes)
+  turbine.merge(Sketch.load(bytes).0)
+
+  var heaviest = 0
+  turbine.each_stored((_, weight) => { heaviest = max(heaviest, weight) })
+  for answer in [turbine.smallest(), turbine.quantile(0.95), turbine.largest()] {
+    Console.print("{answer else 0.0}")
+  }
+
+  Console.print("{turbine.count} {(turbine.rank(1.0) else 0.0).to_fixed(1)} {heaviest > 1}")
+}' "1
+2
+3
+100000000000 0.9 true"
+
 for questions in median count "smallest largest" rank weights; do
   expect_answers wind/bladesketch added $questions
 done

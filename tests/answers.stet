@@ -75,6 +75,15 @@ fn main() {
       digest.note_answers(tall)
     }
 
+    // A histogram puts long runs of one reading on a level.
+    for most_bits in [4, 16, 55] {
+      var histogram = Sketch.new(most_bits)
+      for at in 0..200 {
+        histogram.add_repeated(reading_of(shape, at, edit rng), rng.below(1 << most_bits))
+        if at % 10 == 9 { digest.note_answers(histogram) }
+      }
+    }
+
     Console.print("{shape}: {digest.value}")
   }
 }
