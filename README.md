@@ -27,6 +27,7 @@ It prints `95% of 200000 readings are at most 9.0`.
 |-|-|-|
 | `Sketch.new(seed)` | Returns an empty sketch. The same seed and calls give the same answers. | |
 | `add(reading)` | Records an F32. | 4.5 ns |
+| `add_repeated(reading, times)` | Records a reading from 0 to 2^63 - 1 times, as from a histogram or a parked blade. | 0.1 to 5 µs |
 | `merge(other)` | Takes in another sketch's readings. | 8 µs |
 | `quantile(fraction)` | Returns the reading at a fraction from 0 to 1. Within one reading's share of either end, it's the exact extreme. | 500 ns |
 | `rank(reading)` | Returns the share of the readings that are at most this one. | 110 ns |
@@ -36,7 +37,9 @@ It prints `95% of 200000 readings are at most 9.0`.
 | `saved_size()`, `max_saved_size` | The bytes that this sketch needs, and the most that any does, which is 4,279. | |
 | `Sketch.load(bytes)` | Returns the sketch at the start of some bytes, and the number that it used. | 750 ns |
 
-An empty sketch answers none. A call fails with `Refused` if it's given a NaN reading, or would take the count past 2^63 - 1. The times are from bench/main.stet, on a server's core with AVX-512. A quantile takes up to about 6 µs among many equal readings, or if they repeat in step with the sketch's sample. Past some billions of readings, it can take tens of µs. No test checks these times.
+An empty sketch answers none. A call fails with `Refused` if it's given a NaN reading, or would take the count past 2^63 - 1. The times are from bench/main.stet, on a server's core with AVX-512. A quantile takes up to about 6 µs among many equal readings, or if they repeat in step with the sketch's sample. Past some billions of readings, it can take tens of µs. `add_repeated` takes about 140 ns for a dozen times, 1 µs for millions and 5 µs for the largest number, and up to about 20 µs if it has to compact many levels. No test checks these times.
+
+`add_repeated` with 1 is just `add`, and with 0 it changes nothing. A NaN is refused whatever the number, and a number that's too large adds none of its readings. Ranks and percentiles are as close as after that many single adds, but needn't be the very same.
 
 bench/monitor.stet times a whole monitor: twenty million readings over 360 blades, with a roll-up and a report twelve times along the way. One run takes about 0.11 s, or 0.15 s with only AVX2. The answers are meant to be the same on every processor, and "What's only tested" says which are compared.
 
@@ -100,7 +103,7 @@ Up to 1,024 readings, every answer is exact. After that, a sketch's worst rank e
 
 A rank is 1 only if no reading was higher, and 0 only if none was as low. But a few spikes may all have been dropped, and then a limit below them ranks as if just one reading had passed it. So a rank just short of 1 shows that a limit was passed, but not how often. The same goes for a rank just over 0.
 
-It's a KLL sketch, whose levels share one array of 1,024 slots. When that's full, the lowest full level is sorted, and a coin toss moves its odd or its even items up a level at double weight. A merge mixes the two sketches' coins, so errors don't build up if a blade's new sketches keep using its seed. compactors.stet has the details, network.stet does the sorting, and ranks.stet answers the queries.
+It's a KLL sketch, whose levels share one array of 1,024 slots. When that's full, the lowest full level is sorted, and a coin toss moves its odd or its even items up a level at double weight. A merge mixes the two sketches' coins, so errors don't build up if a blade's new sketches keep using its seed. A repeated reading goes straight onto the top level, as up to 1,024 copies, and each level below takes one bit of the remainder. compactors.stet has the details, network.stet does the sorting, and ranks.stet answers the queries.
 
 ## The demo
 It simulates 360 blades and twenty million readings, in under a fifth of a second, and finds the cracked blades by their 95th percentiles. `--help` lists its options.
@@ -117,36 +120,38 @@ It simulates 360 blades and twenty million readings, in under a fifth of a secon
     …
 
 ## What's proved
-These hold for every sketch, after any adds, merges and loads. The claims are in bladesketch.stet, laws.stet and proved.stet, and most of their lemmas are in proofs/. They speak of `arrived`, a list of all the readings that only proofs can see.
+These hold for every sketch, after any adds (single or repeated), merges and loads. The claims are in bladesketch.stet, laws.stet and proved.stet, and most of their lemmas are in proofs/. They speak of `arrived`, a list of all the readings that only proofs can see.
 
 - **Weights.** `count` is the number of readings, and the stored weights add up to it. `each_stored` gives each stored reading and its weight once, unless the visit fails.
 - **Extremes.** `smallest()` and `largest()` return exactly the least and the greatest reading that arrived, as do the quantiles at 0 and 1. Among n readings, a fraction of at most 1/n gives the least, and one above (n - 1)/n gives the greatest.
 - **Real readings.** Every stored reading and every quantile is a reading that arrived, so it's never padding or a NaN.
 - **Ranks.** A rank is 0 below the smallest reading, 1 from the largest on, and strictly between 0 and 1 everywhere else, at any count. There it's the stored weight at or below the reading, kept from 1 to n - 1 and divided by n, or the greatest float below 1 if that rounds to 1. It never falls as the reading rises.
 - **Quantiles.** A quantile's own rank reaches its fraction, and for a fraction above 0, no lower reading's does. It's a stored reading, unless the fraction is one that gives an extreme. A higher fraction never gives a lower reading.
+- **Repeats.** `add_repeated` raises the count by exactly its number, and just that many of its reading arrive. With 1, it leaves the sketch that `add` would, to the bit, and with 0 it changes nothing. Whatever the number, it makes at most 1,087 compactions and 1,087 insertions. That the added weight goes to that reading, and not to another that arrived, is only tested.
 - **Sorting.** Halving a level keeps just the alternate readings that a full sort would, and changes no slot outside the level. That covers every size, and any runs that the level has.
 - **Refusals.** A call is refused only for NaN or too large a count. A refusal gives the right reason, and changes nothing. Only an empty sketch answers none.
 - **Saving.** `save` writes the layout in FORMAT.md, in just the bytes that `saved_size()` tells, and changes no others. It's refused only for a shorter buffer, and then changes none.
 - **Loading.** If any bytes load, the ones that were used are that sketch's only saved form, so saving it gives them again. If a saved sketch loads, it has the original's count, extremes and coins, and the same stored readings and weights in the same order. That it does load is only tested.
 - **Bad bytes.** A change to one byte of a saved sketch is always refused, and any proper beginning of one is cut short. `max_saved_size` bytes or more never are. `:not_a_sketch` and `:unknown_version` are given just when the table above says.
-- `add`, `merge`, `rank`, `quantile`, `smallest`, `largest`, `saved_size`, `save` and `load` never allocate, panic or loop forever. Nor does `each_stored`, given a visit that does nothing, and a new sketch doesn't allocate.
+- `add`, `add_repeated`, `merge`, `rank`, `quantile`, `smallest`, `largest`, `saved_size`, `save` and `load` never allocate, panic or loop forever. Nor does `each_stored`, given a visit that does nothing, and a new sketch doesn't allocate.
 
 A program that loads a sketch never saw its readings, so there `arrived` starts as the stored readings and the two extremes in the bytes. Whatever those bytes were, the weights add up to the count, nothing is a NaN, and the extremes, ranks and quantiles agree as above. But that the count is right, that those readings were measured, and that none lay beyond the extremes all rest on the saver's word. They're true of the original readings if this package saved the bytes, and they came through unchanged.
 
 The proofs stop at what's stored: they say that the answers are right for those readings and weights, and not that those are a fair sample. They're about the source code, and rely on the claims of Stet's library. The claim on `each_stored` is about its calls of a one-line helper, and is proved for the visits in this project. That the helper passes each reading and weight on to the visit, and its failure back, is only tested. That nothing allocates is checked in this project's build, and not again in yours or in JavaScript.
 
 ## What's only tested
-- Ranks and percentiles are within 1% of a full sort's, for seven shapes of stream, three ways of merging, the full-size farm, and generated routines of adds and merges in which every sketch has the same seed. That's a matter of chance, and not a guarantee.
-- That `add` and `merge` store the readings that they're given, and not others that arrived. Which level is compacted and when, that its toss is fresh, and which level each survivor or merged reading lands on. The stored readings and every answer are the same, to the bit, as those of the plain sketch in tests/plain.tests, on a turbine's readings, awkward streams and generated mixes of adds and merges.
+- Ranks and percentiles are within 1% of a full sort's, for seven shapes of stream, three ways of merging, the full-size farm, and generated routines of adds and merges in which every sketch has the same seed. So are those of histograms, in the same seven shapes and with six patterns of numbers up to 2^50. That's a matter of chance, and not a guarantee.
+- That `add`, `add_repeated` and `merge` store the readings that they're given, and not others that arrived. Which level is compacted and when, that its toss is fresh, and which level each survivor or merged reading lands on. The stored readings and every answer are the same, to the bit, as those of the plain sketch in tests/plain.tests, on a turbine's readings, awkward streams and histograms, and generated mixes of adds and merges.
 - Every saved sketch loads, and then goes on as the original would have, to the bit. Sketches that are saved and loaded between generated adds and merges match a plain one that never was, and so do stacks of every height.
 - Just the nonsense that FORMAT.md lists is damaged. The plain sketch judges generated forms with a correct checksum, and predicts what those that load go on to do.
 - The bytes in tests/version_1.tests still load. They were made from FORMAT.md in another language.
-- Nothing is dropped until the 1,024 slots are full, and no reading is stored more often than it arrived.
+- Nothing is dropped until more than 1,024 readings have arrived, and no reading is stored more often than it arrived.
 - A sketch takes 4,288 bytes.
+- `add_repeated` makes at most 126 compactions in the cases of compactors.tests, whose numbers have every bit set, up to the largest.
 - The 95th percentile of a blade's readings is usually found in a scan or two. ranks.tests counts the scans for twelve simulated blades of 55,556 readings each.
 - Builds for AVX-512, for AVX2 and without vectors give the same answers and saved bytes, on streams that reach every size of network (test/processors.sh). Without AVX-512, that script compares the other two and reports a skip. No test runs the optimized code for older x86 processors, or for arm64.
-- A program that imports the package passes its proofs and can be released. It has to prove some of the package's claims again, which takes about a minute the first time, and a search that succeeds in this folder can fail there. So scripts try new projects with empty caches. Those in test/ prove the first example, run the second, and release programs that make each query, or save and load. slow/releases.sh releases both examples, the first under two package names. It also releases programs that ask one thing or everything, one that only saves, and two that load what it wrote. Run it after you change or prune a proof.
+- A program that imports the package passes its proofs and can be released. It has to prove some of the package's claims again, which takes about a minute the first time, and a search that succeeds in this folder can fail there. So scripts try new projects with empty caches. Those in test/ prove the first example, run the second, run one that repeats a reading, and release programs that make each query, or save and load. slow/releases.sh releases both examples, the first under two package names. It also releases programs that ask one thing or everything, two that call `add_repeated`, one that only saves, and two that load what it wrote. Run it after you change or prune a proof.
 
-That a fraction is from 0 to 1 is checked at run time, in the caller, which panics if it isn't. Use `Fraction.of(x)` for a number from outside.
+That a fraction is from 0 to 1 is checked at run time, in the caller, which panics if it isn't. The same goes for a number of times, which can't be negative. Use `Fraction.of(x)` or `Count.of(n)` for a number from outside.
 
 To prove that your own program doesn't panic, begin its `main` with `claim never panics`, as slow/releases.sh does. A program with `must not panic` can't be released, since that line doesn't use this package's claims to rule out its guards.

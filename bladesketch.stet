@@ -79,7 +79,7 @@ pub type Sketch {
   dropped: Count,
   coins: Rng,
   top: Level,
-  // The extremes of the readings that have been compacted or merged. The rest are on level 0.
+  // The extremes of the readings that were compacted, merged or repeated. The rest are on level 0.
   settled: Extremes,
   // The number of slots on each level. Level 0's include the free ones.
   sizes: [SlotCount; max_levels],
