@@ -120,24 +120,26 @@ It simulates 360 blades and twenty million readings, in under a fifth of a secon
     …
 
 ## What's proved
-These hold for every sketch, after any adds (single or repeated), merges and loads. The claims are in bladesketch.stet, laws.stet and proved.stet, and most of their lemmas are in proofs/. They speak of `arrived`, a list of all the readings that only proofs can see.
+These hold for every sketch, after any adds (single or repeated), merges and loads. The claims are in bladesketch.stet, laws.stet and proved.stet, and most of their lemmas are in proofs/. They speak of `arrived`, a list that only proofs can see, which has every reading that was added or merged in.
 
 - **Weights.** `count` is the number of readings, and the stored weights add up to it. `each_stored` gives each stored reading and its weight once, unless the visit fails.
 - **Extremes.** `smallest()` and `largest()` return exactly the least and the greatest reading that arrived, as do the quantiles at 0 and 1. Among n readings, a fraction of at most 1/n gives the least, and one above (n - 1)/n gives the greatest.
-- **Real readings.** Every stored reading and every quantile is a reading that arrived, so it's never padding or a NaN.
-- **Ranks.** A rank is 0 below the smallest reading, 1 from the largest on, and strictly between 0 and 1 everywhere else, at any count. There it's the stored weight at or below the reading, kept from 1 to n - 1 and divided by n, or the greatest float below 1 if that rounds to 1. It never falls as the reading rises.
+- **Real readings.** Every stored reading and every quantile is a reading that arrived, so it's never made up, and never a NaN.
+- **Ranks.** A rank is 0 below the smallest reading, 1 from the largest on, and strictly between 0 and 1 everywhere else, at any count. In between, it's the stored weight at or below the reading, kept from 1 to n - 1 and divided by n, or the greatest float below 1 if that rounds to 1. It never falls as the reading rises.
 - **Quantiles.** A quantile's own rank reaches its fraction, and for a fraction above 0, no lower reading's does. It's a stored reading, unless the fraction is one that gives an extreme. A higher fraction never gives a lower reading.
-- **Repeats.** `add_repeated` raises the count by exactly its number, and just that many of its reading arrive. With 1, it leaves the sketch that `add` would, to the bit, and with 0 it changes nothing. Whatever the number, it makes at most 1,087 compactions and 1,087 insertions. That the added weight goes to that reading, and not to another that arrived, is only tested.
-- **Sorting.** Halving a level keeps just the alternate readings that a full sort would, and changes no slot outside the level. That covers every size, and any runs that the level has.
-- **Refusals.** A call is refused only for NaN or too large a count. A refusal gives the right reason, and changes nothing. Only an empty sketch answers none.
+- **Repeats.** `add_repeated` raises the count by exactly its number, and the extremes take its reading in. With 1, it leaves the sketch that `add` would, to the bit, and with 0 it changes nothing. Whatever the number, it halves a level at most 1,087 times, and stores at most 1,087 batches of copies. The time that takes is only measured.
+- **Sorting.** The step that halves a level picks just the alternate readings that a full sort would, whatever the level's size and order, and changes no slot outside the level.
+- **Refusals.** An add, a merge or a rank is refused just when it's given a NaN or would make the count too large. A refusal gives the right reason, and changes nothing. Only an empty sketch answers none.
 - **Saving.** `save` writes the layout in FORMAT.md, in just the bytes that `saved_size()` tells, and changes no others. It's refused only for a shorter buffer, and then changes none.
-- **Loading.** If any bytes load, the ones that were used are that sketch's only saved form, so saving it gives them again. If a saved sketch loads, it has the original's count, extremes and coins, and the same stored readings and weights in the same order. That it does load is only tested.
-- **Bad bytes.** A change to one byte of a saved sketch is always refused, and any proper beginning of one is cut short. `max_saved_size` bytes or more never are. `:not_a_sketch` and `:unknown_version` are given just when the table above says.
-- `add`, `add_repeated`, `merge`, `rank`, `quantile`, `smallest`, `largest`, `saved_size`, `save` and `load` never allocate, panic or loop forever. Nor does `each_stored`, given a visit that does nothing, and a new sketch doesn't allocate.
+- **Loading.** Saving a sketch that was just loaded gives the very bytes that it came from. If a saved sketch loads, it has the original's count, extremes and coins, and the same stored readings and weights in the same order. That it does load, and then goes on as the original would have, is only tested.
+- **Bad bytes.** A saved sketch with one byte changed is always refused, and one with its end missing is refused as `:cut_short`. That reason is never given for `max_saved_size` bytes or more. `:not_a_sketch` and `:unknown_version` are given just when the table above says.
+- **Safety.** `add`, `add_repeated`, `merge`, `rank`, `quantile`, `smallest`, `largest`, `saved_size`, `save` and `load` never allocate, panic or loop forever. Nor does `each_stored`, given a visit that does nothing, and a new sketch doesn't allocate. But your own program panics if it passes a fraction outside 0 to 1, or a negative number of times. Use `Fraction.of(x)` or `Count.of(n)` for a number from outside.
+
+How close the answers are isn't proved, even up to 1,024 readings. Ranks and quantiles are proved right for the stored readings and weights. That adding, merging and halving put each weight on the right reading, and not on another that arrived, is only tested.
 
 A program that loads a sketch never saw its readings, so there `arrived` starts as the stored readings and the two extremes in the bytes. Whatever those bytes were, the weights add up to the count, nothing is a NaN, and the extremes, ranks and quantiles agree as above. But that the count is right, that those readings were measured, and that none lay beyond the extremes all rest on the saver's word. They're true of the original readings if this package saved the bytes, and they came through unchanged.
 
-The proofs stop at what's stored: they say that the answers are right for those readings and weights, and not that those are a fair sample. They're about the source code, and rely on the claims of Stet's library. The claim on `each_stored` is about its calls of a one-line helper, and is proved for the visits in this project. That the helper passes each reading and weight on to the visit, and its failure back, is only tested. That nothing allocates is checked in this project's build, and not again in yours or in JavaScript.
+The proofs are about the source code, and rely on the claims of Stet's library. The claim on `each_stored` is about its calls of a one-line helper, and is proved for the visits in this project. That the helper passes each reading and weight on to the visit, and its failure back, is only tested. That nothing allocates is checked in this project's build, and not again in yours or in JavaScript.
 
 ## What's only tested
 - Ranks and percentiles are within 1% of a full sort's, for seven shapes of stream, three ways of merging, the full-size farm, and generated routines of adds and merges in which every sketch has the same seed. So are those of histograms, in the same seven shapes and with six patterns of numbers up to 2^50. That's a matter of chance, and not a guarantee.
@@ -151,7 +153,5 @@ The proofs stop at what's stored: they say that the answers are right for those 
 - The 95th percentile of a blade's readings is usually found in a scan or two. ranks.tests counts the scans for twelve simulated blades of 55,556 readings each.
 - Builds for AVX-512, for AVX2 and without vectors give the same answers and saved bytes, on streams that reach every size of network (test/processors.sh). Without AVX-512, that script compares the other two and reports a skip. No test runs the optimized code for older x86 processors, or for arm64.
 - A program that imports the package passes its proofs and can be released. It has to prove some of the package's claims again, which takes about a minute the first time, and a search that succeeds in this folder can fail there. So scripts try new projects with empty caches. Those in test/ prove the first example, run the second, run one that repeats a reading, and release programs that make each query, or save and load. slow/releases.sh releases both examples, the first under two package names. It also releases programs that ask one thing or everything, two that call `add_repeated`, one that only saves, and two that load what it wrote. Run it after you change or prune a proof.
-
-That a fraction is from 0 to 1 is checked at run time, in the caller, which panics if it isn't. The same goes for a number of times, which can't be negative. Use `Fraction.of(x)` or `Count.of(n)` for a number from outside.
 
 To prove that your own program doesn't panic, begin its `main` with `claim never panics`, as slow/releases.sh does. A program with `must not panic` can't be released, since that line doesn't use this package's claims to rule out its guards.
