@@ -13,6 +13,7 @@ readme_block() {
 
 readme_example=$(readme_block 1)
 readme_saving_example=$(readme_block 2)
+readme_hourly_example=$(readme_block 3)
 
 # write_monitor NAME SOURCE
 # Moves to a new project that has the package as NAME, and SOURCE as its program. The cache starts
