@@ -10,7 +10,7 @@ None.
 4. A percentile is always a reading that really arrived. A higher reading never has a lower rank, a higher percentile is never a lower reading, and a percentile's own rank reaches its fraction.
 5. A sketch stays at a few kilobytes, and never allocates as readings arrive, or when it's saved or loaded.
 6. A reading or a merge that's refused leaves the sketch as it was. A save that's refused leaves the buffer as it was.
-7. A program that uses the package as README.md shows passes its proofs and can be released, whether it makes one of the calls or all of them. It needs nothing left from an earlier proof on that machine.
+7. README.md's examples print what it says. A program that uses the package as README.md shows passes its proofs and can be released, whether it makes one of the calls or all of them. It needs nothing left from an earlier proof on that machine.
 8. A rank is 1 only if no reading was higher, and 0 only if none was as low, at any count.
 9. A sketch that's saved and loaded can't be told from the original, to the bit, at once or after any further adds and merges.
 10. No bytes make loading panic or hang, or give a sketch whose weights, extremes, ranks and percentiles disagree. Whether its readings were really measured is taken on the saver's word.
@@ -25,7 +25,6 @@ None.
 - A fraction of at most 1/n gives exactly the smallest reading. A fraction of 1, or one above (n - 1)/n, gives exactly the largest. These quotients are rounded as a rank's is.
 - A quantile is never interpolated. For any other fraction, it's the smallest stored reading whose rank reaches the fraction, so the median of 1 to 100 is 50.
 - A percentile of ordinary vibration readings is usually found in a scan or two of the stored readings.
-- Merging the same sketch twice counts its readings twice.
 - Adding a reading 1 time in one call is a single add, to the bit. Adding it 0 times changes nothing, and is accepted even by a sketch that can count no more.
 - A NaN is refused as not a number however many times it's added, even 0, or too many to count. Any other reading that would take the count past 2^63 - 1 is refused whole. A negative number of times panics in the caller.
 - While the count is at most 1,024, a reading that's added many times in one call is stored once for each. So the answers are still exact, and the saved form is still version 1's.

@@ -98,6 +98,65 @@ A loaded sketch needs no seed, and goes on just as the original would have. Savi
 
 A change to one byte is always refused, and other accidental damage passes the CRC-32 about once in four billion times. That's no defense against forgery: well-formed readings load, whether or not they were measured.
 
+## Reporting again and again
+**A reading must reach a roll-up only once.** Bytes can't tell old readings from new, so a merge counts them all. If a monitor merges each hourly report of a blade's running sketch, a day's first hour counts 24 times and its last just once, which can hide a recent fault. Do one of these instead:
+
+- **The monitor keeps only each blade's latest sketch, and rolls up afresh.** This survives a lost or repeated report, since the next one has all that a lost one had, and a repeat adds nothing.
+- **The controller starts a new sketch after each report,** and the monitor merges each report once. This survives neither. A lost report's readings are gone for good, and a repeated one's count twice.
+
+Here's the first way, for a blade that reads 1 for 22 hours and then 3:
+
+```stet
+import wind/bladesketch { Sketch }
+
+// Saved bytes don't say whose they are or when they were saved, so send that with them.
+data Report { blade: Int, hour: Int, bytes: List<u8> }
+
+fn report_of(blade: Int, hour: Int, sketch: Sketch) -> Report {
+  var bytes = List.filled(sketch.saved_size(), u8(0))
+  _ = sketch.save(edit bytes)
+  Report { blade, hour, bytes }
+}
+
+type Monitor { expected: Size, latest: Map<Int, Latest> = Map() }
+type Latest { hour: Int, sketch: Sketch }
+data WrongBladeCount { expected: Size, came: Size }
+
+// A report replaces its blade's last one, unless it's a repeat or was overtaken on the way.
+fn Monitor.receive(edit self, report: Report) {
+  if @latest.get(report.blade) is some(kept) and kept.hour >= report.hour { return }
+  (sketch, _) = Sketch.load(report.bytes)
+  @latest[report.blade] = Latest { hour: report.hour, sketch }
+}
+
+// Each roll-up starts empty, so it takes in each reading once.
+fn Monitor.roll_up(self) -> Sketch {
+  if @latest.size != @expected { fail WrongBladeCount { expected: @expected, came: @latest.size } }
+  var turbine = Sketch.new(2)
+  for _, kept in @latest { turbine.merge(kept.sketch) }
+  turbine
+}
+
+fn main() {
+  var blade = Sketch.new(1), monitor = Monitor { expected: 1 }
+  for hour in 1..=24 {
+    for _ in 0..1000 { blade.add(if hour <= 22 { 1.0 } else { 3.0 }) }
+    report = report_of(1, hour, blade)
+
+    // Hour 5's report is lost, and hour 24's comes twice.
+    if hour != 5 { monitor.receive(report) }
+    if hour == 24 { monitor.receive(report) }
+  }
+
+  turbine = monitor.roll_up()
+  median = turbine.quantile(0.5) else return
+  high = turbine.quantile(0.95) else return
+  Console.print("{turbine.count} readings have a median of {median}, and 95% are at most {high}")
+}
+```
+
+It prints `24000 readings have a median of 1, and 95% are at most 3`. A blade's part of the roll-up is only as recent as its latest report, so watch for one whose reports have stopped. The hour must keep rising from day to day and through a restart. A controller that restarts should load its last saved sketch, or its next report will replace the blade's history.
+
 ## How close it is
 Up to 1,024 readings, every answer is exact. After that, a sketch's worst rank error over the 99 percentiles is typically 0.35%. In the twenty million readings of test/full_size.stet, no blade, turbine or farm is off by 0.7%. So the 95th percentile is almost always somewhere from the 94th to the 96th, and the 99.9th can't be told from the largest reading. Errors grow if two sketches keep taking each other in, which counts their readings again each time: after thirty rounds of that, 1% is typical. The error is in rank, so where readings are sparse, the value may be further off.
 
@@ -147,11 +206,12 @@ The proofs are about the source code, and rely on the claims of Stet's library. 
 - Every saved sketch loads, and then goes on as the original would have, to the bit. Sketches that are saved and loaded between generated adds and merges match a plain one that never was, and so do stacks of every height.
 - Just the nonsense that FORMAT.md lists is damaged. The plain sketch judges generated forms with a correct checksum, and predicts what those that load go on to do.
 - The bytes in tests/version_1.tests still load. They were made from FORMAT.md in another language.
+- The hourly example's monitor rolls up each reported reading once, whichever generated reports are lost, repeated or late.
 - Nothing is dropped until more than 1,024 readings have arrived, and no reading is stored more often than it arrived.
 - A sketch takes 4,288 bytes.
 - `add_repeated` makes at most 126 compactions in the cases of compactors.tests, whose numbers have every bit set, up to the largest.
 - The 95th percentile of a blade's readings is usually found in a scan or two. ranks.tests counts the scans for twelve simulated blades of 55,556 readings each.
 - Builds for AVX-512, for AVX2 and without vectors give the same answers and saved bytes, on streams that reach every size of network (test/processors.sh). Without AVX-512, that script compares the other two and reports a skip. No test runs the optimized code for older x86 processors, or for arm64.
-- A program that imports the package passes its proofs and can be released. It has to prove some of the package's claims again, which takes about a minute the first time, and a search that succeeds in this folder can fail there. So scripts try new projects with empty caches. Those in test/ prove the first example, run the second, run one that repeats a reading, and release programs that make each query, or save and load. slow/releases.sh releases both examples, the first under two package names. It also releases programs that ask one thing or everything, two that call `add_repeated`, one that only saves, and two that load what it wrote. Run it after you change or prune a proof.
+- A program that imports the package passes its proofs and can be released. It has to prove some of the package's claims again, which takes about a minute the first time, and a search that succeeds in this folder can fail there. So scripts try new projects with empty caches. Those in test/ prove the first example, run the other two, run one that repeats a reading, and release programs that make each query, or save and load. slow/releases.sh releases all three examples, the first under two package names. It also releases programs that ask one thing or everything, two that call `add_repeated`, one that only saves, and two that load what it wrote. Run it after you change or prune a proof.
 
 To prove that your own program doesn't panic, begin its `main` with `claim never panics`, as slow/releases.sh does. A program with `must not panic` can't be released, since that line doesn't use this package's claims to rule out its guards.

@@ -14,6 +14,8 @@ safe_example=$(printf '%s\n' "$readme_example" | sed 's/^fn main() {$/&\n  claim
 expect_release wind/bladesketch "$safe_example" "95% of 200000 readings are at most 9.0"
 
 expect_release wind/bladesketch "$readme_saving_example" "95% of 30000 readings are at most 25482"
+expect_release wind/bladesketch "$readme_hourly_example" \
+  "24000 readings have a median of 1, and 95% are at most 3"
 
 # One program only saves, and the next two only load what it wrote.
 controller='import wind/bladesketch { Sketch }
