@@ -1,0 +1,26 @@
+#!/bin/sh
+# Checks that the monitor in README.md's saving example notices a lost or an extra blade. It's
+# changed only to read its message from standard input.
+set -eu
+. tests/monitors.sh
+
+stet build tests/blades.stet --dev -o "$folder/blades"
+write_monitor wind/bladesketch "import io
+$(printf '%s\n' "$readme_saving_example" |
+  sed 's/message\[\.\.size\]/io.read_stdin()/; s/size = write_message/_ = write_message/')"
+stet build src/main.stet --dev -o monitor
+
+# expect_refusal REASON
+# Expects the monitor to fail on its standard input, with this reason and no percentile.
+expect_refusal() {
+  if ./monitor > printed 2> logged || [ -s printed ] || ! grep -qF "$1" logged; then
+    printf 'The monitor should have failed with "%s". It said:\n' "$1" >&2
+    cat printed logged >&2
+    exit 1
+  fi
+}
+
+test "$("$folder/blades" 1 2 3 | ./monitor)" = "95% of 30000 readings are at most 25482"
+"$folder/blades" 1 2 | expect_refusal "3 blades were expected, and 2 came"
+"$folder/blades" | expect_refusal "3 blades were expected, and 0 came"
+"$folder/blades" 1 2 3 3 | expect_refusal "3 blades were expected, and 4 came"
