@@ -24,3 +24,21 @@ test "$("$folder/blades" 1 2 3 | ./monitor)" = "95% of 30000 readings are at mos
 "$folder/blades" 1 2 | expect_refusal "3 blades were expected, and 2 came"
 "$folder/blades" | expect_refusal "3 blades were expected, and 0 came"
 "$folder/blades" 1 2 3 3 | expect_refusal "3 blades were expected, and 4 came"
+
+# Wherever a longer message is cut, there's a percentile just if three whole blades are left. The
+# cuts are at each blade's end, on either side of it, and in steps through the rest.
+"$folder/blades" 1 2 3 1 2 3 > message
+came=0 start=0
+for number in 1 2 3 1 2 3; do
+  end=$((start + $("$folder/blades" $number | wc -c)))
+  for size in $(seq $((start + 1)) 89 $((end - 1))) $((end - 1)); do
+    head -c "$size" message | expect_refusal "the saved sketch is cut short"
+  done
+
+  came=$((came + 1)) start=$end
+  if [ $came = 3 ]; then
+    test "$(head -c $end message | ./monitor)" = "95% of 30000 readings are at most 25482"
+  else
+    head -c $end message | expect_refusal "3 blades were expected, and $came came"
+  fi
+done
