@@ -31,4 +31,5 @@ None.
 - A saved sketch takes at most 200 bytes, plus 4 for each stored reading. Saving a sketch that was just loaded gives the bytes that it came from.
 - Bytes whose header tells of more than 1,024 stored readings are damaged, and not cut short, even if those readings haven't all come. No wait could mend them. Any other damage is only looked for once all the bytes are there.
 - Bytes whose coins are all zero are damaged, since no seed leads there, and every toss would fall the same way.
+- A monitor in README.md that has the wrong number of blades fails, so it logs the two numbers on standard error, and its exit code is 1.
 - The demo calls a blade suspect if its 95th percentile is over 1.5 times the farm's.

@@ -56,15 +56,24 @@ fn write_message(blades: [Sketch], edit message: [u8]) -> Size {
   size
 }
 
+data WrongBladeCount { expected: Size, came: Size }
+
+WrongBladeCount is Shown {
+  fn text(self) -> LogLine { "{@expected} blades were expected, and {@came} came" }
+}
+
 // The monitor loads them one after another, and rolls them up.
-fn roll_up(message: [u8]) -> Sketch {
-  var turbine = Sketch.new(4), at = 0
+fn roll_up(message: [u8], expected: Size) -> Sketch {
+  var turbine = Sketch.new(4), at = 0, came = 0
   while at < message.size {
     (blade, used) = Sketch.load(message[at..])
     turbine.merge(blade)
     at += used
+    came += 1
   }
 
+  // A message that's cut between two sketches looks whole, so only their number shows the loss.
+  if came != expected { fail WrongBladeCount { expected, came } }
   turbine
 }
 
@@ -77,13 +86,13 @@ fn main() {
   var message = [u8(0); 3 * max_saved_size]
   size = write_message(blades, edit message)
 
-  turbine = roll_up(message[..size])
+  turbine = roll_up(message[..size], 3)
   high = turbine.quantile(0.95) else return
   Console.print("95% of {turbine.count} readings are at most {high}")
 }
 ```
 
-It prints `95% of 30000 readings are at most 25482`. A message that's cut just between two sketches looks whole, so if your link might cut one, check the number of blades too.
+It prints `95% of 30000 readings are at most 25482`. With any other number of blades, it gives no percentile. Without the third, it fails with `3 blades were expected, and 2 came`. The number can't show that one blade came twice in place of another, so if that could happen, send each blade's name too, as the next example does.
 
 A loaded sketch needs no seed, and goes on just as the original would have. Saving it at once gives the bytes that it came from. The bytes are the same on every processor, and later releases will still load them. [FORMAT.md](FORMAT.md) has the layout.
 
@@ -206,6 +215,7 @@ The proofs are about the source code, and rely on the claims of Stet's library. 
 - Every saved sketch loads, and then goes on as the original would have, to the bit. Sketches that are saved and loaded between generated adds and merges match a plain one that never was, and so do stacks of every height.
 - Just the nonsense that FORMAT.md lists is damaged. The plain sketch judges generated forms with a correct checksum, and predicts what those that load go on to do.
 - The bytes in tests/version_1.tests still load. They were made from FORMAT.md in another language.
+- The saving example's monitor gives a percentile for three whole blades, and none for other numbers from 0 to 6, or for a message that's cut inside a blade.
 - The hourly example's monitor rolls up each reported reading once, whichever generated reports are lost, repeated or late.
 - Nothing is dropped until more than 1,024 readings have arrived, and no reading is stored more often than it arrived.
 - A sketch takes 4,288 bytes.
