@@ -41,10 +41,10 @@ test "another fifth byte is an unknown version, even if nothing follows it" {
   expect refusal_of(bytes) == :unknown_version and refusal_of(bytes[..5]) == :unknown_version
 }
 
-test "every change to one byte is refused, and isn't cut short if enough follows" {
+test "every change to one byte is refused, and never as cut short, whether or not more follows" {
   set_time_limit(120s)
   original = hundred()
-  var bytes = original + List.filled(4296 - original.size, u8(0))
+  var bytes = original + List.filled(4296 - original.size, u8(0)), counts = Map<Unloadable, Int>()
   for at, byte in original {
     reason: Unloadable = match at {
       0..=3 => :not_a_sketch
@@ -54,13 +54,41 @@ test "every change to one byte is refused, and isn't cut short if enough follows
 
     for change in 1..=255 {
       bytes[at] = byte ^ u8(change)
-      expect refusal_of(bytes) == reason
-      expect refusal_of(bytes[..original.size]) is some(alone)
-        and (alone == reason or alone == :cut_short)
+      expect refusal_of(bytes) == reason and refusal_of(bytes[..original.size]) == reason
+      counts.increment(reason)
     }
 
     bytes[at] = byte
   }
+
+  expect counts.get(:not_a_sketch) == 1020 and counts.get(:unknown_version) == 255
+  expect counts.get(:damaged) == 147_390
+}
+
+test "a changed size or count is damaged as soon as the header has come" {
+  bytes = changed(hundred(), each(53, 5), 101)
+  expect bytes.size == 583 and refusal_of(bytes) == :damaged
+  expect refusal_of(bytes[..179]) == :damaged and refusal_of(bytes[..178]) == :cut_short
+}
+
+test "a changed reading is only damaged once all the bytes have come" {
+  bytes = changed(hundred(), 200, hundred()[200] ^ 1)
+  expect refusal_of(bytes) == :damaged and refusal_of(bytes[..582]) == :cut_short
+}
+
+// Returns an empty sketch's header, with another count and another size for the highest level.
+fn header_with(count: u64, highest_size: u16) -> List<u8> {
+  var header = copy saved(Sketch.new(1))[..179]
+  header.store_le64(5, count)
+  header.store_le16(53 + 2 * 62, highest_size)
+  header
+}
+
+test "a header alone is damaged if its count is too large, or only adds up by wrapping" {
+  expect refusal_of(header_with(0, 0)) == :cut_short
+  expect refusal_of(header_with(0, 4)) == :damaged
+  expect refusal_of(header_with(1 << 63, 2)) == :damaged
+  expect refusal_of(header_with(1 << 62, 1)) == :cut_short
 }
 
 fn hundred_form() -> Form {
