@@ -384,6 +384,18 @@ pub fn Sketch.load(bytes: [u8]) -> (Sketch, Size) fails Unloadable {
   claim (fails :not_a_sketch) == any at in 0..min(bytes.size, 4) { bytes[at] != "BVQS"[at] }
   claim (fails :unknown_version) == (bytes.starts_with("BVQS") and bytes.size > 4 and bytes[4] != 1)
   claim if bytes.size >= max_saved_size { never (fails :cut_short) }
+
+  // A receiver waits for a whole header, and then only for what a header that adds up tells of.
+  claim if not (fails :not_a_sketch) and not (fails :unknown_version) {
+    if bytes.size < 179 {
+      fails :cut_short
+    } else if header_adds_up(bytes) {
+      (fails :cut_short) == (bytes.size < 183 + 4 * stored_below(bytes, max_levels))
+    } else {
+      fails :damaged
+    }
+  }
+
   claim if succeeds {
     result.1 <= bytes.size and result.0.is_saved_in(bytes[..result.1])
   }

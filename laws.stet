@@ -139,13 +139,15 @@ pub proof fn beginning_is_cut_short(sketch: Sketch, bytes: [u8], size: Size) {
   header_tells_the_size(sketch, bytes)
 }
 
-// A change to any one byte of a saved sketch is refused, whatever follows it.
+// A change to any one byte of a saved sketch is refused, whatever follows it, and the receiver is
+// never told to wait for more.
 pub proof fn changed_byte_is_refused(sketch: Sketch, bytes: [u8], at: Size, byte: u8) {
   spec size = sketch.saved_size()
 
   require at < size <= bytes.size, sketch.is_saved_in(bytes[..size]), byte != bytes[at]
 
   claim not (Sketch.load(bytes.with_item_at(at, byte)) returns _)
+  claim not (Sketch.load(bytes.with_item_at(at, byte)) fails :cut_short)
 
   spec changed = bytes.with_item_at(at, byte)
   if Sketch.load(changed) returns (loaded, used) {

@@ -285,6 +285,23 @@ spec fn stored_below(bytes: [u8], end: Int) -> Int {
   if end <= 0 { 0 } else { stored_below(bytes, end - 1) + size_in(bytes, end - 1) }
 }
 
+// The total weight of those readings.
+spec fn saved_weight_below(bytes: [u8], end: Int) -> Int {
+  if end <= 0 {
+    0
+  } else {
+    saved_weight_below(bytes, end - 1) + size_in(bytes, end - 1) * pow2(end - 1)
+  }
+}
+
+// Whether a header's sizes fit in a sketch, and give a count that does too.
+spec fn header_adds_up(bytes: [u8]) -> Bool {
+  bytes.size >= 179
+    and stored_below(bytes, max_levels) <= 1024
+    and bytes.load_le64(5) == saved_weight_below(bytes, max_levels)
+    and bytes.load_le64(5) <= Int.max_value()
+}
+
 spec fn readings_at(extremes: Extremes) -> [F32] {
   if extremes.is_empty() {
     []

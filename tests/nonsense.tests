@@ -86,6 +86,27 @@ test "so is a form from any seed" (seed: Int) {
   _ = expect_plain_outcome(any_form(edit rng), edit rng)
 }
 
+fn has_damaged_header(form: Form) -> Bool {
+  var weight: i128 = 0
+  for level, readings in form.levels { weight += i128(readings.size) << level }
+  form.levels.flatten().size > 1024 or form.count >= 1 << 63 or weight != form.count
+}
+
+test "a form that hasn't all come is cut short, unless its header has come and is damaged" (
+  seed: Int,
+) {
+  var rng = random.new(seed)
+  form = any_form(edit rng)
+  bytes = form.bytes()
+  for size in [178, 179, rng.below(bytes.size), bytes.size - 1] {
+    if size >= 179 and has_damaged_header(form) {
+      expect Sketch.load(bytes[..size]) fails :damaged
+    } else {
+      expect Sketch.load(bytes[..size]) fails :cut_short
+    }
+  }
+}
+
 // A loaded stack may be far taller than its count calls for.
 test "a form that loads takes a reading any number of times" (seed: Int) {
   var rng = random.new(seed)
