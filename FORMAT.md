@@ -24,13 +24,13 @@ Make these checks in order, and refuse the bytes at the first that fails.
 | The fifth byte, if there is one, is 1. | Unknown version |
 | There are at least 179 bytes. | Cut short |
 | The levels' sizes add up to at most 1,024. | Damaged |
+| The count is at most 2^63 - 1, and is the sum of the weights that the levels' sizes give. That sum can pass 2^64, and mustn't wrap. | Damaged |
 | There are at least 183 + 4n bytes. Any more aren't part of this sketch. | Cut short |
 | The checksum is right. | Damaged |
-| The count is at most 2^63 - 1, and is the sum of the stored readings' weights. That sum can pass 2^64, and mustn't wrap. | Damaged |
 | No stored reading or extreme is a NaN. | Damaged |
 | If the count is 0, the smallest is infinity and the largest is minus infinity. | Damaged |
 | Every stored reading is from the smallest to the largest, with -0.0 below 0.0. | Damaged |
 | If the count is from 1 to 1,024, every reading is on level 0, and both extremes are among them, to the bit. | Damaged |
 | The coins aren't all zero. | Damaged |
 
-These catch every change to one byte. A change to a level's size changes the sum of the weights. Any other leaves the checksum where it was, and a CRC-32 shows every change to one byte.
+These catch every change to one byte of a whole saved sketch, and never call it cut short. A change to a level's size changes the sum of the weights, which is checked before the sizes are trusted to say where the sketch ends. Any other leaves the checksum where it was, and a CRC-32 shows every change to one byte.

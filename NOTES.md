@@ -14,7 +14,7 @@ None.
 8. A rank is 1 only if no reading was higher, and 0 only if none was as low, at any count.
 9. A sketch that's saved and loaded can't be told from the original, to the bit, at once or after any further adds and merges.
 10. No bytes make loading panic or hang, or give a sketch whose weights, extremes, ranks and percentiles disagree. Whether its readings were really measured is taken on the saver's word.
-11. A change to any one byte of a saved sketch is refused, and any proper beginning of one is refused as cut short.
+11. A whole saved sketch with one byte changed is refused, and never as cut short. Any proper beginning of a saved sketch is refused as cut short.
 12. The same seed and calls save as the same bytes on every processor, and every later release loads them.
 13. A reading that's added n times in one call is counted exactly n times, and no n makes that call slow.
 
@@ -29,7 +29,6 @@ None.
 - A NaN is refused as not a number however many times it's added, even 0, or too many to count. Any other reading that would take the count past 2^63 - 1 is refused whole. A negative number of times panics in the caller.
 - While the count is at most 1,024, a reading that's added many times in one call is stored once for each. So the answers are still exact, and the saved form is still version 1's.
 - A saved sketch takes at most 200 bytes, plus 4 for each stored reading. Saving a sketch that was just loaded gives the bytes that it came from.
-- Bytes whose header tells of more than 1,024 stored readings are damaged, and not cut short, even if those readings haven't all come. No wait could mend them. Any other damage is only looked for once all the bytes are there.
 - Bytes whose coins are all zero are damaged, since no seed leads there, and every toss would fall the same way.
 - A monitor in README.md that has the wrong number of blades fails, so it logs the two numbers on standard error, and its exit code is 1.
 - The demo calls a blade suspect if its 95th percentile is over 1.5 times the farm's.

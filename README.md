@@ -102,10 +102,10 @@ A loaded sketch needs no seed, and goes on just as the original would have. Savi
 |-|-|
 | `:not_a_sketch` | The first four bytes, as far as they go, aren't `BVQS`. |
 | `:unknown_version` | There's a fifth byte, and it isn't 1. |
-| `:cut_short` | The bytes end too soon, even if there are none, so wait for more. A damaged size can look like this, but never in `max_saved_size` bytes or more. |
-| `:damaged` | The checksum is wrong, or the contents make no sense. FORMAT.md lists the checks. |
+| `:cut_short` | The bytes end too soon, even if there are none, so wait for more. It's never given for a whole sketch with one byte changed, or for `max_saved_size` bytes or more. |
+| `:damaged` | The checksum is wrong, or the contents make no sense. The count and the levels' sizes are checked once the first 179 bytes have come, and the rest once they all have. FORMAT.md lists the checks. |
 
-A change to one byte is always refused, and other accidental damage passes the CRC-32 about once in four billion times. That's no defense against forgery: well-formed readings load, whether or not they were measured.
+A change to one byte is always refused. Changes to several can still look cut short, if they leave the count and the sizes agreeing, so put a time limit on any wait. Other accidental damage passes the CRC-32 about once in four billion times. That's no defense against forgery: well-formed readings load, whether or not they were measured.
 
 ## Reporting again and again
 **A reading must reach a roll-up only once.** Bytes can't tell old readings from new, so a merge counts them all. If a monitor merges each hourly report of a blade's running sketch, a day's first hour counts 24 times and its last just once, which can hide a recent fault. Do one of these instead:
@@ -200,7 +200,7 @@ These hold for every sketch, after any adds (single or repeated), merges and loa
 - **Refusals.** An add, a merge or a rank is refused just when it's given a NaN or would make the count too large. A refusal gives the right reason, and changes nothing. Only an empty sketch answers none.
 - **Saving.** `save` writes the layout in FORMAT.md, in just the bytes that `saved_size()` tells, and changes no others. It's refused only for a shorter buffer, and then changes none.
 - **Loading.** Saving a sketch that was just loaded gives the very bytes that it came from. If a saved sketch loads, it has the original's count, extremes and coins, and the same stored readings and weights in the same order. That it does load, and then goes on as the original would have, is only tested.
-- **Bad bytes.** A saved sketch with one byte changed is always refused, and one with its end missing is refused as `:cut_short`. That reason is never given for `max_saved_size` bytes or more. `:not_a_sketch` and `:unknown_version` are given just when the table above says.
+- **Bad bytes.** A whole saved sketch with one byte changed is always refused, and never as `:cut_short`. An unchanged one with its end missing is always refused as `:cut_short`. `:not_a_sketch` and `:unknown_version` are given just when the table above says. Otherwise, bytes are `:damaged` if their first 179 tell of more than 1,024 stored readings, or their count is past 2^63 - 1 or isn't the sum of their weights. Any other bytes are `:cut_short` just if there are fewer than 179, or fewer than those tell of, so never if there are `max_saved_size` or more.
 - **Safety.** `add`, `add_repeated`, `merge`, `rank`, `quantile`, `smallest`, `largest`, `saved_size`, `save` and `load` never allocate, panic or loop forever. Nor does `each_stored`, given a visit that does nothing, and a new sketch doesn't allocate. But your own program panics if it passes a fraction outside 0 to 1, or a negative number of times. Use `Fraction.of(x)` or `Count.of(n)` for a number from outside.
 
 How close the answers are isn't proved, even up to 1,024 readings. Ranks and quantiles are proved right for the stored readings and weights. That adding, merging and halving put each weight on the right reading, and not on another that arrived, is only tested.

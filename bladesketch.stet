@@ -404,14 +404,12 @@ pub fn Sketch.load(bytes: [u8]) -> (Sketch, Size) fails Unloadable {
   if bytes.size > version_at and bytes[version_at] != version { fail :unknown_version }
   if bytes.size < header_size { fail :cut_short }
 
-  // No wait for more bytes could mend a header that tells of too many readings.
-  stored = SlotCount.of(stored_by_header(bytes)) else fail :damaged
-  size = size_with(stored)
+  // No wait for more bytes could mend a header that doesn't add up.
+  header = read_header(bytes) else fail :damaged
+  size = size_with(header.stored)
   if bytes.size < size { fail :cut_short }
 
-  // Leaving off what follows doesn't change the header.
-  proof same_header_stores_the_same(bytes, bytes[..size], max_levels)
-  sketch = read_sketch(bytes[..size], stored) else fail :damaged
+  sketch = read_sketch(bytes[..size], header) else fail :damaged
   (sketch, size)
 }
 

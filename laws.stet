@@ -137,6 +137,9 @@ pub proof fn beginning_is_cut_short(sketch: Sketch, bytes: [u8], size: Size) {
   claim Sketch.load(bytes[..size]) fails :cut_short
 
   header_tells_the_size(sketch, bytes)
+  if size >= header_size {
+    one_size_changes_the_totals(bytes, bytes[..size], 0, max_levels)
+  }
 }
 
 // A change to any one byte of a saved sketch is refused, whatever follows it, and the receiver is
@@ -150,13 +153,15 @@ pub proof fn changed_byte_is_refused(sketch: Sketch, bytes: [u8], at: Size, byte
   claim not (Sketch.load(bytes.with_item_at(at, byte)) fails :cut_short)
 
   spec changed = bytes.with_item_at(at, byte)
-  if Sketch.load(changed) returns (loaded, used) {
-    header_tells_the_size(sketch, bytes)
+  header_tells_the_size(sketch, bytes)
 
-    // The count shows a change to a level's size, and the checksum shows any other.
-    if sizes_at <= at < header_size {
-      changed_size_changes_the_count(sketch, loaded, bytes, at, byte)
-    } else {
+  // The count shows a change to a level's size, and the checksum shows any other.
+  if sizes_at <= at < header_size {
+    changed_size_shows_in_the_header(bytes, at, byte)
+  } else {
+    other_change_keeps_the_size(bytes, at, byte)
+    if Sketch.load(changed) returns (loaded, used) {
+      header_tells_the_size(loaded, changed)
       prove used == size
       checksum_shows_change(bytes[..size], at, byte)
     }

@@ -91,17 +91,67 @@ fn stored_by_header(bytes: [u8]) -> Int {
   stored
 }
 
+// What a header says of the levels, as a sketch keeps it. The top level is the highest that has
+// readings.
+type Header { count: Count, stored: SlotCount, sizes: [SlotCount; max_levels], top: Level }
+  claim @sizes.sum() == slots and slots - @sizes[0] <= @stored <= @count
+  claim weight_below(@sizes, max_levels) == @count + slots - @stored
+  claim every level in @top + 1..max_levels { @sizes[level] == 0 }
+
+// Returns none unless the levels fit in a sketch, and their weights add up to the count. That
+// catches a changed size, which would have a receiver wait for bytes that never come, or move the
+// checksum to where it might happen to be right.
+fn read_header(bytes: [u8]) -> Header? {
+  require bytes.size >= header_size
+  claim (result is not none) == header_adds_up(bytes)
+  claim if result is some(header) {
+    header.is_in(bytes) and header.stored == stored_below(bytes, max_levels)
+  }
+
+  stored = try SlotCount.of(stored_by_header(bytes))
+  count = try Count.of(bytes.load_le64(count_at))
+
+  var sizes: [SlotCount; max_levels] = [0; max_levels], top: Level = 0, weight: i128 = 0
+  for level in 0..max_levels {
+    invariant weight == weight_below(sizes, max_levels)
+      and sizes.sum() == stored_below(bytes, level)
+    invariant sizes.sum() <= weight <= level * (slots << 62)
+    invariant weight == saved_weight_below(bytes, level)
+
+    // The levels so far have their saved sizes.
+    invariant every done in 0..level { sizes[done] == size_in(bytes, done) }
+
+    // Those above the top, and those still to come, are empty.
+    invariant every above in min(top + 1, level)..max_levels { sizes[above] == 0 }
+
+    proof more_levels_store_more(bytes, level + 1, max_levels)
+    spec before = sizes
+    sizes[level] = level_size_in(bytes, level)
+    proof resizing_one_level(before, sizes, level, max_levels)
+    proof level_weight_fits(sizes[level], level)
+    weight += i128(sizes[level]) << level
+    if sizes[level] > 0 { top = level }
+  }
+
+  if weight != count { return none }
+  spec without_free = sizes
+  sizes[0] += slots - stored
+
+  // Each free slot is on level 0, so it adds one to the weight.
+  proof resizing_one_level(without_free, sizes, 0, max_levels)
+  Header { count, stored, sizes, top }
+}
+
 // Returns the sketch in bytes of just the size that their header gives, or none if they're damaged.
-fn read_sketch(bytes: [u8], stored: SlotCount) -> Sketch? {
-  proved require bytes.size == size_with(stored), stored == stored_below(bytes, max_levels)
+fn read_sketch(bytes: [u8], header: Header) -> Sketch? {
+  proved require bytes.size == size_with(header.stored), header.is_in(bytes)
   proved require bytes.starts_with(signature), bytes[version_at] == version
   claim if result is some(sketch) { sketch.is_saved_in(bytes) }
 
   end = bytes.size - checksum_size
   if bytes.load_le32(end) != crc.crc32(0, bytes[..end]) { return none }
 
-  count = try Count.of(bytes.load_le64(count_at))
-  (sizes, top) = try read_levels(bytes, stored, count)
+  Header { count, stored, sizes, top } = header
 
   // Nothing is dropped until the slots are full.
   if count <= slots and count != stored { return none }
@@ -147,54 +197,6 @@ fn coins_in(bytes: [u8]) -> (u64, u64, u64, u64) {
     bytes.load_le64(coins_at + 16),
     bytes.load_le64(coins_at + 24),
   )
-}
-
-// Returns the levels' sizes as a sketch keeps them, and the top level, which is the highest that
-// has readings. It returns none unless their weights add up to the count. That also catches a
-// changed size, which would move the checksum to where it might happen to be right.
-fn read_levels(bytes: [u8], stored: SlotCount, count: Count) -> ([SlotCount; max_levels], Level)? {
-  proved require bytes.size >= header_size, stored == stored_below(bytes, max_levels)
-  claim if result is some((sizes, top)) {
-    sizes.sum() == slots
-      and slots - sizes[0] <= stored <= count
-      and weight_below(sizes, max_levels) == count + slots - stored
-      and every level in top + 1..max_levels { sizes[level] == 0 }
-  }
-
-  claim if result is some((sizes, _)) {
-    every level in 0..max_levels {
-      sizes[level] == size_in(bytes, level) + if level == 0 { slots - stored } else { 0 }
-    }
-  }
-
-  var sizes: [SlotCount; max_levels] = [0; max_levels], top: Level = 0, weight: i128 = 0
-  for level in 0..max_levels {
-    invariant weight == weight_below(sizes, max_levels)
-      and sizes.sum() == stored_below(bytes, level)
-    invariant sizes.sum() <= weight <= level * (slots << 62)
-
-    // The levels so far have their saved sizes.
-    invariant every done in 0..level { sizes[done] == size_in(bytes, done) }
-
-    // Those above the top, and those still to come, are empty.
-    invariant every above in min(top + 1, level)..max_levels { sizes[above] == 0 }
-
-    proof more_levels_store_more(bytes, level + 1, max_levels)
-    spec before = sizes
-    sizes[level] = level_size_in(bytes, level)
-    proof resizing_one_level(before, sizes, level, max_levels)
-    proof level_weight_fits(sizes[level], level)
-    weight += i128(sizes[level]) << level
-    if sizes[level] > 0 { top = level }
-  }
-
-  if weight != count { return none }
-  spec without_free = sizes
-  sizes[0] += slots - stored
-
-  // Each free slot is on level 0, so it adds one to the weight.
-  proof resizing_one_level(without_free, sizes, 0, max_levels)
-  (sizes, top)
 }
 
 // Returns the extremes, or none if there's a NaN, or they disagree with the stored readings.
@@ -255,6 +257,12 @@ spec fn Sketch.has_summary_in(self, bytes: [u8]) -> Bool {
 
 spec fn Sketch.has_sizes_in(self, bytes: [u8]) -> Bool {
   every level in 0..max_levels { size_in(bytes, level) == @size_of(level) }
+}
+
+spec fn Header.is_in(self, bytes: [u8]) -> Bool {
+  bytes.size >= header_size and bytes.load_le64(5) == @count and every level in 0..max_levels {
+    @sizes[level] == size_in(bytes, level) + if level == 0 { slots - @stored } else { 0 }
+  }
 }
 
 spec fn Sketch.has_readings_in(self, bytes: [u8]) -> Bool {

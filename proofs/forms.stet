@@ -13,6 +13,7 @@ proof fn header_tells_the_size(sketch: Sketch, bytes: [u8]) {
   require size <= bytes.size, sketch.is_saved_in(bytes[..size])
 
   claim sketch.has_sizes_in(bytes) and stored_below(bytes, max_levels) == sketch.stored()
+  claim header_adds_up(bytes)
 
   header_tells_the_levels(sketch, bytes, max_levels)
 }
@@ -20,6 +21,7 @@ proof fn header_tells_the_size(sketch: Sketch, bytes: [u8]) {
 proof fn header_tells_the_levels(sketch: Sketch, bytes: [u8], end: Int) {
   require 1 <= end <= max_levels, sketch.has_sizes_in(bytes)
   claim stored_below(bytes, end) == sketch.sizes[..end].sum() - sketch.free()
+  claim saved_weight_below(bytes, end) == sketch.weight_below(end)
 
   if end > 1 { header_tells_the_levels(sketch, bytes, end - 1) }
 }
@@ -41,26 +43,28 @@ proof fn checksum_shows_change(bytes: [u8], at: Int, byte: u8) {
   if at < end { crc.crc32_shows_change(0, bytes[..end], at, byte) }
 }
 
-// Two sketches whose levels differ in just one size have different counts.
-proof fn one_size_changes_the_count(a: Sketch, b: Sketch, level: Level, end: Int) {
-  require 1 <= end <= max_levels
-  require every other in 0..max_levels { other == level or a.size_of(other) == b.size_of(other) }
+// Two headers that differ in at most one level's size differ by just that level's readings.
+proof fn one_size_changes_the_totals(a: [u8], b: [u8], level: Level, end: Int) {
+  require 0 <= end <= max_levels
+  require every other in 0..max_levels { other == level or size_in(a, other) == size_in(b, other) }
 
-  spec change = if level < end { (a.size_of(level) - b.size_of(level)) * pow2(level) } else { 0 }
-  claim a.weight_below(end) == b.weight_below(end) + change
+  spec change = if level < end { size_in(a, level) - size_in(b, level) } else { 0 }
+  claim stored_below(a, end) == stored_below(b, end) + change
+  claim saved_weight_below(a, end) == saved_weight_below(b, end) + change * pow2(level)
 
-  if end > 1 { one_size_changes_the_count(a, b, level, end - 1) }
+  if end > 0 { one_size_changes_the_totals(a, b, level, end - 1) }
 }
 
-proof fn changed_size_changes_the_count(a: Sketch, b: Sketch, bytes: [u8], at: Int, byte: u8) {
-  spec changed = bytes.with_item_at(at, byte)
+proof fn changed_size_shows_in_the_header(bytes: [u8], at: Int, byte: u8) {
+  require header_adds_up(bytes), sizes_at <= at < header_size, byte != bytes[at]
+  claim not header_adds_up(bytes.with_item_at(at, byte))
 
-  require sizes_at <= at < header_size <= bytes.size, byte != bytes[at]
-  require a.has_sizes_in(bytes), b.has_sizes_in(changed)
+  one_size_changes_the_totals(bytes, bytes.with_item_at(at, byte), (at - sizes_at) / 2, max_levels)
+}
 
-  claim a.count != b.count
+proof fn other_change_keeps_the_size(bytes: [u8], at: Int, byte: u8) {
+  require header_size <= bytes.size, 0 <= at < sizes_at or header_size <= at < bytes.size
+  claim stored_below(bytes.with_item_at(at, byte), max_levels) == stored_below(bytes, max_levels)
 
-  spec level = (at - sizes_at) / 2
-
-  one_size_changes_the_count(a, b, level, max_levels)
+  one_size_changes_the_totals(bytes, bytes.with_item_at(at, byte), 0, max_levels)
 }

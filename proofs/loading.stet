@@ -9,13 +9,6 @@ proof fn more_levels_store_more(bytes: [u8], start: Int, end: Int) {
   if start < end { more_levels_store_more(bytes, start, end - 1) }
 }
 
-proof fn same_header_stores_the_same(a: [u8], b: [u8], end: Int) {
-  require a.size >= header_size, b.size >= header_size, a[..header_size] == b[..header_size]
-  claim stored_below(a, end) == stored_below(b, end)
-
-  if end > 0 { same_header_stores_the_same(a, b, end - 1) }
-}
-
 proof fn level_weight_fits(size: SlotCount, level: Level) {
   claim i128(size) << level == size * pow2(level)
   claim size <= size * pow2(level) <= slots << 62

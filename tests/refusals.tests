@@ -192,7 +192,18 @@ test "coins that are all zero are damaged" {
   expect is_damaged(Form { ..hundred_form(), coins: (0, 0, 0, 0) })
 }
 
-test "nonsense that hasn't all come is cut short" {
+test "a wrong count is damaged before all the bytes have come" {
   bytes = Form { ..hundred_form(), count: 101 }.bytes()
-  expect refusal_of(bytes[..bytes.size - 1]) == :cut_short
+  expect refusal_of(bytes[..bytes.size - 1]) == :damaged
+}
+
+test "other nonsense that hasn't all come is cut short, even if its header shows it" {
+  form = each(
+    Form { ..hundred_form(), smallest: F32.nan() },
+    Form { ..hundred_form(), smallest: 200.0 },
+    Form { ..hundred_form(), coins: (0, 0, 0, 0) },
+    Form { ..hundred_form(), count: 200, levels: on_level(1, one_to(100)) },
+  )
+  bytes = form.bytes()
+  expect is_damaged(form) and refusal_of(bytes[..each(179, bytes.size - 1)]) == :cut_short
 }
