@@ -1,6 +1,7 @@
 // Rare high readings can be hidden or magnified, but only within the limit that README.md gives.
 
-import bladesketch { Sketch }
+import bladesketch { Fraction, Sketch }
+import random
 import ./saving { sketch_of }
 
 const readme: [u8] = embed "../README.md"
@@ -32,4 +33,31 @@ test "ten spikes among 55,556 readings can become the 99.9th percentile, within 
   expect readings.count(reading => reading >= 1.0) == 10 and readings.sorted()[55_500] < 1.0
   expect sketch_of(readings, 3).quantile(0.999) == 50.0
   expect 55_546.0 / 55_556.0 - 0.999 <= stated_limit()
+}
+
+// There are from none to a tenth as many spikes as other readings, on either side of those.
+test "a tail of any size is hidden or magnified by no more than the limit" (
+  seed: Int,
+  is_low: Bool,
+  is_histogram: Bool,
+) {
+  set_time_limit(120s)
+  var rng = random.new(seed), sketch = Sketch.new(seed), below_zero = 0
+  (spike_chance, sign) = (0.1 / F64(1 << rng.below(12)), F32(if is_low { -1 } else { 1 }))
+  for _ in 0..if is_histogram { 2000 } else { 20_000 } {
+    reading = sign * if rng.chance(spike_chance) { 50.0 } else { F32(rng.float()) - 2.0 }
+    times = if is_histogram { rng.below(100_000_000) } else { 1 }
+    sketch.add_repeated(reading, times)
+    if reading < 0.0 { below_zero += times }
+  }
+
+  (truth, limit) = (F64(below_zero) / F64(sketch.count), stated_limit())
+  expect sketch.rank(0.0) is some(rank) and (rank - truth).abs() <= limit
+  if Fraction.of(truth - limit) is some(lower) {
+    expect sketch.quantile(lower) is some(found) and found < 0.0
+  }
+
+  if Fraction.of(truth + limit) is some(higher) {
+    expect sketch.quantile(higher) is some(found) and found > 0.0
+  }
 }
