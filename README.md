@@ -169,7 +169,17 @@ It prints `24000 readings have a median of 1, and 95% are at most 3`. A blade's 
 ## How close it is
 Up to 1,024 readings, every answer is exact. After that, a sketch's worst rank error over the 99 percentiles is typically 0.35%. In the twenty million readings of test/full_size.stet, no blade, turbine or farm is off by 0.7%. So the 95th percentile is almost always somewhere from the 94th to the 96th, and the 99.9th can't be told from the largest reading. Errors grow if two sketches keep taking each other in, which counts their readings again each time: after thirty rounds of that, 1% is typical. The error is in rank, so where readings are sparse, the value may be further off.
 
-A rank is 1 only if no reading was higher, and 0 only if none was as low. But a few spikes may all have been dropped, and then a limit below them ranks as if just one reading had passed it. So a rank just short of 1 shows that a limit was passed, but not how often. The same goes for a rank just over 0.
+**A rank may be off by 1% of the count, in either direction.** It's seldom that much, though that's a matter of chance and not a guarantee. The limit grows with the count, and is no smaller in the tails. So readings that make up a smaller share can be hidden or magnified:
+
+- **Hidden.** Thirty million high readings among thirty billion can rank as if only 128 had passed a limit. If they were all dropped, it's as if just one had.
+- **Magnified.** Ten spikes among 55,556 readings can become the 99.9th percentile, which should take 56 of them. That happened for 10 of 200 seeds.
+
+**An alarm, or a time over a limit, mustn't rest on a share smaller than 1% of the count.** That rules out percentiles past the 99th, and `1 - rank(limit)` for a limit that's seldom passed. For those, use what's exact:
+
+- To learn whether a limit was ever passed, compare it with `largest()`. A rank shows that too, since it's 1 only if no reading was higher, and 0 only if none was as low. But a rank just short of 1 doesn't show how often.
+- To learn how often or for how long, choose the limit beforehand, and count the readings over it as they arrive. Keep that counter beside the sketch, and report it and roll it up by the same rule. Or add just those readings to a second sketch, whose `count` is exact.
+
+The same goes for the lowest readings, with `smallest()`.
 
 It's a KLL sketch, whose levels share one array of 1,024 slots. When that's full, the lowest full level is sorted, and a coin toss moves its odd or its even items up a level at double weight. A merge mixes the two sketches' coins, so errors don't build up if a blade's new sketches keep using its seed. A repeated reading goes straight onto the top level, as up to 1,024 copies, and each level below takes one bit of the remainder. compactors.stet has the details, network.stet does the sorting, and ranks.stet answers the queries.
 
@@ -211,6 +221,7 @@ The proofs are about the source code, and rely on the claims of Stet's library. 
 
 ## What's only tested
 - Ranks and percentiles are within 1% of a full sort's, for seven shapes of stream, three ways of merging, the full-size farm, and generated routines of adds and merges in which every sketch has the same seed. So are those of histograms, in the same seven shapes and with six patterns of numbers up to 2^50. That's a matter of chance, and not a guarantee.
+- Generated tails of rare high or low readings are hidden or magnified by no more than 1% of the count, and so are the two in "How close it is".
 - That `add`, `add_repeated` and `merge` store the readings that they're given, and not others that arrived. Which level is compacted and when, that its toss is fresh, and which level each survivor or merged reading lands on. The stored readings and every answer are the same, to the bit, as those of the plain sketch in tests/plain.tests, on a turbine's readings, awkward streams and histograms, and generated mixes of adds and merges.
 - Every saved sketch loads, and then goes on as the original would have, to the bit. Sketches that are saved and loaded between generated adds and merges match a plain one that never was, and so do stacks of every height.
 - Just the nonsense that FORMAT.md lists is damaged. The plain sketch judges generated forms with a correct checksum, and predicts what those that load go on to do.
