@@ -137,6 +137,8 @@ pub proof fn beginning_is_cut_short(sketch: Sketch, bytes: [u8], size: Size) {
   claim Sketch.load(bytes[..size]) fails :cut_short
 
   header_tells_the_size(sketch, bytes)
+
+  // A beginning that has the whole header has the same sizes.
   if size >= header_size {
     one_size_changes_the_totals(bytes, bytes[..size], 0, max_levels)
   }

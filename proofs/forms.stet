@@ -66,5 +66,6 @@ proof fn other_change_keeps_the_size(bytes: [u8], at: Int, byte: u8) {
   require header_size <= bytes.size, 0 <= at < sizes_at or header_size <= at < bytes.size
   claim stored_below(bytes.with_item_at(at, byte), max_levels) == stored_below(bytes, max_levels)
 
+  // No level's size differs, so any level will do.
   one_size_changes_the_totals(bytes, bytes.with_item_at(at, byte), 0, max_levels)
 }
