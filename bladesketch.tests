@@ -1,20 +1,9 @@
 import random
-
-fn sketch_of(readings: [F32], seed: Int = 1) -> Sketch {
-  var sketch = Sketch.new(seed)
-  for reading in readings { sketch.add(reading) }
-  sketch
-}
+import ./tests/helpers { sketch_of, stored_in, tallest_sketch, total_weight }
 
 fn noise(count: Size, seed: Int) -> List<F32> {
   var rng = random.new(seed)
   List.filled_by(count, _ => F32(rng.normal()))
-}
-
-fn stored_in(sketch: Sketch) -> List<(F32, Int)> {
-  var stored = List<(F32, Int)>()
-  sketch.each_stored((reading, weight) => stored.push((reading, weight)))
-  stored
 }
 
 // Checks all that a sketch has to get exactly right about the readings that it was given.
@@ -22,14 +11,11 @@ fn expect_summarises(sketch: Sketch, readings: [F32]) {
   expect sketch.count == readings.size
   expect sketch.smallest() == readings.min() and sketch.largest() == readings.max()
 
-  var unclaimed = Map<u32, Int>(), total_weight = 0
+  var unclaimed = Map<u32, Int>()
   for reading in readings { unclaimed.increment(reading.bits()) }
-  sketch.each_stored((reading, weight) => {
-    total_weight += weight
-    unclaimed.get_or_insert(reading.bits(), 0) -= 1
-  })
+  for (reading, _) in stored_in(sketch) { unclaimed.get_or_insert(reading.bits(), 0) -= 1 }
 
-  expect total_weight == readings.size
+  expect total_weight(sketch) == readings.size
   expect unclaimed.all((_, copies) => copies >= 0)
 }
 
@@ -164,16 +150,10 @@ test "sketches of any two heights merge" {
   expect_summarises(sketch, ours + theirs)
 }
 
-// Doubling a sketch gets to the tallest stack that there can be.
 test "a sketch counts to the largest Int, and then refuses more" {
-  var sketch = Sketch.new(1)
-  for step in 0..63 {
-    sketch.merge(sketch)
-    sketch.add(F32(step))
-  }
-
+  var sketch = tallest_sketch()
   expect sketch.count == Int.max_value()
-  expect stored_in(sketch).sum(entry => entry.1) == Int.max_value()
+  expect total_weight(sketch) == Int.max_value()
 
   // Half of the readings are 0, a quarter are 1, and so on.
   expect sketch.quantile(0.4) == 0.0 and sketch.quantile(0.95) == 4.0

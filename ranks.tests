@@ -1,4 +1,5 @@
 import ./demo/farm { Turbine, blades_per_turbine }
+import ./tests/helpers { sketch_of }
 
 test "a quantile is found when one level has almost the largest weight that there can be" {
   var sketch = Sketch.new(1)
@@ -11,8 +12,7 @@ test "a quantile is found when one level has almost the largest weight that ther
 test "a quantile is found when a periodic stream misleads the sample" {
   outlier = each(F32(-5000), 5000.0)
   readings = List.filled_by(slots, at => F32(at) + if at % 32 == 16 { outlier } else { 0.0 })
-  var sketch = Sketch.new(1)
-  for reading in readings { sketch.add(reading) }
+  sketch = sketch_of(readings)
   for place, reading in readings.sorted() {
     expect sketch.quantile(F64(place + 1) / F64(slots)) == reading
   }

@@ -2,8 +2,7 @@
 
 import bladesketch { Sketch }
 import random
-
-const tolerance = 0.01
+import ./helpers { added, sketch_of, tolerance }
 
 type Shape = noise | rising | falling | closing_in | sawtooth | few_values | rare_spikes
 
@@ -43,20 +42,13 @@ fn share(in_order: [F32], is_counted: fn(F32) -> Bool) -> F64 {
 
 test "ranks are within a percent, in whatever order the readings arrive" {
   readings = readings_of(each(Shape.all), each(3000, 100_000))
-  var sketch = Sketch.new(each(1, 2))
-  for reading in readings { sketch.add(reading) }
-  expect_close_to_full_sort(sketch, readings)
+  expect_close_to_full_sort(sketch_of(readings, each(1, 2)), readings)
 }
 
 // Cuts the readings into runs, and sketches each run.
 fn sketches_of(readings: [F32], run_size: Size) -> List<Sketch> {
   var sketches = List<Sketch>()
-  for run in readings.chunks(run_size) {
-    var sketch = Sketch.new(sketches.size)
-    for reading in run { sketch.add(reading) }
-    sketches.push(sketch)
-  }
-
+  for run in readings.chunks(run_size) { sketches.push(sketch_of(run, sketches.size)) }
   sketches
 }
 
@@ -89,13 +81,7 @@ test "ranks are within a percent when a blade's history is merged into each new 
   readings = readings_of(:noise, 100_000)
   blade_seed = each(1, 2, 3)
   var history = Sketch.new(blade_seed)
-  for batch in readings.chunks(20) {
-    var latest = Sketch.new(blade_seed)
-    for reading in batch { latest.add(reading) }
-    latest.merge(history)
-    history = latest
-  }
-
+  for batch in readings.chunks(20) { history = joined(sketch_of(batch, blade_seed), history) }
   expect_close_to_full_sort(history, readings)
 }
 
@@ -113,11 +99,6 @@ fn updated(history: Sketch, update: Update, batch: [F32], blank: Sketch) -> Sket
     :merge_both_into_new => joined(joined(blank, history), added(blank, batch))
     :carry_over => added(joined(blank, history), batch)
   }
-}
-
-fn added(take sketch: Sketch, readings: [F32]) -> Sketch {
-  for reading in readings { sketch.add(reading) }
-  sketch
 }
 
 fn joined(take sketch: Sketch, other: Sketch) -> Sketch {

@@ -2,19 +2,12 @@
 
 import bladesketch { Fraction, Sketch }
 import random
+import ./helpers { one_to, sketch_of }
 
 const almost_one = 0.9999999999999999
 
-fn sketch_of(readings: [F32], seed: Int) -> Sketch {
-  var sketch = Sketch.new(seed)
-  for reading in readings { sketch.add(reading) }
-  sketch
-}
-
 // The last reading forces a compaction, which drops 1 with seed 1, and 1,024 with seed 2.
-fn compacted_once(seed: Int) -> Sketch {
-  sketch_of(List.filled_by(1024, i => F32(i + 1)) + [500.0], seed)
-}
+fn compacted_once(seed: Int) -> Sketch { sketch_of(one_to(1024) + [500.0], seed) }
 
 test "a largest reading that was dropped still counts" {
   sketch = compacted_once(2)

@@ -4,8 +4,8 @@
 import bladesketch { Sketch }
 import random { Rng }
 import ./format { Form }
+import ./helpers { reloaded, saved }
 import ./plain { PlainSketch, expect_same }
-import ./saving { reloaded, saved }
 
 const edges: List<F32> = [-F32.infinity(), -1.0, -0.0, 0.0, 1e-45, 1.0, F32.infinity()]
 

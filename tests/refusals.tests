@@ -2,7 +2,7 @@
 
 import bladesketch { Sketch, Unloadable }
 import ./format { Form }
-import ./saving { one_to, saved, sketch_of }
+import ./helpers { one_to, saved, sketch_of }
 
 fn refusal_of(bytes: [u8]) -> Unloadable? {
   _ = Sketch.load(bytes) catch reason { return reason }

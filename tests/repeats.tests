@@ -1,18 +1,12 @@
 // Adds a reading many times in one call.
 
 import bladesketch { Sketch }
-import ./saving { one_to, reloaded, saved, sketch_of }
-
-fn weights_in(sketch: Sketch) -> List<Int> {
-  var weights = List<Int>()
-  sketch.each_stored((_, weight) => weights.push(weight))
-  weights
-}
+import ./helpers { one_to, reloaded, saved, scrambled, sketch_of, stored_in, total_weight }
 
 test "a reading that's added a billion times is counted a billion times" {
   var sketch = Sketch.new(1)
   sketch.add_repeated(2.5, 1_000_000_000)
-  expect sketch.count == 1_000_000_000 and weights_in(sketch).sum() == 1_000_000_000
+  expect sketch.count == 1_000_000_000 and total_weight(sketch) == 1_000_000_000
   expect sketch.smallest() == 2.5 and sketch.largest() == 2.5 and sketch.quantile(0.5) == 2.5
   expect sketch.rank(2.5) == 1.0 and sketch.rank(2.4) == 0.0
 }
@@ -46,10 +40,10 @@ test "a parked blade's sketch takes in one of single readings" {
 }
 
 test "adding each reading once is the same as single adds" {
-  readings = List.filled_by(100_000, i => F32(7919 * i % 100_003))
+  readings = scrambled(100_000)
   var sketch = Sketch.new(1)
   for reading in readings { sketch.add_repeated(reading, 1) }
-  expect weights_in(sketch).size == 1012
+  expect stored_in(sketch).size == 1012
   expect sketch.quantile(0.5) == 49_981.0 and sketch.quantile(0.95) == 94_843.0
   expect saved(sketch) == saved(sketch_of(readings, 1))
 }
@@ -60,7 +54,7 @@ test "adding a reading no times changes nothing, and nor does a NaN" {
   sketch.add_repeated(9999.0, 0)
   expect sketch.add_repeated(F32.nan(), 0) fails :not_a_number
   expect sketch.add_repeated(F32.nan(), 5000) fails :not_a_number
-  expect sketch.count == 2000 and weights_in(sketch).size == 656
+  expect sketch.count == 2000 and stored_in(sketch).size == 656
   expect sketch.largest() == 2000.0 and sketch.quantile(0.5) == 998.0
   expect saved(sketch) == before
 }
@@ -101,6 +95,6 @@ test "any number of times is counted exactly, whatever the sketch held" {
   var sketch = sketch_of(one_to(singles), 1)
   times = min(each(power, power + 1, power + (power - 1)), Int.max_value() - singles)
   sketch.add_repeated(-1.0, times)
-  expect sketch.count == singles + times and weights_in(sketch).sum() == singles + times
+  expect sketch.count == singles + times and total_weight(sketch) == singles + times
   expect reloaded(sketch).smallest() == -1.0
 }

@@ -2,7 +2,7 @@
 // tried by test/run_hourly_reports.sh.
 
 import bladesketch { Sketch }
-import ./saving { reloaded }
+import ./helpers { reloaded }
 
 // The blade reads 1 for 22 hours, and then 3.
 fn add_hour(edit blade: Sketch, hour: Int) {

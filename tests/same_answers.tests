@@ -3,8 +3,8 @@
 import bladesketch { Fraction, Sketch }
 import random { Rng }
 import ../demo/farm { Turbine }
+import ./helpers { reloaded }
 import ./plain { PlainSketch, expect_same }
-import ./saving { reloaded }
 
 // A sketch and a plain one, which are given the same calls.
 type Twins { sketch: Sketch, plain: PlainSketch }

@@ -2,33 +2,7 @@
 
 import bladesketch { BufferTooShort, Sketch, max_saved_size }
 import codec
-
-pub fn sketch_of(readings: [F32], seed: Int) -> Sketch {
-  var sketch = Sketch.new(seed)
-  for reading in readings { sketch.add(reading) }
-  sketch
-}
-
-pub fn one_to(last: Size) -> List<F32> { List.filled_by(last, i => F32(i + 1)) }
-
-pub fn saved(sketch: Sketch) -> List<u8> {
-  var bytes = List.filled(sketch.saved_size(), u8(0))
-  expect sketch.save(edit bytes) == bytes.size
-  bytes
-}
-
-pub fn reloaded(sketch: Sketch) -> Sketch {
-  bytes = saved(sketch)
-  (loaded, used) = Sketch.load(bytes)
-  expect used == bytes.size and saved(loaded) == bytes
-  loaded
-}
-
-fn stored_in(sketch: Sketch) -> List<F32> {
-  var stored = List<F32>()
-  sketch.each_stored((reading, _) => stored.push(reading))
-  stored
-}
+import ./helpers { added, one_to, reloaded, saved, scrambled, sketch_of, stored_in, tallest_sketch }
 
 test "a sketch saves in as many bytes as it said, and leaves the rest of the buffer alone" {
   sketch = sketch_of(one_to(100), 1)
@@ -69,31 +43,26 @@ test "an empty sketch loads, and has no answers" {
 
 // The last reading forces a compaction, which drops 1 with seed 1, and 1,024 with seed 2.
 fn compacted_between_loads(seed: Int) -> Sketch {
-  var sketch = reloaded(Sketch.new(seed))
-  for reading in one_to(1024) + [500.0] { sketch.add(reading) }
-  reloaded(sketch)
+  reloaded(added(reloaded(Sketch.new(seed)), one_to(1024) + [500.0]))
 }
 
 test "a largest reading that was dropped is still loaded" {
   sketch = compacted_between_loads(2)
-  expect stored_in(sketch).size == 513 and not stored_in(sketch).has(1024.0)
+  expect stored_in(sketch).size == 513 and stored_in(sketch).all(entry => entry.0 != 1024.0)
   expect sketch.largest() == 1024.0 and sketch.rank(1023.0) == 1024.0 / 1025.0
   expect sketch.quantile(0.5) == 511.0
 }
 
 test "a smallest reading that was dropped is still loaded" {
   sketch = compacted_between_loads(1)
-  expect stored_in(sketch).size == 513 and not stored_in(sketch).has(1.0)
+  expect stored_in(sketch).size == 513 and stored_in(sketch).all(entry => entry.0 != 1.0)
   expect sketch.smallest() == 1.0 and sketch.quantile(0.5) == 512.0
 }
 
 test "a sketch that's restarted every thousand readings ends as one that never was" {
-  readings = List.filled_by(100_000, i => F32(7919 * i % 100_003))
+  readings = scrambled(100_000)
   var sketch = Sketch.new(1)
-  for thousand in readings.chunks(1000) {
-    for reading in thousand { sketch.add(reading) }
-    sketch = reloaded(sketch)
-  }
+  for thousand in readings.chunks(1000) { sketch = reloaded(added(sketch, thousand)) }
 
   expect stored_in(sketch).size == 1012
   expect sketch.quantile(0.5) == 49_981.0 and sketch.quantile(0.95) == 94_843.0
@@ -126,12 +95,7 @@ test "infinities, both zeros and the least float above them are loaded to the bi
 }
 
 test "the tallest and fullest sketch is loaded, and still refuses more" {
-  var tallest = Sketch.new(1)
-  for step in 0..63 {
-    tallest.merge(tallest)
-    tallest.add(F32(step))
-  }
-
+  tallest = tallest_sketch()
   expect stored_in(tallest).size == 1024 and saved(tallest).size <= 4296
   var sketch = reloaded(tallest)
   expect sketch.count == Int.max_value() and sketch.smallest() == 0.0 and sketch.largest() == 62.0

@@ -2,7 +2,7 @@
 
 import bladesketch { Fraction, Sketch }
 import random
-import ./saving { sketch_of }
+import ./helpers { sketch_of }
 
 const readme: [u8] = embed "../README.md"
 

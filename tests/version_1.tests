@@ -3,7 +3,7 @@
 
 import bladesketch { Sketch }
 import codec
-import ./saving { saved, sketch_of }
+import ./helpers { saved, sketch_of, stored_in }
 
 const five_readings = """
   42565153010500000000000000000080ff0000807fc15c0289ec2d0a9167ec8e65a18debbe5e5532fbeea293f80bc942
@@ -39,8 +39,5 @@ test "bytes with several levels load with their weights and extremes" {
   (sketch, used) = Sketch.load(bytes_of(three_levels))
   expect used == 203 and sketch.count == 2054
   expect sketch.smallest() == 0.5 and sketch.largest() == 9.0
-
-  var stored = List<(F32, Int)>()
-  sketch.each_stored((reading, weight) => stored.push((reading, weight)))
-  expect stored == [(2.0, 1), (4.0, 1), (5.0, 4), (7.0, 1024), (3.0, 1024)]
+  expect stored_in(sketch) == [(2.0, 1), (4.0, 1), (5.0, 4), (7.0, 1024), (3.0, 1024)]
 }
