@@ -1,4 +1,5 @@
 import system { FakeStdout }
+import server/scenarios { CommandResult, run_command }
 
 fn printed_by(options: Options) -> Text {
   var stdout = FakeStdout.new()
@@ -65,4 +66,18 @@ test "each row has the percentiles of its own readings" {
     expect_row(rows[0], blades.join([]))
     for at, readings in blades { expect_row(rows[1 + at], readings) }
   }
+}
+
+test "a farm with one reading from each of three blades has only its own row" {
+  printed = printed_by(Options { turbines: 1, readings: 1 })
+  lines = printed.lines()
+  expect lines.size == 4 and lines[0] == "3 readings from 3 blades"
+  expect lines[3].words().list() == ["farm", "0.82", "1.04", "1.04", "1.04"]
+}
+
+test "a farm with no turbines is refused" with scenarios {
+  scenarios.run(main, autostart: false, () => {
+    expect run_command("--turbines 0")
+      == CommandResult { exit_code: 2, stderr: "error: --turbines must be at least 1\n" }
+  })
 }

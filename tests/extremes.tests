@@ -2,9 +2,7 @@
 
 import bladesketch { Fraction, Sketch }
 import random
-import ./helpers { one_to, sketch_of }
-
-const almost_one = 0.9999999999999999
+import ./helpers { almost_one, one_to, sketch_of }
 
 // The last reading forces a compaction, which drops 1 with seed 1, and 1,024 with seed 2.
 fn compacted_once(seed: Int) -> Sketch { sketch_of(one_to(1024) + [500.0], seed) }

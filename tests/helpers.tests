@@ -5,6 +5,9 @@ import bladesketch { Sketch }
 // The share of the count by which a rank may be off.
 pub const tolerance = 0.01
 
+// The greatest 64-bit float below 1.
+pub const almost_one = 0.9999999999999999
+
 pub fn one_to(last: Size) -> List<F32> { List.filled_by(last, i => F32(i + 1)) }
 
 // Returns whole numbers from 0 to 100,002, in a scrambled order.
