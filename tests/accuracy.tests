@@ -4,11 +4,12 @@ import bladesketch { Sketch }
 import random
 import ./helpers { added, sketch_of, tolerance }
 
-type Shape = noise | rising | falling | closing_in | sawtooth | few_values | rare_spikes
+// These strain the estimates, where the shapes in shapes.stet strain the sorting.
+type Pattern = noise | rising | falling | closing_in | sawtooth | few_values | rare_spikes
 
-fn readings_of(shape: Shape, count: Size) -> List<F32> {
+fn readings_of(pattern: Pattern, count: Size) -> List<F32> {
   var rng = random.new(11)
-  List.filled_by(count, i => match shape {
+  List.filled_by(count, i => match pattern {
     :noise => F32(rng.normal())
     :rising => F32(i)
     :falling => F32(-i)
@@ -41,7 +42,7 @@ fn share(in_order: [F32], is_counted: fn(F32) -> Bool) -> F64 {
 }
 
 test "ranks are within a percent, in whatever order the readings arrive" {
-  readings = readings_of(each(Shape.all), each(3000, 100_000))
+  readings = readings_of(each(Pattern.all), each(3000, 100_000))
   expect_close_to_full_sort(sketch_of(readings, each(1, 2)), readings)
 }
 
@@ -62,7 +63,7 @@ fn merged_as_tree(sketches: [Sketch]) -> Sketch {
 }
 
 test "ranks are within a percent, however the sketches are merged" {
-  readings = readings_of(each(Shape.all), 60_000)
+  readings = readings_of(each(Pattern.all), 60_000)
   sketches = sketches_of(readings, each(150, 7000))
   expect_close_to_full_sort(merged_as_tree(sketches), readings)
 
@@ -110,11 +111,11 @@ fn joined(take sketch: Sketch, other: Sketch) -> Sketch {
 test "ranks are within a percent after any routine, even if every sketch has the same seed" (
   routine: Routine,
   batch_size: BatchSize,
-  shape: Shape,
+  pattern: Pattern,
   seed: Int,
 ) {
   set_time_limit(120s)
-  readings = readings_of(shape, 30_000)
+  readings = readings_of(pattern, 30_000)
   blank = Sketch.new(seed)
   var history = blank
   for number, batch in readings.chunks(batch_size) {
@@ -129,9 +130,9 @@ data Bin { reading: F32, times: Int }
 // How the bins' numbers vary, from the first to the last.
 type Heights = even | twos | scattered | growing | shrinking | one_huge_first
 
-fn histogram_of(shape: Shape, heights: Heights, size: Size) -> List<Bin> {
+fn histogram_of(pattern: Pattern, heights: Heights, size: Size) -> List<Bin> {
   var rng = random.new(12)
-  readings = readings_of(shape, size)
+  readings = readings_of(pattern, size)
   List.filled_by(size, at => Bin {
     reading: readings[at],
     times: match heights {
@@ -165,7 +166,7 @@ fn expect_close_to_histogram(sketch: Sketch, bins: [Bin]) {
 
 test "a histogram's ranks are within a percent, whatever its order and its numbers" {
   set_time_limit(120s)
-  bins = histogram_of(each(Shape.all), each(Heights.all), 5000)
+  bins = histogram_of(each(Pattern.all), each(Heights.all), 5000)
   var sketch = Sketch.new(1)
   for bin in bins { sketch.add_repeated(bin.reading, bin.times) }
   expect_close_to_histogram(sketch, bins)
@@ -173,7 +174,7 @@ test "a histogram's ranks are within a percent, whatever its order and its numbe
 
 test "ranks are within a percent when histograms with the same seed are merged" {
   set_time_limit(120s)
-  bins = histogram_of(each(Shape.noise, :rising), each(Heights.all), 2000)
+  bins = histogram_of(each(Pattern.noise, :rising), each(Heights.all), 2000)
   var history = Sketch.new(1)
   for batch in bins.chunks(each(5, 300)) {
     var latest = Sketch.new(1)

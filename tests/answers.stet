@@ -2,24 +2,8 @@
 // test/processors.sh compares what its builds print.
 
 import bladesketch { Sketch, max_saved_size }
-import random { Rng }
-
-type Shape = noise | any_bits | rising | falling | sawtooth | few_values | ends
-
-fn reading_of(shape: Shape, at: Int, edit rng: Rng) -> F32 {
-  match shape {
-    :noise => F32(rng.normal())
-    :any_bits => {
-      reading = F32.from_bits(u32.wrap(rng.next()))
-      if reading.is_nan() { F32.from_bits(1) } else { reading }
-    }
-    :rising => F32(at)
-    :falling => F32(-at)
-    :sawtooth => F32(at % 90)
-    :few_values => F32(rng.between(-9, 9))
-    :ends => [-F32.infinity(), -0.0, 0.0, F32.infinity()][rng.below(4)]
-  }
-}
+import random
+import ./shapes { Shape }
 
 type Digest { value: u64 = 0 }
 
@@ -57,9 +41,7 @@ fn main() {
       var turbine = Sketch.new(-seed)
       for _ in 0..6 {
         var blade = Sketch.new(seed)
-        for at in 0..1 + rng.below(2 << rng.below(13)) {
-          blade.add(reading_of(shape, at, edit rng))
-        }
+        for at in 0..1 + rng.below(2 << rng.below(13)) { blade.add(shape.reading_at(at, edit rng)) }
 
         turbine.merge(blade)
         digest.note_answers(blade)
@@ -70,7 +52,7 @@ fn main() {
     // A tall stack has tiny levels, and weights that are too large for a vector's lanes.
     var tall = Sketch.new(1)
     for _ in 0..54 {
-      for at in 0..150 { tall.add(reading_of(shape, at, edit rng)) }
+      for at in 0..150 { tall.add(shape.reading_at(at, edit rng)) }
       tall.merge(tall)
       digest.note_answers(tall)
     }
@@ -79,7 +61,7 @@ fn main() {
     for most_bits in [4, 16, 55] {
       var histogram = Sketch.new(most_bits)
       for at in 0..200 {
-        histogram.add_repeated(reading_of(shape, at, edit rng), rng.below(1 << most_bits))
+        histogram.add_repeated(shape.reading_at(at, edit rng), rng.below(1 << most_bits))
         if at % 10 == 9 { digest.note_answers(histogram) }
       }
     }

@@ -1,10 +1,11 @@
 // Compares the package with the plain sketch, on a wind farm's readings and on awkward ones.
 
 import bladesketch { Fraction, Sketch }
-import random { Rng }
+import random
 import ../demo/farm { Turbine }
 import ./helpers { reloaded }
 import ./plain { PlainSketch, expect_same }
+import ./shapes { Shape }
 
 // A sketch and a plain one, which are given the same calls.
 type Twins { sketch: Sketch, plain: PlainSketch }
@@ -33,27 +34,9 @@ fn Twins.restart(edit self) { @sketch = reloaded(@sketch) }
 
 fn Twins.expect_alike(self, fractions: [Fraction] = []) { expect_same(@sketch, @plain, fractions) }
 
-type Shape = noise | any_bits | rising | falling | sawtooth | constant | zeros | ends
-
-fn reading_of(shape: Shape, at: Int, edit rng: Rng) -> F32 {
-  match shape {
-    :noise => F32(rng.normal())
-    :any_bits => {
-      reading = F32.from_bits(u32.wrap(rng.next()))
-      if reading.is_nan() { F32.from_bits(1) } else { reading }
-    }
-    :rising => F32(at)
-    :falling => F32(-at)
-    :sawtooth => F32(at % 50)
-    :constant => 7.0
-    :zeros => [F32(0), -0.0][rng.below(2)]
-    :ends => [-F32.infinity(), -0.0, 0.0, F32.infinity()][rng.below(4)]
-  }
-}
-
 fn Twins.add_stream(edit self, shape: Shape, count: Int, seed: Int) {
   var rng = random.new(seed)
-  for at in 0..count { @add(reading_of(shape, at, edit rng)) }
+  for at in 0..count { @add(shape.reading_at(at, edit rng)) }
 }
 
 // Each bin's number has up to `most_bits` bits, and is often 0 or 1.
@@ -61,7 +44,7 @@ fn Twins.add_histogram(edit self, shape: Shape, bins: Int, most_bits: Int, seed:
   var rng = random.new(seed)
   for at in 0..bins {
     times = rng.below(1 << rng.below(most_bits + 1))
-    @add_repeated(reading_of(shape, at, edit rng), times)
+    @add_repeated(shape.reading_at(at, edit rng), times)
   }
 }
 
