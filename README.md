@@ -3,6 +3,7 @@ Estimates the percentiles of a stream of readings, such as a turbine blade's vib
 
 Add it to a program with `stet add PATH/TO/THIS/FOLDER wind/bladesketch`, and then:
 
+<!-- example roll_up: test/readme_roll_up.sh runs this, and expects the text block after it. -->
 ```stet
 import wind/bladesketch { Sketch }
 
@@ -21,7 +22,11 @@ fn main() {
 }
 ```
 
-It prints `95% of 200000 readings are at most 9.0`.
+It prints:
+
+```text
+95% of 200000 readings are at most 9.0
+```
 
 | Call | What it does | Rough time |
 |-|-|-|
@@ -46,6 +51,7 @@ bench/monitor.stet times a whole monitor: twenty million readings over 360 blade
 ## Saving and loading
 A saved sketch takes 183 bytes, plus 4 for each stored reading. Several can lie end to end in one message. Moving the bytes is your job, so here a controller and a monitor share one program:
 
+<!-- example saving: test/readme_saving.sh runs this, and expects the text block after it. -->
 ```stet
 import wind/bladesketch { Sketch, max_saved_size }
 
@@ -92,7 +98,13 @@ fn main() {
 }
 ```
 
-It prints `95% of 30000 readings are at most 25482`. With any other number of blades, it gives no percentile. Without the third, it fails with `3 blades were expected, and 2 came`. The number can't show that one blade came twice in place of another, so if that could happen, send each blade's name too, as the next example does.
+It prints:
+
+```text
+95% of 30000 readings are at most 25482
+```
+
+With any other number of blades, it gives no percentile. Without the third, it fails with `3 blades were expected, and 2 came`. The number can't show that one blade came twice in place of another, so if that could happen, send each blade's name too, as the next example does.
 
 A loaded sketch needs no seed, and goes on just as the original would have. Saving it at once gives the bytes that it came from. The bytes are the same on every processor, and later releases will still load them. [FORMAT.md](FORMAT.md) has the layout.
 
@@ -115,6 +127,7 @@ A change to one byte is always refused. Changes to several can still look cut sh
 
 Here's the first way, for a blade that reads 1 for 22 hours and then 3:
 
+<!-- example hourly: test/readme_hourly.sh runs this, and expects the text block after it. -->
 ```stet
 import wind/bladesketch { Sketch }
 
@@ -164,11 +177,18 @@ fn main() {
 }
 ```
 
-It prints `24000 readings have a median of 1, and 95% are at most 3`. A blade's part of the roll-up is only as recent as its latest report, so watch for one whose reports have stopped. The hour must keep rising from day to day and through a restart. A controller that restarts should load its last saved sketch, or its next report will replace the blade's history.
+It prints:
+
+```text
+24000 readings have a median of 1, and 95% are at most 3
+```
+
+A blade's part of the roll-up is only as recent as its latest report, so watch for one whose reports have stopped. The hour must keep rising from day to day and through a restart. A controller that restarts should load its last saved sketch, or its next report will replace the blade's history.
 
 ## How close it is
 Up to 1,024 readings, every answer is exact. After that, a sketch's worst rank error over the 99 percentiles is typically 0.35%. In the twenty million readings of test/full_size.stet, no blade, turbine or farm is off by 0.7%. So the 95th percentile is almost always somewhere from the 94th to the 96th, and the 99.9th can't be told from the largest reading. Errors grow if two sketches keep taking each other in, which counts their readings again each time: after thirty rounds of that, 1% is typical. The error is in rank, so where readings are sparse, the value may be further off.
 
+<!-- tests/tails.tests tests this limit, and looks for the words in bold. Change both together. -->
 **A rank may be off by 1% of the count, in either direction.** It's seldom that much, though that's a matter of chance and not a guarantee. The limit grows with the count, and is no smaller in the tails. So readings that make up a smaller share can be hidden or magnified:
 
 - **Hidden.** Thirty million high readings among thirty billion can rank as if only 128 had passed a limit. If they were all dropped, it's as if just one had.

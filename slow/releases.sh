@@ -3,19 +3,22 @@
 # Each mix of calls has its own search for the package's proofs. This takes about twenty
 # minutes. Run it from the package's folder.
 set -eu
-. tests/monitors.sh
+. test/support/monitors.sh
+. test/support/readme.sh
 
-for name in wind/bladesketch farm/bladesketch; do
-  expect_release $name "$readme_example" "95% of 200000 readings are at most 9.0"
-done
+read_example roll_up
+expect_release wind/bladesketch "$example" "$answer"
+expect_release farm/bladesketch "$example" "$answer"
 
 # README.md offers this claim in place of `must not panic`.
-safe_example=$(printf '%s\n' "$readme_example" | sed 's/^fn main() {$/&\n  claim never panics\n/')
-expect_release wind/bladesketch "$safe_example" "95% of 200000 readings are at most 9.0"
+safe_example=$(printf '%s\n' "$example" | sed 's/^fn main() {$/&\n  claim never panics\n/')
+expect_release wind/bladesketch "$safe_example" "$answer"
 
-expect_release wind/bladesketch "$readme_saving_example" "95% of 30000 readings are at most 25482"
-expect_release wind/bladesketch "$readme_hourly_example" \
-  "24000 readings have a median of 1, and 95% are at most 3"
+read_example saving
+expect_release wind/bladesketch "$example" "$answer"
+
+read_example hourly
+expect_release wind/bladesketch "$example" "$answer"
 
 # One program only saves, and the next two only load what it wrote.
 controller='import wind/bladesketch { Sketch }

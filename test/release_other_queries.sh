@@ -1,6 +1,6 @@
 #!/bin/sh
 # Checks that a monitor that asks for everything but a quantile can be released.
 set -eu
-. tests/monitors.sh
+. test/support/monitors.sh
 
 expect_answers wind/bladesketch empty count smallest largest rank weights

@@ -1,7 +1,7 @@
 #!/bin/sh
 # Checks that a program that saves and loads, and makes no other call, can be released.
 set -eu
-. tests/monitors.sh
+. test/support/monitors.sh
 
 expect_release wind/bladesketch 'import wind/bladesketch { Sketch, max_saved_size }
 

@@ -1,5 +1,5 @@
 // A controller reports each hour, and a monitor rolls its reports up. README.md's own monitor is
-// tried by test/run_hourly_reports.sh.
+// tried by test/readme_hourly.sh.
 
 import bladesketch { Sketch }
 import ./helpers { reloaded }

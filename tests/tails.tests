@@ -2,16 +2,14 @@
 
 import bladesketch { Fraction, Sketch }
 import random
-import ./helpers { sketch_of }
+import ./helpers { sketch_of, tolerance }
 
 const readme: [u8] = embed "../README.md"
 
-// Returns the share of the count by which README.md says that a rank may be off.
-fn stated_limit() -> F64 {
-  (before, after) = readme.cut_bytes("% of the count, in either direction")
-  if after is none { panic("README.md gives no limit as a share of the count") }
-  percent = before.cut_last(' ').1?.to_float() else panic("the limit is a number")
-  percent / 100.0
+test "README.md gives the limit that's tested here" {
+  expect readme.contains(
+    "A rank may be off by {100.0 * tolerance}% of the count, in either direction"
+  )
 }
 
 test "thirty million high readings among thirty billion can rank as 128, within the limit" {
@@ -22,7 +20,7 @@ test "thirty million high readings among thirty billion can rank as 128, within 
 
   rank = sketch.rank(10.0) else panic("the sketch has readings")
   expect rank.to_fixed(10) == "0.9999999957" and rank == F64(sketch.count - 128) / F64(sketch.count)
-  expect rank - 30_000.0 / 30_030.0 <= stated_limit()
+  expect rank - 30_000.0 / 30_030.0 <= tolerance
 }
 
 test "ten spikes among 55,556 readings can become the 99.9th percentile, within the limit" {
@@ -32,7 +30,7 @@ test "ten spikes among 55,556 readings can become the 99.9th percentile, within 
 
   expect readings.count(reading => reading >= 1.0) == 10 and readings.sorted()[55_500] < 1.0
   expect sketch_of(readings, 3).quantile(0.999) == 50.0
-  expect 55_546.0 / 55_556.0 - 0.999 <= stated_limit()
+  expect 55_546.0 / 55_556.0 - 0.999 <= tolerance
 }
 
 // There are from none to a tenth as many spikes as other readings, on either side of those.
@@ -51,13 +49,13 @@ test "a tail of any size is hidden or magnified by no more than the limit" (
     if reading < 0.0 { below_zero += times }
   }
 
-  (truth, limit) = (F64(below_zero) / F64(sketch.count), stated_limit())
-  expect sketch.rank(0.0) is some(rank) and (rank - truth).abs() <= limit
-  if Fraction.of(truth - limit) is some(lower) {
+  truth = F64(below_zero) / F64(sketch.count)
+  expect sketch.rank(0.0) is some(rank) and (rank - truth).abs() <= tolerance
+  if Fraction.of(truth - tolerance) is some(lower) {
     expect sketch.quantile(lower) is some(found) and found < 0.0
   }
 
-  if Fraction.of(truth + limit) is some(higher) {
+  if Fraction.of(truth + tolerance) is some(higher) {
     expect sketch.quantile(higher) is some(found) and found > 0.0
   }
 }

@@ -5,15 +5,13 @@ package=$PWD
 folder=$(mktemp -d)
 trap 'rm -rf "$folder"' EXIT
 
-# readme_block N
-# Prints README.md's Nth example.
-readme_block() {
-  awk -v n="$1" '/^```/ { inside = /stet/ && ++seen == n; next } inside' README.md
+# expect_printed PRINTED ANSWER
+expect_printed() {
+  if [ "$1" != "$2" ]; then
+    printf 'The monitor printed:\n%s\nIt should have printed:\n%s\n' "$1" "$2" >&2
+    exit 1
+  fi
 }
-
-readme_example=$(readme_block 1)
-readme_saving_example=$(readme_block 2)
-readme_hourly_example=$(readme_block 3)
 
 # write_monitor NAME SOURCE
 # Moves to a new project that has the package as NAME, and SOURCE as its program. The cache starts
@@ -42,10 +40,7 @@ expect_release() (
   prove_monitor "$1" "$2"
   stet release
   printed=$(out/main < "${4:-/dev/null}")
-  if [ "$printed" != "$3" ]; then
-    printf 'The monitor printed:\n%s\nIt should have printed:\n%s\n' "$printed" "$3" >&2
-    exit 1
-  fi
+  expect_printed "$printed" "$3"
 )
 
 # expect_answers NAME FILLING QUESTION…

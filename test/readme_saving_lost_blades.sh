@@ -2,11 +2,13 @@
 # Checks that the monitor in README.md's saving example notices a lost or an extra blade. It's
 # changed only to read its message from standard input.
 set -eu
-. tests/monitors.sh
+. test/support/monitors.sh
+. test/support/readme.sh
 
-stet build tests/blades.stet --dev -o "$folder/blades"
+read_example saving
+stet build test/support/blades.stet --dev -o "$folder/blades"
 write_monitor wind/bladesketch "import io
-$(printf '%s\n' "$readme_saving_example" |
+$(printf '%s\n' "$example" |
   sed 's/message\[\.\.size\]/io.read_stdin()/; s/size = write_message/_ = write_message/')"
 stet build src/main.stet --dev -o monitor
 
@@ -20,10 +22,13 @@ expect_refusal() {
   fi
 }
 
-test "$("$folder/blades" 1 2 3 | ./monitor)" = "95% of 30000 readings are at most 25482"
+expect_printed "$("$folder/blades" 1 2 3 | ./monitor)" "$answer"
 "$folder/blades" 1 2 | expect_refusal "3 blades were expected, and 2 came"
 "$folder/blades" | expect_refusal "3 blades were expected, and 0 came"
 "$folder/blades" 1 2 3 3 | expect_refusal "3 blades were expected, and 4 came"
+
+# README.md warns that counting blades can't show one that came twice in place of another.
+expect_printed "$("$folder/blades" 1 2 2 | ./monitor)" "95% of 30000 readings are at most 18538"
 
 # Wherever a longer message is cut, there's a percentile just if three whole blades are left. The
 # cuts are at each blade's end, on either side of it, and in steps through the rest.
@@ -37,7 +42,7 @@ for number in 1 2 3 1 2 3; do
 
   came=$((came + 1)) start=$end
   if [ $came = 3 ]; then
-    test "$(head -c $end message | ./monitor)" = "95% of 30000 readings are at most 25482"
+    expect_printed "$(head -c $end message | ./monitor)" "$answer"
   else
     head -c $end message | expect_refusal "3 blades were expected, and $came came"
   fi

@@ -1,14 +1,6 @@
-#!/bin/sh
-# Checks that README.md's example of hourly reports prints what it says, in a user's project, and
-# that its monitor survives any link. Its release takes longer, so slow/releases.sh does that.
-set -eu
-. tests/monitors.sh
+// Tests of the monitor in README.md's hourly example. They only compile beside that example, so
+// test/readme_hourly.sh copies them there, and the `.in` keeps `stet test` from trying them here.
 
-test -n "$readme_hourly_example" || { echo "README.md has no hourly example." >&2; exit 1; }
-write_monitor wind/bladesketch "$readme_hourly_example"
-test "$(stet run src/main.stet)" = "24000 readings have a median of 1, and 95% are at most 3"
-
-cat > src/main.tests <<'END'
 type Blade = Int where 1 <= it <= 2
 type Hour = Int where 1 <= it <= 24
 
@@ -45,5 +37,3 @@ test "each reported reading is rolled up once, whichever reports are lost, repea
     expect stored.sorted() == reported.keys().sorted().map(reading => F32(reading))
   }
 }
-END
-stet test

@@ -1,0 +1,9 @@
+#!/bin/sh
+# Checks that README.md's roll-up example prints what it says, in a user's project.
+set -eu
+. test/support/monitors.sh
+. test/support/readme.sh
+
+read_example roll_up
+write_monitor wind/bladesketch "$example"
+expect_printed "$(stet run src/main.stet)" "$answer"

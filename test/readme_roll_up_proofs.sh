@@ -1,0 +1,9 @@
+#!/bin/sh
+# Checks that README.md's roll-up example passes the proofs that its release needs, in a user's
+# project. Building that release takes longer still, so slow/releases.sh does that.
+set -eu
+. test/support/monitors.sh
+. test/support/readme.sh
+
+read_example roll_up
+prove_monitor wind/bladesketch "$example"
