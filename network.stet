@@ -6,7 +6,7 @@ import lanes
 import cpu/simd512
 import ./columns
 import ./keys { Extremes, Key, key_of, reading_of }
-import ./pieces { Pieces, block_size, sorted_key_is_placed }
+import ./pieces { Pieces, block_size, sorted_key_is_placed, spare_rows }
 import ./rows {
   Readings, Row, RowStart, is_at_place, key_at, load, padding, placed_key_is_real, tally, row_of,
   slots, store, width,
@@ -26,6 +26,11 @@ pub simd fn halve(
   claim is_halved(old readings, readings, start, size, keeps_larger, result)
 
   simd512.enable()
+
+  // Each step of this ladder picks a network by its rows, and by how many of them are sure to be
+  // full. `sort_block` in pieces.stet has the same steps, so tune both together. They can't share
+  // them, since those numbers must be constants for the keys to stay in registers, and a closure
+  // can't take a different number of rows at each step.
   if size <= 32 {
     return halve_block<2, 0>(edit readings, start, size, keeps_larger)
   }
@@ -60,10 +65,10 @@ pub simd fn halve(
 
   // Filling the largest scratch space takes a while, and is seldom needed.
   if size <= 512 {
-    return halve_pieces<44>(edit readings, start, size, keeps_larger)
+    return halve_pieces<512>(edit readings, start, size, keeps_larger)
   }
 
-  halve_pieces<84>(edit readings, start, size, keeps_larger)
+  halve_pieces<slots>(edit readings, start, size, keeps_larger)
 }
 
 inline fn halve_block<n, whole>(
@@ -178,19 +183,22 @@ inline fn alternate_keys(readings: Readings, at: Size, stray: Key) -> Row {
   row_of(k => min(even[k], max(odd[k], stray)))
 }
 
-// Halves a level that's too large for the registers, in n rows of scratch space. Its long runs are
-// merged as they are, and only the rest of it is sorted.
-simd fn halve_pieces<n>(
+// Halves a level that's too large for the registers, in scratch space. Its long runs are merged as
+// they are, and only the rest of it is sorted.
+simd fn halve_pieces<max_size>(
   edit readings: Readings,
   start: Size,
   size: Size,
   keeps_larger: Bool,
 ) -> Extremes {
-  require block_size < size, start + size <= slots, 5 * size <= 4 * width * (n - 4)
+  require block_size < size <= max_size, start + size <= slots
   claim is_halved(old readings, readings, start, size, keeps_larger, result)
 
   simd512.enable()
-  var pieces = Pieces<n>.new()
+
+  // Runs can take a quarter more rows than their keys fill. The loose readings can leave one more
+  // row partly empty, and the spare rows follow that.
+  var pieces = Pieces<5 * max_size / (4 * width) + 1 + spare_rows>.new()
 
   // As each run is taken out, the loose readings before it join those at the start of the level.
   end = start + size

@@ -20,10 +20,10 @@ pub const block_size = 256
 const max_pieces = slots / runs.min_long
 
 // The proofs go up to this many rows of scratch space.
-const max_rows = 128
+const max_scratch_rows = 128
 
 // A block can be stored with this many rows of padding after its keys.
-const spare_rows = 3
+pub const spare_rows = 3
 
 // Each piece takes a whole number of rows, so a run may need a quarter more room than its keys do.
 pub type Pieces<n> {
@@ -53,7 +53,8 @@ pub inline fn Pieces.new<n>() -> Pieces<n> {
 // Adds readings that are in order already.
 pub inline fn Pieces.add_run<n>(edit self, readings: Readings, start: Size, end: Size) {
   require start + runs.min_long <= end <= slots
-  proved require @count < max_pieces, @height + (end - start).ceil_div(width) <= n <= max_rows
+  proved require @count < max_pieces,
+    @height + (end - start).ceil_div(width) <= n <= max_scratch_rows
   proved require @is_stacked(), runs.is_run(readings, start, end)
   claim @count == old @count + 1 and @height == old @height + (end - start).ceil_div(width)
   claim @is_stacked() and identical(@readings(), (old self).readings() + readings[start..end])
@@ -81,7 +82,7 @@ pub inline fn Pieces.add_run<n>(edit self, readings: Readings, start: Size, end:
 
 // Returns the first row for a new piece that's in reverse.
 inline fn Pieces.reserve<n>(edit self, height: Size, source: ProofOnly<List<F32>>) -> Size {
-  proved require @count < max_pieces, height >= 2, @height + height <= n <= max_rows
+  proved require @count < max_pieces, height >= 2, @height + height <= n <= max_scratch_rows
   claim result == old @height and @height == old @height + height and @count == old @count + 1
   claim @follows(old self, source) and @rows == old @rows
 
@@ -98,7 +99,7 @@ inline fn Pieces.reserve<n>(edit self, height: Size, source: ProofOnly<List<F32>
 pub inline fn Pieces.merge_with<n>(edit self, readings: Readings, start: Size, end: Size) {
   require start <= end <= slots
   proved require @count + (end - start) / block_size <= max_pieces
-  proved require @height + (end - start).ceil_div(width) + spare_rows <= n <= max_rows
+  proved require @height + (end - start).ceil_div(width) + spare_rows <= n <= max_scratch_rows
   proved require @is_stacked(), @count > 0 or end - start > block_size
   claim @is_sorted((old self).readings() + readings[start..end])
 
@@ -152,7 +153,8 @@ pub inline fn Pieces.key<n>(self, place: Size) -> Key {
   @rows[place / (2 * width) * 2 + place % 2][place % (2 * width) / 2]
 }
 
-// Puts the readings' keys at the start of the rows, in order along them.
+// Puts the readings' keys at the start of the rows, in order along them. `halve` in network.stet
+// has the same ladder of sizes, and says why they can't share it.
 simd fn sort_block(
   readings: Readings,
   start: Size,
@@ -207,7 +209,7 @@ inline fn put_rows<n>(sorted: [Row; n], edit rows: [Row], in_reverse: Bool) {
 // Merges the piece that starts at `top` with the keys that follow it. The last merge leaves each
 // pair of rows with its even keys and then its odd ones, and the others sort along the rows.
 inline fn merge_piece<n>(edit rows: [Row; n], top: Size, bottom: Size, is_last: Bool) {
-  proved require top + 2 <= bottom < n <= max_rows
+  proved require top + 2 <= bottom < n <= max_scratch_rows
   claim every r in 0..top { rows[r] == (old rows)[r] }
   claim every peak: Peak {
     if has_peak(old rows, top, bottom, peak) { is_merged(rows, top, peak.readings(), is_last) }
@@ -240,7 +242,7 @@ inline fn merge_piece<n>(edit rows: [Row; n], top: Size, bottom: Size, is_last: 
 // puts the smaller key later, so it can skip those that reach past the end.
 inline fn split(edit rows: [Row]) {
   require rows.size >= 2
-  proved require rows.size <= max_rows
+  proved require rows.size <= max_scratch_rows
   claim every peak: Peak {
     if has_cycles(old rows, first_gap(rows.size), peak) { has_cycles(rows, 1, peak) }
   }

@@ -13,8 +13,8 @@ const max_scans = 5
 
 const all_lanes: u16 = 0xffff
 
-// A row for each sixteen slots, and one more for each level's last few readings.
-const max_rows = slots / width + max_levels
+// A scan can hit a row for each sixteen slots, and one more for each level's last few readings.
+const max_hits = slots / width + max_levels
 
 // Returns where a level ends, given where it starts.
 inline fn Sketch.level_end(self, level: Level, start: Size) -> Size {
@@ -213,11 +213,11 @@ type Hit { at: u16 = 0, lanes: u16 = 0, level: u8 = 0 }
 type Scan {
   weight_below: Count = 0,
   weight_within: Count = 0,
-  hits: [Hit; max_rows] = [Hit {}; max_rows],
+  hits: [Hit; max_hits] = [Hit {}; max_hits],
   hit_count: HitCount = 0,
 }
 
-type HitCount = Int where 0 <= it <= max_rows
+type HitCount = Int where 0 <= it <= max_hits
 
 inline fn Sketch.scan(self, low: Key, high: Key, edit scan: Scan) {
   proved require is_number(low), is_number(high)

@@ -47,7 +47,7 @@ spec fn is_gap(gap: Int) -> Bool {
 }
 
 spec fn first_gap(height: Int) -> Int {
-  claim is_gap(result) and (not 2 <= height <= max_rows or result < height <= 2 * result)
+  claim is_gap(result) and (not 2 <= height <= max_scratch_rows or result < height <= 2 * result)
 
   if height > 64 {
     64
@@ -84,7 +84,7 @@ spec fn is_marked(rows: [Row], r: Int, k: Int, limit: Key) -> Bool {
 }
 
 spec fn Peak.fits(self) -> Bool {
-  @rising.size <= @height * width and @height * width + @falling.size <= max_rows * width
+  @rising.size <= @height * width and @height * width + @falling.size <= max_scratch_rows * width
 }
 
 // Whether the marks are in cycles, in blocks of twice `gap` rows.
@@ -92,7 +92,7 @@ spec fn has_cycles(rows: [Row], gap: Int, peak: Peak) -> Bool {
   opaque
 
   is_gap(gap) and peak.fits() and every limit: Key {
-    every r in 0..max_rows {
+    every r in 0..max_scratch_rows {
       every k in 0..width {
         limit == padding
           or is_marked(rows, r, k, limit) == is_in_cycle(
@@ -113,12 +113,14 @@ proof fn one_block_is_a_cycle(place: Int, gap: Int, first: Int, count: Int) {
 }
 
 proof fn peak_is_a_cycle(rows: [Row], top: Int, bottom: Int, peak: Peak) {
-  require 0 <= top, top + 2 <= bottom <= rows.size <= max_rows, has_peak(rows, top, bottom, peak)
+  require 0 <= top,
+    top + 2 <= bottom <= rows.size <= max_scratch_rows,
+    has_peak(rows, top, bottom, peak)
   claim has_cycles(rows[top..bottom], first_gap(bottom - top), peak)
 
   spec gap = first_gap(bottom - top)
   prove every limit: Key {
-    every r in 0..max_rows {
+    every r in 0..max_scratch_rows {
       every k in 0..width {
         limit == padding
           or is_marked(rows[top..bottom], r, k, limit) == is_in_cycle(
@@ -138,7 +140,7 @@ proof fn peak_is_a_cycle(rows: [Row], top: Int, bottom: Int, peak: Peak) {
 spec fn is_ordered_up_to(before: [Row], rows: [Row], gap: Int, at: Int, r: Int) -> Bool {
   0 <= r < before.size
     and before.size == rows.size
-    and rows.size <= max_rows
+    and rows.size <= max_scratch_rows
     and is_gap(gap)
     and every k in 0..width {
       rows[r][k]
@@ -155,10 +157,10 @@ spec fn is_ordered_up_to(before: [Row], rows: [Row], gap: Int, at: Int, r: Int) 
 }
 
 proof fn next_row_is_next(at: Int, gap: Int) {
-  require is_gap(gap), 0 <= at < max_rows, at & gap != 0
+  require is_gap(gap), 0 <= at < max_scratch_rows, at & gap != 0
 
   spec next = (at + 1) | gap
-  claim at < next <= 2 * max_rows and next & gap != 0 and (at - gap) & gap == 0 by bits
+  claim at < next <= 2 * max_scratch_rows and next & gap != 0 and (at - gap) & gap == 0 by bits
   claim every r in 0..256 {
     if at < r < next { r & gap == 0 }
   } by bits
@@ -169,12 +171,16 @@ proof fn next_row_is_next(at: Int, gap: Int) {
 }
 
 proof fn one_cycle_is_halved(r: Int, k: Int, gap: Int, first: Int, count: Int) {
-  require 0 <= r < max_rows, 0 <= k < width, is_gap(gap), 0 <= first <= 2048, 0 <= count <= 2048
+  require 0 <= r < max_scratch_rows,
+    0 <= k < width,
+    is_gap(gap),
+    0 <= first <= 2048,
+    0 <= count <= 2048
 
   spec place = r * width + k
   spec half = gap * width
   claim if r & gap == 0 {
-    r + gap < max_rows
+    r + gap < max_scratch_rows
       and is_in_cycle(place, half, first, count)
         == (is_in_cycle(place, 2 * half, first, count)
           or is_in_cycle(place + half, 2 * half, first, count))
@@ -192,7 +198,7 @@ proof fn cycles_are_halved(before: [Row], rows: [Row], gap: Int, at: Int, peak: 
   claim has_cycles(rows, gap / 2, peak)
 
   prove every limit: Key {
-    every r in 0..max_rows {
+    every r in 0..max_scratch_rows {
       every k in 0..width {
         limit == padding
           or is_marked(rows, r, k, limit)
@@ -281,7 +287,10 @@ proof fn one_pair_is_merged(
   is_last: Bool,
   limit: Key,
 ) {
-  require has_cycles(cycles, 1, peak), 0 <= r < cycles.size <= max_rows, r % 2 == 0, limit > padding
+  require has_cycles(cycles, 1, peak),
+    0 <= r < cycles.size <= max_scratch_rows,
+    r % 2 == 0,
+    limit > padding
   require a == cycles[r],
     if r + 1 < cycles.size {
       b == cycles[r + 1]
@@ -313,7 +322,7 @@ proof fn pairs_are_merged(
   peak: Peak,
   is_last: Bool,
 ) {
-  require 0 <= top < bottom < rows.size <= max_rows,
+  require 0 <= top < bottom < rows.size <= max_scratch_rows,
     before.size == rows.size,
     cycles.size == rows.size
   require has_peak(before, top, bottom, peak), has_cycles(cycles[top..bottom], 1, peak)

@@ -139,14 +139,14 @@ proof fn level_is_scanned(
 
 // The hits.
 
-type Hits = [Hit; max_rows]
+type Hits = [Hit; max_hits]
 
 spec fn Sketch.weight_of_hit(self, hit: Hit, end: Int, limit: Int) -> Int {
   count_in_lanes(load(@readings, hit.at), hit.lanes, end, limit) * pow2(hit.level)
 }
 
 spec fn Sketch.weight_of_hits(self, hits: Hits, count: Int, limit: Int) -> Int {
-  if count <= 0 or count > max_rows { return 0 }
+  if count <= 0 or count > max_hits { return 0 }
   @weight_of_hits(hits, count - 1, limit) + @weight_of_hit(hits[count - 1], width, limit)
 }
 
@@ -215,7 +215,7 @@ proof fn hit_is_noted(
   end: Int,
   range: KeyRange,
 ) {
-  require 0 <= count < max_rows, every i in 0..count { hits[i] == before[i] }
+  require 0 <= count < max_hits, every i in 0..count { hits[i] == before[i] }
   require sketch.has_hits(before, count, start, range),
     sketch.is_hit(hits[count], start, end, range)
 
