@@ -36,25 +36,51 @@ inline fn Sketch.weigh(self, count: Size, level: Level) -> Count {
   count << level
 }
 
-// Returns the place of a row that has the last few readings of a range, and a mask of their lanes.
-// A row can't reach past the end of the array, so there it begins early.
-inline fn last_row(start: Size, end: Size) -> (RowStart, u16) {
+// The slots from `start` up to `end`, as some lanes of the row at `at`. A scan takes a level's
+// whole rows in a loop and its last row afterwards, so that the loop needs no mask.
+type RowPart { at: RowStart, lanes: u16, start: Size, end: Size }
+  claim has_slots(@at, @lanes, @start, @end) and @lanes.count_ones() == @end - @start
+
+inline fn whole_row(start: RowStart) -> RowPart {
+  RowPart { at: start, lanes: all_lanes, start, end: start + width }
+}
+
+// Returns the last few slots of a range. A row can't reach past the end of the array, so there it
+// begins early.
+inline fn last_row(start: Size, end: Size) -> RowPart {
   require start <= end <= slots, end - start < width
-  claim result.1.count_ones() == end - start
-  claim has_slots(result.0, result.1, start, end)
 
   at = min(start, slots - width)
-  (at, lanes_between(start - at, end - at))
+  RowPart { at, lanes: lanes_between(start - at, end - at), start, end }
 }
 
 // Returns a mask of those of a row's lanes whose readings pass a test.
-inline fn Sketch.lanes_where(self, at: RowStart, lanes: u16, passes: fn(F32) -> Bool) -> u16 {
-  claim result.count_ones() <= lanes.count_ones()
+inline fn Sketch.lanes_where(self, row: RowPart, passes: fn(F32) -> Bool) -> u16 {
+  claim result.count_ones() <= row.lanes.count_ones()
   claim every k in 0..width {
-    has_bit(result, k) == (has_bit(lanes, k) and passes(@readings[at + k]))
+    has_bit(result, k) == (has_bit(row.lanes, k) and passes(@readings[row.at + k]))
   }
 
-  masks.bitmask_x16(k => passes(@readings[at + k])) & lanes
+  masks.bitmask_x16(k => passes(@readings[row.at + k])) & row.lanes
+}
+
+// Returns how many of a row's readings pass a test, which has to pick out the keys up to a limit.
+inline fn Sketch.count_where(
+  self,
+  row: RowPart,
+  limit: ProofOnly<Key>,
+  passes: fn(F32) -> Bool,
+) -> Size {
+  proved require every at in row.start..row.end {
+    passes(@readings[at]) == (key_of(@readings[at]) <= limit)
+  }
+
+  claim result <= row.end - row.start
+  claim result == count_up_to(@readings[row.start..row.end], limit)
+
+  passing = @lanes_where(row, passes)
+  proof row_is_counted(@readings, row.at, passing, row.start, row.end, limit)
+  passing.count_ones()
 }
 
 // Returns the total weight of the stored readings that pass a test, which has to pick out the keys
@@ -78,18 +104,11 @@ inline fn Sketch.weight_where(self, limit: ProofOnly<Key>, passes: fn(F32) -> Bo
       invariant 0 <= matches <= at - start and at <= end
       invariant matches == count_up_to(@readings[start..at], limit)
 
-      passing = @lanes_where(at, all_lanes, passes)
-      proof row_is_counted(@readings, at, passing, start, at, at + width, limit)
-      matches += passing.count_ones()
+      matches += @count_where(whole_row(at), limit, passes)
       at += width
     }
 
-    if at < end {
-      (row, lanes) = last_row(at, end)
-      passing = @lanes_where(row, lanes, passes)
-      proof row_is_counted(@readings, row, passing, start, at, end, limit)
-      matches += passing.count_ones()
-    }
+    if at < end { matches += @count_where(last_row(at, end), limit, passes) }
 
     proof slots_are_weighed(self, level, start, end, limit)
     weight += @weigh(matches, level)
@@ -213,10 +232,11 @@ type Hit { at: u16 = 0, lanes: u16 = 0, level: u8 = 0 }
 type Scan {
   weight_below: Count = 0,
   weight_within: Count = 0,
-  hits: [Hit; max_hits] = [Hit {}; max_hits],
+  hits: Hits = [Hit {}; max_hits],
   hit_count: HitCount = 0,
 }
 
+type Hits = [Hit; max_hits]
 type HitCount = Int where 0 <= it <= max_hits
 
 inline fn Sketch.scan(self, low: Key, high: Key, edit scan: Scan) {
@@ -224,10 +244,8 @@ inline fn Sketch.scan(self, low: Key, high: Key, edit scan: Scan) {
   spec range = range_of(low, high)
   claim @has_scanned(scan, range)
 
-  (least, most) = (reading_of(low), reading_of(high))
   var weight_below = 0, weight_within = 0, hit_count = 0, start = 0
   proof empty_levels_weigh_nothing(@sizes, @top + 1, max_levels)
-  proof bounds_compare_as_keys(self, low, high)
   proof scan_starts(self, scan.hits, range)
   for level in reverse 0..@top + 1 {
     invariant start == @start_after(level) and @has_hits(scan.hits, hit_count, start, range)
@@ -245,29 +263,14 @@ inline fn Sketch.scan(self, low: Key, high: Key, edit scan: Scan) {
       invariant @has_counts(below, within, start, at, range)
       invariant @has_hits(scan.hits, hit_count, at, range)
 
-      (is_below, is_within) = @classify(at, all_lanes, least, most)
-      proof row_is_scanned(self, start, at, at + width, at, is_below, is_within, range)
-      below += is_below.count_ones()
-      within += is_within.count_ones()
-
-      // Every row is written and only hits are kept, since a branch here couldn't be predicted.
-      spec hits = scan.hits
-      scan.hits[hit_count] = Hit { at: u16(at), lanes: is_within, level: u8(level) }
-      proof hit_is_noted(self, hits, scan.hits, hit_count, at, at + width, range)
-      hit_count += Int(is_within != 0)
+      counts = @scan_row(whole_row(at), level, low, high, edit scan.hits, edit hit_count)
+      (below, within) = (below + counts.0, within + counts.1)
       at += width
     }
 
     if at < end {
-      (row, lanes) = last_row(at, end)
-      (is_below, is_within) = @classify(row, lanes, least, most)
-      proof row_is_scanned(self, start, at, end, row, is_below, is_within, range)
-      below += is_below.count_ones()
-      within += is_within.count_ones()
-      spec hits = scan.hits
-      scan.hits[hit_count] = Hit { at: u16(row), lanes: is_within, level: u8(level) }
-      proof hit_is_noted(self, hits, scan.hits, hit_count, at, end, range)
-      hit_count += Int(is_within != 0)
+      counts = @scan_row(last_row(at, end), level, low, high, edit scan.hits, edit hit_count)
+      (below, within) = (below + counts.0, within + counts.1)
     }
 
     proof level_is_scanned(self, level, below, within, start, end, range)
@@ -281,17 +284,51 @@ inline fn Sketch.scan(self, low: Key, high: Key, edit scan: Scan) {
   scan.hit_count = hit_count
 }
 
+// Returns how many of a row's readings are below a range and how many are within it, and notes a
+// hit if any are within it.
+inline fn Sketch.scan_row(
+  self,
+  row: RowPart,
+  level: Level,
+  low: Key,
+  high: Key,
+  edit hits: Hits,
+  edit hit_count: Int,
+) -> (Size, Size) {
+  spec range = range_of(low, high)
+
+  proved require is_number(low), is_number(high)
+  proved require row.end <= @stored(), @is_on_level(level, row.start, row.end)
+  proved require 0 <= hit_count < max_hits, @has_hits(hits, hit_count, row.start, range)
+
+  claim result.0 <= row.end - row.start and result.1 <= row.end - row.start
+  claim @has_counts(result.0, result.1, row.start, row.end, range)
+  claim old hit_count <= hit_count <= old hit_count + 1
+  claim @has_hits(hits, hit_count, row.end, range)
+
+  (is_below, is_within) = @classify(row, reading_of(low), reading_of(high))
+  proof bounds_compare_as_keys(self, low, high)
+  proof row_is_scanned(self, row.start, row.end, row.at, is_below, is_within, range)
+
+  // Every row is written and only hits are kept, since a branch here couldn't be predicted.
+  hits[hit_count] = Hit { at: u16(row.at), lanes: is_within, level: u8(level) }
+  proof hit_is_noted(self, old hits, hits, hit_count, row.start, row.end, range)
+  hit_count += Int(is_within != 0)
+  (is_below.count_ones(), is_within.count_ones())
+}
+
 // Returns masks of those of a row's lanes that are below a range, and of those within it.
-inline fn Sketch.classify(self, at: RowStart, lanes: u16, least: F32, most: F32) -> (u16, u16) {
-  claim result.0.count_ones() <= lanes.count_ones() and result.1.count_ones() <= lanes.count_ones()
+inline fn Sketch.classify(self, row: RowPart, least: F32, most: F32) -> (u16, u16) {
+  claim result.0.count_ones() <= row.lanes.count_ones()
+    and result.1.count_ones() <= row.lanes.count_ones()
   claim every k in 0..width {
-    has_bit(result.0, k) == (has_bit(lanes, k) and @readings[at + k] < least)
+    has_bit(result.0, k) == (has_bit(row.lanes, k) and @readings[row.at + k] < least)
       and has_bit(result.1, k)
-        == (has_bit(lanes, k) and @readings[at + k] <= most and not has_bit(result.0, k))
+        == (has_bit(row.lanes, k) and @readings[row.at + k] <= most and not has_bit(result.0, k))
   }
 
-  is_below = @lanes_where(at, lanes, reading => reading < least)
-  is_at_most = @lanes_where(at, lanes, reading => reading <= most)
+  is_below = @lanes_where(row, reading => reading < least)
+  is_at_most = @lanes_where(row, reading => reading <= most)
   (is_below, is_at_most & ~is_below)
 }
 

@@ -90,7 +90,6 @@ proof fn masks_are_joined(a: u16, b: u16) {
 
 proof fn row_is_scanned(
   sketch: Sketch,
-  first: Int,
   start: Int,
   end: Int,
   at: Int,
@@ -98,9 +97,7 @@ proof fn row_is_scanned(
   is_within: u16,
   range: KeyRange,
 ) {
-  require 0 <= at <= start <= end <= at + width <= slots,
-    0 <= first <= start,
-    range.floor <= range.ceiling
+  require 0 <= at <= start <= end <= at + width <= slots, range.floor <= range.ceiling
   require every k in 0..width {
     has_bit(is_below, k)
         == (start <= at + k < end and key_of(sketch.readings[at + k]) <= range.floor)
@@ -108,15 +105,11 @@ proof fn row_is_scanned(
         == (start <= at + k < end and range.has(key_of(sketch.readings[at + k])))
   }
 
-  spec (so_far, with_row) = (sketch.readings[first..start], sketch.readings[first..end])
-  claim count_up_to(with_row, range.floor)
-    == count_up_to(so_far, range.floor) + is_below.count_ones()
-  claim count_up_to(with_row, range.ceiling)
-    == count_up_to(so_far, range.ceiling) + is_below.count_ones() + is_within.count_ones()
+  claim sketch.has_counts(is_below.count_ones(), is_within.count_ones(), start, end, range)
 
   masks_are_joined(is_below, is_within)
-  row_is_counted(sketch.readings, at, is_below, first, start, end, range.floor)
-  row_is_counted(sketch.readings, at, is_below | is_within, first, start, end, range.ceiling)
+  row_is_counted(sketch.readings, at, is_below, start, end, range.floor)
+  row_is_counted(sketch.readings, at, is_below | is_within, start, end, range.ceiling)
 }
 
 proof fn level_is_scanned(
@@ -138,8 +131,6 @@ proof fn level_is_scanned(
 }
 
 // The hits.
-
-type Hits = [Hit; max_hits]
 
 spec fn Sketch.weight_of_hit(self, hit: Hit, end: Int, limit: Int) -> Int {
   count_in_lanes(load(@readings, hit.at), hit.lanes, end, limit) * pow2(hit.level)

@@ -159,22 +159,13 @@ spec fn has_slots(at: Int, lanes: u16, start: Int, end: Int) -> Bool {
     and every k in 0..width { has_bit(lanes, k) == (start <= at + k < end) }
 }
 
-proof fn row_is_counted(
-  readings: Readings,
-  at: Int,
-  lanes: u16,
-  first: Int,
-  start: Int,
-  end: Int,
-  limit: Int,
-) {
-  require 0 <= at <= start <= end <= at + width <= slots, 0 <= first <= start
+proof fn row_is_counted(readings: Readings, at: Int, lanes: u16, start: Int, end: Int, limit: Int) {
+  require 0 <= at <= start <= end <= at + width <= slots
   require every k in 0..width {
     has_bit(lanes, k) == (start <= at + k < end and key_of(readings[at + k]) <= limit)
   }
 
-  claim count_up_to(readings[first..end], limit)
-    == count_up_to(readings[first..start], limit) + lanes.count_ones()
+  claim count_up_to(readings[start..end], limit) == lanes.count_ones()
 
   lanes_are_counted(readings, at, lanes, start, end, limit, width)
 }
