@@ -77,6 +77,17 @@ simd fn Sketch.extremes(self) -> Extremes {
   Extremes { smallest, largest }
 }
 
+// Notes that some readings have arrived, before any is stored. They may skip level 0, so their
+// extremes settle at once.
+inline fn Sketch.note_arrivals(edit self, extremes: Extremes, more: ProofOnly<List<F32>>) {
+  proved require keeps_extremes(extremes, [], more)
+  claim identical(@arrived, old @arrived + more)
+
+  proof sketch_arrives(self, extremes, more)
+  @settled = @settled.including(extremes)
+  @arrived = proof_only(@arrived + more)
+}
+
 // Adds each of another sketch's readings to the same level of this one.
 fn Sketch.take_in(edit self, other: Sketch) {
   proved require @count + other.count <= Int.max_value()
@@ -85,12 +96,7 @@ fn Sketch.take_in(edit self, other: Sketch) {
   mix_coins(edit @coins, other.coins)
   spec total = @count + other.count
   proof empty_levels_weigh_nothing(other.sizes, other.top + 1, max_levels)
-  extremes = other.extremes()
-
-  // The other's extremes cover all of its readings, so those can arrive before any is stored.
-  proof sketch_arrives(self, extremes, other.arrived)
-  @settled = @settled.including(extremes)
-  @arrived = proof_only(@arrived + other.arrived)
+  @note_arrivals(other.extremes(), other.arrived)
   spec arrived = @arrived
   @top = max(@top, other.top)
   for level in reverse 0..other.top + 1 {
@@ -124,11 +130,8 @@ fn Sketch.take_in_copies(edit self, reading: F32, times: Count) {
   claim Sketch.make_room.calls.size <= slots + max_levels
   claim Sketch.insert.calls.size <= slots + max_levels
 
-  extremes = Extremes { smallest: key_of(reading), largest: key_of(reading) }
   proof copies_arrive(@arrived, reading, times)
-  proof sketch_arrives(self, extremes, repeated(reading, times))
-  @settled = @settled.including(extremes)
-  @arrived = proof_only(@arrived + repeated(reading, times))
+  @note_arrivals(Extremes.of_one(key_of(reading)), proof_only(repeated(reading, times)))
   spec arrived = @arrived
 
   // The stack only grows if the copies would overfill the array. One copy for each bit would make

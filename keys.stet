@@ -13,6 +13,8 @@ inline fn flip_if_negative(bits: i32) -> i32 { bits ^ ((bits >> 31) & i32.max_va
 // The smallest and largest of some keys. The defaults are for no keys, and any key replaces them.
 pub data Extremes { smallest: Key = i32.max_value(), largest: Key = i32.min_value() }
 
+pub inline fn Extremes.of_one(key: Key) -> Extremes { Extremes { smallest: key, largest: key } }
+
 pub fn Extremes.is_empty(self) -> Bool { @smallest > @largest }
 
 // These two compare readings and not keys, so that 0.0 and -0.0 are equal.

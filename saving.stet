@@ -222,7 +222,7 @@ fn read_extremes(bytes: [u8], stored: [F32], count: Count) -> Extremes? {
   for at, reading in stored {
     invariant every earlier in stored[..at] { covers(found, key_of(earlier)) }
 
-    found = found.including(Extremes { smallest: key_of(reading), largest: key_of(reading) })
+    found = found.including(Extremes.of_one(key_of(reading)))
   }
 
   // A NaN's key lies beyond the infinities', so this refuses a stored NaN too.

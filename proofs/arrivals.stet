@@ -76,7 +76,7 @@ proof fn copies_arrive(before: [F32], reading: F32, times: Int) {
 
   require not reading.is_nan(), times > 0
 
-  claim keeps_extremes(Extremes { smallest: key, largest: key }, [], copies)
+  claim keeps_extremes(Extremes.of_one(key), [], copies)
   claim has_key(before + copies, key)
 }
 
@@ -102,12 +102,7 @@ proof fn one_more_settles(settled: Extremes, newest: [F32], arrived: [F32]) {
     keeps_extremes(settled, newest, arrived),
     has_key(arrived, key_of(newest[0]))
 
-  spec key = key_of(newest[0])
-  claim keeps_extremes(
-    settled.including(Extremes { smallest: key, largest: key }),
-    newest[1..],
-    arrived,
-  )
+  claim keeps_extremes(settled.including(Extremes.of_one(key_of(newest[0]))), newest[1..], arrived)
 }
 
 proof fn extremes_are_exact(extremes: Extremes, arrived: [F32]) {
