@@ -134,19 +134,11 @@ pub fn Sketch.add(edit self, reading: F32) fails Refused {
 
   // This is never negative, but testing for that costs nothing, and saves a guard on the slot.
   stored = @count - @dropped
-  if 0 <= stored < slots {
-    @count = @count.checked_add(1) else fail :too_many_readings
-
-    // Stores wait for the cache one at a time, so a caller with many sketches gains by this.
-    @readings.prefetch(stored)
-    @readings[stored] = reading
-    @arrived = proof_only(@arrived + [reading])
-    proof reading_arrives(old self, @readings, reading)
-  } else {
-    @add_when_full(reading)
-  }
+  if 0 <= stored < slots { @store_newest(stored, reading) } else { @add_when_full(reading) }
 }
 
+// Few adds find the array full, so this is kept out of the usual path. If both ways met at one
+// store, the usual one would have to read the count again, and would be about 15% slower.
 fn Sketch.add_when_full(edit self, reading: F32) fails Refused {
   proved require @stored() == slots, not reading.is_nan()
   claim fails == (old @count == Int.max_value())
@@ -154,13 +146,23 @@ fn Sketch.add_when_full(edit self, reading: F32) fails Refused {
   claim if succeeds { @count == old @count + 1 } else { identical(self, old self) }
   claim if succeeds { identical(@arrived, old @arrived + [reading]) }
 
+  // A refusal changes nothing, so it has to come before the compaction.
   if @count == Int.max_value() { fail :too_many_readings }
   @make_room()
-  spec roomy = self
-  @readings[@stored()] = reading
-  @count += 1
+  @store_newest(@stored(), reading)
+}
+
+// Counts a reading, and puts it in the first free slot, which makes it the last of level 0.
+inline fn Sketch.store_newest(edit self, slot: Size, reading: F32) fails Refused {
+  proved require slot == @stored(), slot < slots, not reading.is_nan()
+
+  @count = @count.checked_add(1) else fail :too_many_readings
+
+  // Stores wait for the cache one at a time, so a caller with many sketches gains by this.
+  @readings.prefetch(slot)
+  @readings[slot] = reading
   @arrived = proof_only(@arrived + [reading])
-  proof reading_arrives(roomy, @readings, reading)
+  proof reading_arrives(old self, @readings, reading)
 }
 
 // Records a reading a number of times, as from a histogram. No number makes that slow. Ranks are as
