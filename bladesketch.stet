@@ -74,27 +74,27 @@ pub type Sketch {
   readings: Readings,
   // The number of readings so far.
   pub readonly count: Count,
-  // How many of those are no longer stored. That tells how many slots are free, so adding a reading
-  // only has to change one slot and the count.
+  // How many of those are no longer stored, which tells how many slots are free.
   dropped: Count,
   coins: Rng,
   top: Level,
   // The extremes of the readings that were compacted, merged or repeated. The rest are on level 0.
   settled: Extremes,
-  // The number of slots on each level. Level 0's include the free ones.
-  sizes: [SlotCount; max_levels],
+  // The number of slots that each level owns. Level 0's include the free ones, as compactors.stet
+  // explains.
+  spans: [SlotCount; max_levels],
   // Every reading so far. Only claims can see this, and it takes no room. In a loaded sketch, it
   // starts as the stored readings and the extremes.
   pub readonly arrived: ProofOnly<List<F32>>,
 }
   // The stored weights always add up to the number of readings.
   claim @weight() == @count
-  // Every slot is on one level, and the levels above the top are empty.
-  claim @sizes.sum() == slots and slots - @sizes[0] <= @count - @dropped <= slots
-  claim every level in @top + 1..max_levels { @sizes[level] == 0 }
+  // Every slot is in one span, only level 0 has free ones, and the levels above the top are empty.
+  claim @spans.sum() == slots and @newest_start() <= @count - @dropped <= slots
+  claim every level in @top + 1..max_levels { @spans[level] == 0 }
   // Every stored reading really arrived, and so did the extremes.
   claim is_part_of(@readings[..@count - @dropped], @arrived)
-  claim keeps_extremes(@settled, @readings[slots - @sizes[0]..@count - @dropped], @arrived)
+  claim keeps_extremes(@settled, @readings[@newest_start()..@count - @dropped], @arrived)
 
 // Returns an empty sketch. The same seed and the same calls always give the same answers.
 // Give each sketch a seed of its own, so that their errors tend to cancel when they're merged.
@@ -102,8 +102,6 @@ pub fn Sketch.new(seed: Int) -> Sketch {
   claim never allocates
   claim result.count == 0 and result.arrived.is_empty()
 
-  var sizes: [SlotCount; max_levels] = [0; max_levels]
-  sizes[0] = slots
   Sketch {
     readings: [0.0; slots],
     count: 0,
@@ -111,7 +109,7 @@ pub fn Sketch.new(seed: Int) -> Sketch {
     coins: random.new(seed),
     top: 0,
     settled: Extremes {},
-    sizes,
+    spans: spans_for([0; max_levels], stored: 0),
     arrived: proof_only([]),
   }
 }
@@ -330,7 +328,7 @@ pub fn Sketch.each_stored<E>(self, visit: fn(F32, Int) fails E) fails E {
   claim if succeeds { visit_one.calls.size == entries.size }
 
   for level in 0..@top + 1 {
-    invariant visit_one.calls.size == @stored() - min(slots - @sizes[..level].sum(), @stored())
+    invariant visit_one.calls.size == @stored() - @end_of(level)
 
     readings = @level(level)
     for at, reading in reverse readings {

@@ -1,11 +1,20 @@
 // A stack of randomised compactors (Karnin, Lang and Liberty, 2016), packed into one flat array.
 //
-// The levels lie side by side at the start of the array, and share the free slots at its end:
-//
-//     | top level | … | level 1 | level 0 | free |
-//
-// A reading on level h stands for 2^h readings. A level grows at its end, and is in no order until
+// The levels lie side by side at the start of the array, and share the free slots at its end. A
+// reading on level h stands for 2^h readings. A level grows at its end, and is in no order until
 // it's compacted.
+//
+//     | top level | … | level 1 | level 0 |  free  |
+//     |   size    |   |  size   |  size   |
+//     |   span    |   |  span   |       span       |
+//     0                                stored()  slots
+//
+// A level's size is the number of its readings, and its span is the number of slots that it owns.
+// They differ only on level 0, whose span takes in the free slots. A sketch keeps the spans, so
+// that adding a reading only has to change one slot and the count: level 0 grows into its span.
+//
+// Only a span ever counts the free slots. A size or an end never does. `level_size` and `level_end`
+// take them out, and `spans_for` puts them in.
 
 part of bladesketch
 
@@ -40,22 +49,54 @@ fn capacity_of(level: Level, top: Level) -> Int {
 
 fn Sketch.stored(self) -> Size { @count - @dropped }
 
+// Returns the number of readings on a level.
+inline fn Sketch.level_size(self, level: Level) -> Size {
+  claim result == @size_of(level)
+
+  free = if level == 0 { slots - @stored() } else { 0 }
+  @spans[level] - free
+}
+
+// Returns the spans of levels that have these sizes, which come to `stored`.
+inline fn spans_for(sizes: [SlotCount; max_levels], stored: SlotCount) -> [SlotCount; max_levels] {
+  proved require sizes.sum() == stored
+  claim result[0] == sizes[0] + slots - stored and result.sum() == slots
+  claim every level in 1..max_levels { result[level] == sizes[level] }
+  claim weight_below(result, max_levels) == weight_below(sizes, max_levels) + slots - stored
+
+  var spans = sizes
+  spans[0] += slots - stored
+  proof resizing_one_level(sizes, spans, 0, max_levels)
+  spans
+}
+
+// Returns a level's first slot.
+fn Sketch.level_start(self, level: Level) -> Int {
+  claim result == @start_of(level) and 0 <= result and result + @spans[level] <= slots
+
+  var start = slots
+  for span in @spans[..level + 1] { start -= span }
+  start
+}
+
+// Returns where a level's readings end, given where they start.
+inline fn Sketch.level_end(self, level: Level, start: Size) -> Size {
+  proved require start == @start_of(level)
+  claim result == start + @size_of(level) and start <= result <= slots
+  claim result == @end_of(level) and @is_on_level(level, start, result) and result <= @stored()
+
+  // Only free slots lie past the stored ones. A scan is quicker this way than by `level_size`.
+  min(start + @spans[level], @stored())
+}
+
 // Returns the readings on one level.
 fn Sketch.level(self, level: Level) -> [F32] {
   claim result.size == @size_of(level)
   claim is_part_of(result, @arrived)
   claim identical(result, @readings[@start_of(level)..@start_of(level) + @size_of(level)])
 
-  end = @end_of(level)
-  @readings[end - @sizes[level]..min(end, @stored())]
-}
-
-fn Sketch.end_of(self, level: Level) -> Int {
-  claim result == slots - @sizes[..level].sum() and @sizes[level] <= result <= slots
-
-  var end = slots
-  for size in @sizes[..level] { end -= size }
-  end
+  start = @level_start(level)
+  @readings[start..@level_end(level, start)]
 }
 
 // Returns the extremes of all the readings so far.
@@ -95,7 +136,7 @@ fn Sketch.take_in(edit self, other: Sketch) {
 
   mix_coins(edit @coins, other.coins)
   spec total = @count + other.count
-  proof empty_levels_weigh_nothing(other.sizes, other.top + 1, max_levels)
+  proof empty_levels_weigh_nothing(other.spans, other.top + 1, max_levels)
   @note_arrivals(other.extremes(), other.arrived)
   spec arrived = @arrived
   @top = max(@top, other.top)
@@ -193,15 +234,17 @@ fn Sketch.insert(edit self, level: Level, readings: [F32]) {
   claim @count == old @count + readings.size * pow2(level) and @top == old @top
   claim identical(@arrived, old @arrived)
 
-  end = min(@end_of(level), @stored())
+  end = @level_end(level, @level_start(level))
   @readings.copy_items(end, end + readings.size, @stored() - end)
   @readings[end..end + readings.size].copy_from(readings)
   proof readings_are_inserted(old self, @readings, end, readings, is_newest: level == 0)
-  @sizes[0] -= u16(readings.size)
-  proof resizing_one_level(old @sizes, @sizes, 0, max_levels)
-  spec halfway = @sizes
-  @sizes[level] += u16(readings.size)
-  proof resizing_one_level(halfway, @sizes, level, max_levels)
+
+  // The free slots that were used pass from level 0's span to this level's.
+  @spans[0] -= u16(readings.size)
+  proof resizing_one_level(old @spans, @spans, 0, max_levels)
+  spec halfway = @spans
+  @spans[level] += u16(readings.size)
+  proof resizing_one_level(halfway, @spans, level, max_levels)
   weight = readings.size << level
   @count += weight
   @dropped += weight - readings.size
@@ -214,17 +257,18 @@ fn Sketch.make_room(edit self) {
   claim @count == old @count and @top >= old @top and @stored() < slots
   claim identical(@arrived, old @arrived)
 
+  // No slot is free, so each span is a size.
   var level = 0, end = slots
-  while @sizes[level] < capacity_of(level, @top) {
-    invariant level <= @top and end == slots - @sizes[..level].sum()
-    invariant @sizes[..level].sum() <= room_below(level, @top)
+  while @spans[level] < capacity_of(level, @top) {
+    invariant level <= @top and end == slots - @spans[..level].sum()
+    invariant @spans[..level].sum() <= room_below(level, @top)
 
     proof array_outgrows_levels(@top)
-    end -= @sizes[level]
+    end -= @spans[level]
     level += 1
   }
 
-  size = Int(@sizes[level])
+  size = Int(@spans[level])
   pairs = size / 2
 
   // One toss for the whole level: a rank is then off by at most one reading, as often up as down.
@@ -236,14 +280,16 @@ fn Sketch.make_room(edit self) {
   // The survivors now touch the level above, and the levels below close the gap.
   if end < slots { @readings.copy_items(end, end - pairs, slots - end) }
   proof level_is_compacted(old self, halved, @readings, end - size, end, keeps_larger, extremes)
-  @sizes[level] = u16(size % 2)
-  proof resizing_one_level(old @sizes, @sizes, level, max_levels)
-  spec emptied = @sizes
-  @sizes[level + 1] += u16(pairs)
-  proof resizing_one_level(emptied, @sizes, level + 1, max_levels)
-  spec promoted = @sizes
-  @sizes[0] += u16(pairs)
-  proof resizing_one_level(promoted, @sizes, 0, max_levels)
+  @spans[level] = u16(size % 2)
+  proof resizing_one_level(old @spans, @spans, level, max_levels)
+  spec emptied = @spans
+  @spans[level + 1] += u16(pairs)
+  proof resizing_one_level(emptied, @spans, level + 1, max_levels)
+  spec promoted = @spans
+
+  // The slots that were freed join level 0's span.
+  @spans[0] += u16(pairs)
+  proof resizing_one_level(promoted, @spans, 0, max_levels)
   @top = max(@top, level + 1)
   @dropped += pairs
 }
@@ -254,12 +300,26 @@ fn Sketch.make_room(edit self) {
 spec fn Sketch.weight(self) -> Int { @weight_below(max_levels) }
 
 spec fn Sketch.weight_below(self, level: Int) -> Int {
-  if level <= 0 { 0 } else { weight_below(@sizes, level) - @free() }
+  // A free slot is in level 0's span, so it would add 1.
+  if level <= 0 { 0 } else { weight_below(@spans, level) - @free() }
 }
 
 spec fn Sketch.free(self) -> Int { slots - (@count - @dropped) }
 
-spec fn Sketch.start_of(self, level: Level) -> Int { slots - @sizes[..level + 1].sum() }
+// These three say what `level_start`, `level_size` and `level_end` have to return.
+spec fn Sketch.start_of(self, level: Level) -> Int { slots - @spans[..level + 1].sum() }
+
+spec fn Sketch.size_of(self, level: Level) -> Int {
+  @spans[level] - if level == 0 { @free() } else { 0 }
+}
+
+// A scan starts each level at the end of the one above, so this takes `max_levels` too.
+spec fn Sketch.end_of(self, level: Int) -> Int {
+  if 0 < level <= max_levels { slots - @spans[..level].sum() } else { @stored() }
+}
+
+// Where level 0 starts. This is `start_of(0)`, with no sum for the prover to work out.
+spec fn Sketch.newest_start(self) -> Int { slots - @spans[0] }
 
 spec fn Sketch.weight_of_slot(self, at: Int) -> Int {
   opaque
@@ -280,15 +340,12 @@ spec fn Sketch.level_of_slot(self, at: Int, level: Level) -> Level {
   }
 }
 
-spec fn Sketch.size_of(self, level: Level) -> Int {
-  @sizes[level] - if level == 0 { @free() } else { 0 }
-}
-
-spec fn weight_below(sizes: [SlotCount; max_levels], end: Int) -> Int {
+// The weight of the slots that some sizes or spans put on the levels below `end`.
+spec fn weight_below(counts: [SlotCount; max_levels], end: Int) -> Int {
   claim result >= 0
 
   if end <= 0 or end > max_levels { return 0 }
-  weight_below(sizes, end - 1) + sizes[end - 1] * pow2(end - 1)
+  weight_below(counts, end - 1) + counts[end - 1] * pow2(end - 1)
 }
 
 proof fn resizing_one_level(
@@ -306,17 +363,17 @@ proof fn resizing_one_level(
   if end > 0 { resizing_one_level(before, after, level, end - 1) }
 }
 
-proof fn more_levels_weigh_more(sizes: [SlotCount; max_levels], start: Int, end: Int) {
+proof fn more_levels_weigh_more(counts: [SlotCount; max_levels], start: Int, end: Int) {
   require 0 <= start <= end <= max_levels
-  claim weight_below(sizes, start) <= weight_below(sizes, end)
+  claim weight_below(counts, start) <= weight_below(counts, end)
 }
 
-proof fn empty_levels_weigh_nothing(sizes: [SlotCount; max_levels], start: Int, end: Int) {
+proof fn empty_levels_weigh_nothing(counts: [SlotCount; max_levels], start: Int, end: Int) {
   require 0 <= start <= end <= max_levels
-  require every level in start..end { sizes[level] == 0 }
-  claim weight_below(sizes, end) == weight_below(sizes, start)
+  require every level in start..end { counts[level] == 0 }
+  claim weight_below(counts, end) == weight_below(counts, start)
 
-  if start < end { empty_levels_weigh_nothing(sizes, start, end - 1) }
+  if start < end { empty_levels_weigh_nothing(counts, start, end - 1) }
 }
 
 // The most readings that the levels below `end` can hold while none of them is full.

@@ -16,23 +16,14 @@ const all_lanes: u16 = 0xffff
 // A scan can hit a row for each sixteen slots, and one more for each level's last few readings.
 const max_hits = slots / width + max_levels
 
-// Returns where a level ends, given where it starts.
-inline fn Sketch.level_end(self, level: Level, start: Size) -> Size {
-  proved require start == slots - @sizes[..level + 1].sum()
-  claim result == start + @size_of(level) and start <= result <= slots
-  claim result == @start_after(level) and @is_on_level(level, start, result) and result <= @stored()
-
-  min(start + @sizes[level], @stored())
-}
-
 // Returns the total weight of some of a level's readings.
 inline fn Sketch.weigh(self, count: Size, level: Level) -> Count {
   proved require count <= @size_of(level)
   claim result == count * pow2(level)
   claim result <= @weight_below(level + 1) - @weight_below(level) and @weight_below(level) >= 0
 
-  proof more_levels_weigh_more(@sizes, level + 1, max_levels)
-  proof if level > 0 { more_levels_weigh_more(@sizes, 1, level) }
+  proof more_levels_weigh_more(@spans, level + 1, max_levels)
+  proof if level > 0 { more_levels_weigh_more(@spans, 1, level) }
   count << level
 }
 
@@ -93,9 +84,9 @@ inline fn Sketch.weight_where(self, limit: ProofOnly<Key>, passes: fn(F32) -> Bo
   claim result == @weight_up_to(limit)
 
   var weight = 0, start = 0
-  proof empty_levels_weigh_nothing(@sizes, @top + 1, max_levels)
+  proof empty_levels_weigh_nothing(@spans, @top + 1, max_levels)
   for level in reverse 0..@top + 1 {
-    invariant start == @start_after(level) and weight == @weight_before(start, limit)
+    invariant start == @end_of(level) and weight == @weight_before(start, limit)
     invariant 0 <= weight <= @count - @weight_below(level)
 
     end = @level_end(level, start)
@@ -176,7 +167,7 @@ inline fn Sketch.sample(self) -> [Row; 2] {
   var picked = [F32(0); sample_size]
   step = @count / sample_size
   var taken = 0, start = 0, weight_before = 0
-  proof empty_levels_weigh_nothing(@sizes, @top + 1, max_levels)
+  proof empty_levels_weigh_nothing(@spans, @top + 1, max_levels)
   for level in reverse 0..@top + 1 {
     invariant 0 <= weight_before <= @count - @weight_below(level)
 
@@ -245,10 +236,10 @@ inline fn Sketch.scan(self, low: Key, high: Key, edit scan: Scan) {
   claim @has_scanned(scan, range)
 
   var weight_below = 0, weight_within = 0, hit_count = 0, start = 0
-  proof empty_levels_weigh_nothing(@sizes, @top + 1, max_levels)
+  proof empty_levels_weigh_nothing(@spans, @top + 1, max_levels)
   proof scan_starts(self, scan.hits, range)
   for level in reverse 0..@top + 1 {
-    invariant start == @start_after(level) and @has_hits(scan.hits, hit_count, start, range)
+    invariant start == @end_of(level) and @has_hits(scan.hits, hit_count, start, range)
     invariant weight_below == @weight_before(start, range.floor)
     invariant weight_below + weight_within == @weight_before(start, range.ceiling)
     invariant 0 <= weight_below <= @count - @weight_below(level)

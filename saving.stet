@@ -30,9 +30,7 @@ fn Sketch.write(self, edit bytes: [u8]) {
     invariant bytes[..sizes_at] == summary[..sizes_at]
     invariant every done in 0..level { size_in(bytes, done) == @size_of(done) }
 
-    // In memory, level 0's size includes the free slots.
-    free = if level == 0 { slots - @stored() } else { 0 }
-    bytes.store_le16(sizes_at + 2 * level, u16(@sizes[level] - free))
+    bytes.store_le16(sizes_at + 2 * level, u16(@level_size(level)))
   }
 
   spec header = bytes
@@ -91,11 +89,10 @@ fn stored_by_header(bytes: [u8]) -> Int {
   stored
 }
 
-// What a header says of the levels, as a sketch keeps it. The top level is the highest that has
-// readings.
+// What a header says of the levels. The top level is the highest that has readings.
 type Header { count: Count, stored: SlotCount, sizes: [SlotCount; max_levels], top: Level }
-  claim @sizes.sum() == slots and slots - @sizes[0] <= @stored <= @count
-  claim weight_below(@sizes, max_levels) == @count + slots - @stored
+  claim @sizes.sum() == @stored <= @count
+  claim weight_below(@sizes, max_levels) == @count
   claim every level in @top + 1..max_levels { @sizes[level] == 0 }
 
 // Returns none unless the levels fit in a sketch, and their weights add up to the count. That
@@ -134,11 +131,6 @@ fn read_header(bytes: [u8]) -> Header? {
   }
 
   if weight != count { return none }
-  spec without_free = sizes
-  sizes[0] += slots - stored
-
-  // Each free slot is on level 0, so it adds one to the weight.
-  proof resizing_one_level(without_free, sizes, 0, max_levels)
   Header { count, stored, sizes, top }
 }
 
@@ -171,7 +163,7 @@ fn read_sketch(bytes: [u8], header: Header) -> Sketch? {
 
   // Of the readings that arrived, the bytes only tell of the stored ones and the extremes.
   spec known = readings[..stored] + readings_at(settled)
-  proof loaded_readings_arrive(readings[..stored], settled, readings[slots - sizes[0]..stored])
+  proof loaded_readings_arrive(readings[..stored], settled, readings[stored - sizes[0]..stored])
   sketch = Sketch {
     readings,
     count,
@@ -179,7 +171,7 @@ fn read_sketch(bytes: [u8], header: Header) -> Sketch? {
     coins,
     top,
     settled,
-    sizes,
+    spans: spans_for(sizes, stored),
     arrived: proof_only(known),
   }
 
@@ -260,9 +252,9 @@ spec fn Sketch.has_sizes_in(self, bytes: [u8]) -> Bool {
 }
 
 spec fn Header.is_in(self, bytes: [u8]) -> Bool {
-  bytes.size >= header_size and bytes.load_le64(5) == @count and every level in 0..max_levels {
-    @sizes[level] == size_in(bytes, level) + if level == 0 { slots - @stored } else { 0 }
-  }
+  bytes.size >= header_size
+    and bytes.load_le64(5) == @count
+    and every level in 0..max_levels { @sizes[level] == size_in(bytes, level) }
 }
 
 spec fn Sketch.has_readings_in(self, bytes: [u8]) -> Bool {

@@ -53,14 +53,14 @@ proof fn reading_arrives(before: Sketch, readings: Readings, reading: F32) {
   require identical(readings[..stored + 1], before.readings[..stored] + [reading])
 
   claim is_part_of(readings[..stored + 1], arrived)
-  claim keeps_extremes(before.settled, readings[slots - before.sizes[0]..stored + 1], arrived)
+  claim keeps_extremes(before.settled, readings[before.newest_start()..stored + 1], arrived)
 
-  spec newest = before.readings[slots - before.sizes[0]..stored]
+  spec newest = before.readings[before.newest_start()..stored]
   key_in_join(newest, [reading])
 }
 
 proof fn sketch_arrives(sketch: Sketch, extremes: Extremes, more: [F32]) {
-  spec newest = sketch.readings[slots - sketch.sizes[0]..sketch.stored()]
+  spec newest = sketch.readings[sketch.newest_start()..sketch.stored()]
 
   require keeps_extremes(extremes, [], more)
 
@@ -146,7 +146,7 @@ proof fn readings_are_inserted(
   is_newest: Bool,
 ) {
   spec stored = before.stored()
-  spec start = slots - before.sizes[0]
+  spec start = before.newest_start()
 
   require stored + more.size <= slots, is_part_of(more, before.arrived)
   require if is_newest { end == stored } else { 0 <= end <= start }
@@ -193,7 +193,7 @@ proof fn level_is_compacted(
   extremes: Extremes,
 ) {
   spec pairs = (end - start) / 2
-  spec newest_start = slots - before.sizes[0]
+  spec newest_start = before.newest_start()
 
   require before.stored() == slots, 0 <= start, start + 2 <= end <= slots
   require end <= newest_start or (start == newest_start and end == slots)

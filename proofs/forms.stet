@@ -20,7 +20,7 @@ proof fn header_tells_the_size(sketch: Sketch, bytes: [u8]) {
 
 proof fn header_tells_the_levels(sketch: Sketch, bytes: [u8], end: Int) {
   require 1 <= end <= max_levels, sketch.has_sizes_in(bytes)
-  claim stored_below(bytes, end) == sketch.sizes[..end].sum() - sketch.free()
+  claim stored_below(bytes, end) == sketch.spans[..end].sum() - sketch.free()
   claim saved_weight_below(bytes, end) == sketch.weight_below(end)
 
   if end > 1 { header_tells_the_levels(sketch, bytes, end - 1) }
@@ -32,7 +32,7 @@ proof fn form_has_one_sketch(a: Sketch, b: Sketch, bytes: [u8]) {
   claim identical(a.entries(), b.entries())
   claim identical(a.smallest(), b.smallest()) and identical(a.largest(), b.largest())
 
-  prove every level in 0..max_levels { a.sizes[level] == b.sizes[level] }
+  prove every level in 0..max_levels { a.spans[level] == b.spans[level] }
 }
 
 proof fn checksum_shows_change(bytes: [u8], at: Int, byte: u8) {

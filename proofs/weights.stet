@@ -18,7 +18,7 @@ spec fn count_up_to(readings: [F32], limit: Int) -> Int {
 }
 
 spec fn Sketch.is_on_level(self, level: Level, start: Int, end: Int) -> Bool {
-  0 <= @start_of(level) <= start <= end <= @start_of(level) + @sizes[level] <= slots
+  0 <= @start_of(level) <= start <= end <= @start_of(level) + @spans[level] <= slots
 }
 
 proof fn slot_has_weight(sketch: Sketch, level: Level, at: Int) {
@@ -116,11 +116,6 @@ proof fn entries_have_weight(sketch: Sketch, limit: Int, passes: fn(F32) -> Bool
     entries[..end].sum(entry => if passes(entry.reading) { entry.weight } else { 0 })
       == sketch.weight_before(end, limit)
   }
-}
-
-// Where a scan from the top has got to, once it has done this level.
-spec fn Sketch.start_after(self, level: Int) -> Int {
-  if 0 < level <= max_levels { slots - @sizes[..level].sum() } else { @stored() }
 }
 
 // The smallest and the largest key of a reading that's equal to this one.
