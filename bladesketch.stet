@@ -350,7 +350,7 @@ pub fn Sketch.saved_size(self) -> Size {
   claim never allocates
   claim never panics
   claim terminates
-  claim result <= 200 + 4 * @entries().size and result <= max_saved_size
+  claim result == 183 + 4 * @entries().size and result <= max_saved_size
 
   size_with(SlotCount(@stored()))
 }

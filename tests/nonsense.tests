@@ -1,7 +1,7 @@
 // Loads what a faulty controller might send: shapes that no adds and merges would make, with a
 // correct checksum. The plain sketch says which are damaged, and what the others go on to do.
 
-import bladesketch { Sketch }
+import bladesketch { Sketch, max_saved_size }
 import random { Rng }
 import ./format { Form }
 import ./helpers { reloaded, saved }
@@ -124,5 +124,5 @@ test "a form that loads takes a reading any number of times" (seed: Int) {
 }
 
 test "any bytes after a good start are refused" (rest: List<u8>) {
-  expect Sketch.load(concat(["BVQS", [1], rest, List.filled(4296, u8(0))])) fails :damaged
+  expect Sketch.load(concat(["BVQS", [1], rest, List.filled(max_saved_size, u8(0))])) fails :damaged
 }

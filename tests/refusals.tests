@@ -1,6 +1,6 @@
 // Loads bytes that are cut short, damaged on the way, or nonsense with a correct checksum.
 
-import bladesketch { Sketch, Unloadable }
+import bladesketch { Sketch, Unloadable, max_saved_size }
 import ./format { Form }
 import ./helpers { one_to, saved, sketch_of }
 
@@ -44,7 +44,8 @@ test "another fifth byte is an unknown version, even if nothing follows it" {
 test "every change to one byte is refused, and never as cut short, whether or not more follows" {
   set_time_limit(120s)
   original = hundred()
-  var bytes = original + List.filled(4296 - original.size, u8(0)), counts = Map<Unloadable, Int>()
+  var bytes = original + List.filled(max_saved_size - original.size, u8(0))
+  var counts = Map<Unloadable, Int>()
   for at, byte in original {
     reason: Unloadable = match at {
       0..=3 => :not_a_sketch

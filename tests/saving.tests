@@ -8,15 +8,15 @@ test "a sketch saves in as many bytes as it said, and leaves the rest of the buf
   sketch = sketch_of(one_to(100), 1)
   var buffer = List.filled(max_saved_size, u8(0xaa))
   size = sketch.save(edit buffer)
-  expect size == sketch.saved_size() and size <= 600
+  expect size == sketch.saved_size() and size == 583
   expect codec.hex(buffer[..5]) == "4256515301"
   expect buffer[..size] == saved(sketch) and buffer[size..].all(byte => byte == 0xaa)
 }
 
-test "the saved form takes at most 200 bytes, plus 4 for each stored reading" {
-  expect saved(Sketch.new(2)).size <= 200
-  expect saved(sketch_of(one_to(1025), 2)).size <= 200 + 4 * 513
-  expect saved(sketch_of(one_to(1024), 2)).size == max_saved_size and max_saved_size <= 4296
+test "the saved form takes 183 bytes, plus 4 for each stored reading" {
+  expect saved(Sketch.new(2)).size == 183
+  expect saved(sketch_of(one_to(1025), 2)).size == 183 + 4 * 513
+  expect saved(sketch_of(one_to(1024), 2)).size == max_saved_size and max_saved_size == 4279
 }
 
 test "a buffer that's too short is refused, and left as it was" {
@@ -96,7 +96,7 @@ test "infinities, both zeros and the least float above them are loaded to the bi
 
 test "the tallest and fullest sketch is loaded, and still refuses more" {
   tallest = tallest_sketch()
-  expect stored_in(tallest).size == 1024 and saved(tallest).size <= 4296
+  expect stored_in(tallest).size == 1024 and saved(tallest).size == max_saved_size
   var sketch = reloaded(tallest)
   expect sketch.count == Int.max_value() and sketch.smallest() == 0.0 and sketch.largest() == 62.0
   expect sketch.add(1.0) fails :too_many_readings
