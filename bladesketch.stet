@@ -3,7 +3,7 @@
 pub module
 
 part compactors, ranks, saving, laws, proofs/arrivals, proofs/weights, proofs/scans, proofs/ends
-part proofs/loading, proofs/forms
+part proofs/writing, proofs/loading, proofs/forms
 
 import crc
 import masks

@@ -140,7 +140,7 @@ pub proof fn beginning_is_cut_short(sketch: Sketch, bytes: [u8], size: Size) {
 
   // A beginning that has the whole header has the same sizes.
   if size >= header_size {
-    one_size_changes_the_totals(bytes, bytes[..size], 0, max_levels)
+    same_sizes_have_same_totals(bytes, bytes[..size], max_levels)
   }
 }
 

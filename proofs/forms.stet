@@ -43,6 +43,15 @@ proof fn checksum_shows_change(bytes: [u8], at: Int, byte: u8) {
   if at < end { crc.crc32_shows_change(0, bytes[..end], at, byte) }
 }
 
+proof fn same_sizes_have_same_totals(a: [u8], b: [u8], end: Int) {
+  require 0 <= end <= max_levels
+  require every level in 0..max_levels { size_in(a, level) == size_in(b, level) }
+  claim stored_below(a, end) == stored_below(b, end)
+  claim saved_weight_below(a, end) == saved_weight_below(b, end)
+
+  if end > 0 { same_sizes_have_same_totals(a, b, end - 1) }
+}
+
 // Two headers that differ in at most one level's size differ by just that level's readings.
 proof fn one_size_changes_the_totals(a: [u8], b: [u8], level: Level, end: Int) {
   require 0 <= end <= max_levels
@@ -66,6 +75,5 @@ proof fn other_change_keeps_the_size(bytes: [u8], at: Int, byte: u8) {
   require header_size <= bytes.size, 0 <= at < sizes_at or header_size <= at < bytes.size
   claim stored_below(bytes.with_item_at(at, byte), max_levels) == stored_below(bytes, max_levels)
 
-  // No level's size differs, so any level will do.
-  one_size_changes_the_totals(bytes, bytes.with_item_at(at, byte), 0, max_levels)
+  same_sizes_have_same_totals(bytes, bytes.with_item_at(at, byte), max_levels)
 }
