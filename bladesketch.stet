@@ -160,6 +160,8 @@ inline fn Sketch.store_newest(edit self, slot: Size, reading: F32) fails Refused
   @readings.prefetch(slot)
   @readings[slot] = reading
   @arrived = proof_only(@arrived + [reading])
+
+  // It may lie beyond the settled extremes, since it's among the newest readings.
   proof reading_arrives(old self, @readings, reading)
 }
 

@@ -66,6 +66,8 @@ inline fn spans_for(sizes: [SlotCount; max_levels], stored: SlotCount) -> [SlotC
 
   var spans = sizes
   spans[0] += slots - stored
+
+  // Each free slot is in level 0's span, so it adds one to the weight.
   proof resizing_one_level(sizes, spans, 0, max_levels)
   spans
 }

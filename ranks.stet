@@ -237,6 +237,8 @@ inline fn Sketch.scan(self, low: Key, high: Key, edit scan: Scan) {
 
   var weight_below = 0, weight_within = 0, hit_count = 0, start = 0
   proof empty_levels_weigh_nothing(@spans, @top + 1, max_levels)
+
+  // No slot has been scanned yet, so no hit is missing.
   proof scan_starts(self, scan.hits, range)
   for level in reverse 0..@top + 1 {
     invariant start == @end_of(level) and @has_hits(scan.hits, hit_count, start, range)

@@ -75,5 +75,6 @@ proof fn other_change_keeps_the_size(bytes: [u8], at: Int, byte: u8) {
   require header_size <= bytes.size, 0 <= at < sizes_at or header_size <= at < bytes.size
   claim stored_below(bytes.with_item_at(at, byte), max_levels) == stored_below(bytes, max_levels)
 
+  // The byte is outside the levels' sizes.
   same_sizes_have_same_totals(bytes, bytes.with_item_at(at, byte), max_levels)
 }
