@@ -234,7 +234,7 @@ The demo simulates a farm of 360 blades, and finds the cracked ones by their 95t
 These hold for every sketch, after any adds, merges and loads.
 
 - **Counting.** An add or a merge raises `count` by exactly its number of readings, and the stored weights add up to it. `each_stored` gives each stored reading and its weight once, unless the visit fails.
-- **Extremes.** `smallest()` and `largest()` return exactly the least and the greatest reading that arrived. Among n readings, the quantile at a fraction of at most 1/n is the least, and that at 1 or above (n - 1)/n is the greatest.
+- **Extremes.** `smallest()` and `largest()` return exactly the least and the greatest reading that arrived. Among n readings, the quantile at a fraction of at most 1/n is the least, and the quantile at 1, or at any fraction above (n - 1)/n, is the greatest.
 - **Real readings.** Every stored reading and every quantile is a reading that arrived, and is never a NaN.
 - **Ranks.** A rank is 0 below the smallest reading, 1 from the largest on, and strictly between 0 and 1 everywhere else. There it's the stored weight at or below the reading, kept from 1 to n - 1 and divided by n, or the greatest 64-bit float below 1 if that rounds to 1. It never falls as the reading rises.
 - **Quantiles.** A quantile's own rank reaches its fraction, and for a fraction above 0, no lower reading's does. It's a stored reading, unless the fraction is one that gives an extreme. A higher fraction never gives a lower reading.
