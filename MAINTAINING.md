@@ -33,7 +33,7 @@ Run `stet test` as you work, and .ci/run before a change lands.
 | tests/shapes.stet | The awkward streams, which both tests and a script use |
 | tests/plain.tests, tests/format.tests | A plain sketch and a plain saved form, to compare with |
 | test/ | The scripts that `stet test --scripts` runs |
-| test/support/ | What only scripts use |
+| script_helpers/ | What only the scripts in test/ and slow/ use |
 | slow/ | The scripts that are too slow for every change |
 
 Never share code between the package and a spec function, tests/plain.tests or tests/format.tests, however alike they look. One slip would then change both. Never change the bytes in tests/version_1.tests.
@@ -45,7 +45,7 @@ A comment above each example names it, and the `text` block after it is what it 
 |-|-|-|
 | `roll_up` | test/readme_roll_up.sh | test/readme_roll_up_proofs.sh proves it. |
 | `saving` | test/readme_saving.sh | test/readme_saving_lost_blades.sh gives its monitor lost, extra and cut blades. |
-| `hourly` | test/readme_hourly.sh | That script also runs test/support/hourly.tests.in on its monitor. |
+| `hourly` | test/readme_hourly.sh | That script also runs script_helpers/hourly.tests.in on its monitor. |
 
 slow/releases.sh releases all three. tests/tails.tests checks that README.md gives the limit of 1% that the tests use.
 

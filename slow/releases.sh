@@ -3,8 +3,8 @@
 # Each mix of calls has its own search for the package's proofs. This takes about twenty
 # minutes. Run it from the package's folder.
 set -eu
-. test/support/monitors.sh
-. test/support/readme.sh
+. script_helpers/monitors.sh
+. script_helpers/readme.sh
 
 read_example roll_up
 expect_release wind/bladesketch "$example" "$answer"

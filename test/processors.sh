@@ -9,7 +9,7 @@ trap 'rm -rf "$folder"' EXIT
 answers_of() {
   name=$1
   shift
-  stet build test/support/answers.stet "$@" -o "$folder/$name" >&2
+  stet build script_helpers/answers.stet "$@" -o "$folder/$name" >&2
   "$folder/$name" > "$folder/$name.txt"
 }
 

@@ -10,7 +10,7 @@ names=$(awk '
 test -z "$(echo "$names" | sort | uniq -d)" || { echo "Two examples share a name." >&2; exit 1; }
 for name in $names; do
   if [ ! -f "test/readme_$name.sh" ]; then
-    echo "No script checks README.md's example $name. See test/support/readme.sh." >&2
+    echo "No script checks README.md's example $name. See script_helpers/readme.sh." >&2
     exit 1
   fi
 done

@@ -2,12 +2,12 @@
 # Checks that README.md's hourly example prints what it says, in a user's project, and that its
 # monitor survives any link. Its release takes longer, so slow/releases.sh does that.
 set -eu
-. test/support/monitors.sh
-. test/support/readme.sh
+. script_helpers/monitors.sh
+. script_helpers/readme.sh
 
 read_example hourly
 write_monitor wind/bladesketch "$example"
 expect_printed "$(stet run src/main.stet)" "$answer"
 
-cp "$package/test/support/hourly.tests.in" src/main.tests
+cp "$package/script_helpers/hourly.tests.in" src/main.tests
 stet test

@@ -2,8 +2,8 @@
 # Checks that README.md's roll-up example passes the proofs that its release needs, in a user's
 # project. Building that release takes longer still, so slow/releases.sh does that.
 set -eu
-. test/support/monitors.sh
-. test/support/readme.sh
+. script_helpers/monitors.sh
+. script_helpers/readme.sh
 
 read_example roll_up
 prove_monitor wind/bladesketch "$example"

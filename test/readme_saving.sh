@@ -2,8 +2,8 @@
 # Checks that README.md's saving example prints what it says, in a user's project. Its proofs and
 # its release take longer, so slow/releases.sh does those.
 set -eu
-. test/support/monitors.sh
-. test/support/readme.sh
+. script_helpers/monitors.sh
+. script_helpers/readme.sh
 
 read_example saving
 write_monitor wind/bladesketch "$example"

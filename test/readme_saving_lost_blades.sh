@@ -2,11 +2,11 @@
 # Checks that the monitor in README.md's saving example notices a lost or an extra blade. It's
 # changed only to read its message from standard input.
 set -eu
-. test/support/monitors.sh
-. test/support/readme.sh
+. script_helpers/monitors.sh
+. script_helpers/readme.sh
 
 read_example saving
-stet build test/support/blades.stet --dev -o "$folder/blades"
+stet build script_helpers/blades.stet --dev -o "$folder/blades"
 write_monitor wind/bladesketch "import io
 $(printf '%s\n' "$example" |
   sed 's/message\[\.\.size\]/io.read_stdin()/; s/size = write_message/_ = write_message/')"

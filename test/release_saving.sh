@@ -1,7 +1,7 @@
 #!/bin/sh
 # Checks that a program that saves and loads, and makes no other call, can be released.
 set -eu
-. test/support/monitors.sh
+. script_helpers/monitors.sh
 
 expect_release wind/bladesketch 'import wind/bladesketch { Sketch, max_saved_size }
 

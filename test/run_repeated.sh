@@ -2,7 +2,7 @@
 # Checks that a monitor can add a reading the largest number of times, and that a negative number
 # panics in the monitor. Its release takes longer, so slow/releases.sh does that.
 set -eu
-. test/support/monitors.sh
+. script_helpers/monitors.sh
 
 write_monitor wind/bladesketch 'import io
 import wind/bladesketch { Sketch }

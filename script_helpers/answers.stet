@@ -3,7 +3,7 @@
 
 import bladesketch { Sketch, max_saved_size }
 import random
-import ../../tests/shapes { Shape }
+import ../tests/shapes { Shape }
 
 type Digest { value: u64 = 0 }
 
